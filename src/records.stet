@@ -1,0 +1,43 @@
+// The records that are compared, and what one of them holds at a path.
+
+// A record's values, by path. Both are compared byte for byte, and a path has no structure.
+pub type Fields = Map<Text, Text>
+
+// A record's labels, such as "region" and "role", by name.
+pub type Labels = Map<Text, Text>
+
+// One copy of the record, such as one machine's settings.
+pub data Record { name: Text, labels: Labels = Map(), fields: Fields }
+
+// What a copy holds at a path. An empty field is `:present("")`.
+pub type Value = missing | present(Text)
+
+// Quotes a value that's present, so that no text can be read as a missing field.
+pub Value is Shown {
+  fn text(self) -> Text {
+    match self {
+      :missing => "missing"
+      :present(text) => "\"{text}\""
+    }
+  }
+}
+
+pub fn value_at(fields: Fields, path: Str) -> Value {
+  claim (result is :missing) == not fields.has(path)
+  claim if result is :present(text) { fields.get(path) == text }
+
+  if fields.get(path) is some(text) { :present(text) } else { :missing }
+}
+
+// Sets a field, or removes it if the value is `:missing`.
+pub fn set_value(edit fields: Fields, path: Str, value: Value) {
+  claim value_at(fields, path) == value
+  claim every other: Text {
+    other == path or fields.get(other) == (old fields).get(other)
+  }
+
+  match value {
+    :missing => fields.swap_remove(path)
+    :present(text) => fields[path] = text
+  }
+}

@@ -1,0 +1,12 @@
+test "a missing field and an empty one are read, written and shown differently" {
+  var fields = Fields()
+  expect value_at(fields, "proxy") == :missing
+  expect "{value_at(fields, "proxy")}" == "missing"
+
+  set_value(edit fields, "proxy", :present(""))
+  expect value_at(fields, "proxy") == :present("")
+  expect "{value_at(fields, "proxy")}" == `""`
+
+  set_value(edit fields, "proxy", :missing)
+  expect fields.is_empty()
+}

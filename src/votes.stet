@@ -1,0 +1,51 @@
+// Counts the values that some copies hold at one path, and finds the one that has a majority.
+
+import ./records { Value }
+
+// The percentage of copies that have to hold a value for it to be usual. It also takes more than
+// half of them, so 50 asks for a simple majority, and a tie never wins.
+pub type Majority = Int where 50 <= it <= 100
+
+// How many copies hold each value.
+pub type Tally = Map<Value, Size>
+
+pub spec fn is_majority(count: Int, total: Int, majority: Int) -> Bool {
+  count * 100 >= total * majority and count * 2 > total
+}
+
+pub fn reaches(count: Size, total: Size, majority: Majority) -> Bool {
+  claim result == is_majority(count, total, majority)
+
+  count * 100 >= total * majority and count > total - count
+}
+
+pub fn tally(values: [Value]) -> Tally {
+  claim every value: Value {
+    (result.get(value) else 0) == values.count(each => each == value)
+  }
+
+  var counts = Tally()
+  for at, held in values {
+    invariant every value: Value {
+      (counts.get(value) else 0) == values[..at].count(each => each == value)
+    }
+
+    counts.get_or_insert(held, 0) += 1
+  }
+
+  counts
+}
+
+// Returns the value that reaches the majority of `total` copies, if one does.
+pub fn usual_value(counts: Tally, total: Size, majority: Majority) -> Value? {
+  claim if result is some(value) { is_majority(counts.get(value) else 0, total, majority) }
+  claim if result is none {
+    every _, count in counts { not is_majority(count, total, majority) }
+  }
+
+  for value, count in counts {
+    if reaches(count, total, majority) { return value }
+  }
+
+  none
+}
