@@ -1,0 +1,64 @@
+// Records how one copy differs from the baseline, and rebuilds the copy from that.
+
+import ./baselines { Baseline, Finding }
+import ./records { Fields, Labels, Record, Value, set_value, value_at }
+
+// Why a copy differs from the baseline. Only a deviation is corrected.
+pub type Reason =
+  // This other value is the usual one.
+  | deviates_from(Value)
+  // Every copy has a value of its own here.
+  | unique_everywhere
+  // No value is usual for this copy here.
+  | no_majority
+
+// `value` is what the copy holds.
+pub data Difference { value: Value, reason: Reason }
+
+// A copy, kept as its differences from the baseline, in the order of their paths.
+pub data Comparison { name: Text, labels: Labels, differences: Map<Text, Difference> }
+
+// Returns the copy's fields, given the baseline that it was compared with.
+pub fn Comparison.rebuild(self, baseline: Baseline) -> Fields {
+  claim every path: Text { value_at(result, path) == @recorded_value(baseline, path) }
+
+  var fields = baseline.fields()
+  for path, difference in @differences { set_value(edit fields, path, difference.value) }
+
+  fields
+}
+
+pub spec fn Comparison.recorded_value(self, baseline: Baseline, path: Str) -> Value {
+  if @differences.get(path) is some(difference) { return difference.value }
+  baseline.usual_value(path) else :missing
+}
+
+pub fn compare_with(baseline: Baseline, record: Record) -> Comparison {
+  proved require every path, _ in record.fields { baseline.findings.has(path) }
+
+  claim result.name == record.name and identical(result.labels, record.labels)
+  claim every path: Text {
+    result.recorded_value(baseline, path) == value_at(record.fields, path)
+  }
+
+  var differences = Map<Text, Difference>()
+  for path, finding in baseline.findings {
+    value = value_at(record.fields, path)
+    if reason_for(value, finding) is some(reason) {
+      differences[path] = Difference { value, reason }
+    }
+  }
+
+  Comparison { name: record.name, labels: record.labels, differences }
+}
+
+// Returns none if the baseline gives the copy this value, so that there's nothing to record.
+fn reason_for(value: Value, finding: Finding) -> Reason? {
+  if finding.norm.usual_value() is some(usual) {
+    return if value == usual { none } else { :deviates_from(usual) }
+  }
+
+  // The baseline leaves out a path that has no usual value.
+  if value is :missing { return none }
+  if finding.norm is :unique_everywhere { :unique_everywhere } else { :no_majority }
+}
