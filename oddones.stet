@@ -1,11 +1,14 @@
 // Compares many copies of a record that should be the same, when there's no master copy.
 //
 // `compare` derives the usual value for each path, and records how each copy differs from that.
+// It groups the copies that deviate in the same way, and gives each group a patch for `apply`.
 
 pub module
 
 import ./src/baselines { derive_baseline, is_backed }
 import ./src/comparisons { compare_with }
+import ./src/groups { group_by_deviations }
+import ./src/patches
 import ./src/records
 import ./src/votes
 
@@ -22,11 +25,17 @@ pub type Norm = baselines.Norm
 pub type Comparison = comparisons.Comparison
 pub type Difference = comparisons.Difference
 pub type Reason = comparisons.Reason
+pub type Group = groups.Group
+pub type Patch = patches.Patch
+pub type Correction = patches.Correction
+pub type Conflict = patches.Conflict
 
 pub data Report {
   baseline: Baseline,
   // How each copy differs from the baseline, in the order that the copies were given.
   comparisons: List<Comparison>,
+  // The copies that deviate, with the largest group first. The rest need no correction.
+  groups: List<Group>,
 }
 
 // Two copies have this name. They're refused, since a machine that's listed twice would vote twice.
@@ -56,7 +65,13 @@ pub fn compare(copies: [Record], options: Options = Options {}) -> Report fails 
   check_names(copies)
   baseline = derive_baseline(copies, options)
   comparisons = copies.map(record => compare_with(baseline, record))
-  Report { baseline, comparisons }
+  Report { baseline, groups: group_by_deviations(comparisons), comparisons }
+}
+
+// Corrects a copy's fields. It fails, and changes nothing, if one of them holds neither the value
+// that the patch found nor the usual one.
+pub fn apply(patch: [Correction], edit fields: Fields) fails Conflict {
+  patches.apply(patch, edit fields)
 }
 
 fn check_names(copies: [Record]) fails DuplicateName {

@@ -24,9 +24,49 @@ test "each difference is recorded with its reason, and the copies can be rebuilt
   }
 }
 
+// Each group, as its names and then its corrections.
+fn groups_of(report: Report) -> List<Text> {
+  report.groups.map(group => {
+    "{group.names.join(" ")} | {group.patch.map(correction => "{correction}").join(", ")}"
+  })
+}
+
+test "copies share a group when they deviate alike, whatever else differs" {
+  report = compare(fleet([
+    (1, "", "ntp=old proxy= theme=dark"),
+    (1, "", "ntp=pool theme=dark"),
+    (1, "", "ntp=pool theme=light"),
+    (1, "", "ntp=old theme=light"),
+    (1, "", "ntp=older proxy= theme=light"),
+    (6, "", "ntp=pool proxy= theme=dark"),
+    (6, "", "ntp=pool proxy= theme=light"),
+  ]))
+
+  expect groups_of(report) == [
+    `m01 m02 | proxy: missing -> ""`,
+    `m00 | ntp: "old" -> "pool"`,
+    `m03 | ntp: "old" -> "pool", proxy: missing -> ""`,
+    `m04 | ntp: "older" -> "pool"`,
+  ]
+}
+
+test "a patch corrects the deviations, and leaves a copy's other differences alone" {
+  var copies = fleet([
+    (1, "", "host=a ntp=old debug=1 theme=dark"),
+    (1, "", "host=b ntp=pool theme=dark"),
+    (1, "", "host=c ntp=pool theme=light"),
+    (1, "", "host=d ntp=pool"),
+  ])
+
+  apply(compare(copies).groups[0].patch, edit copies[0].fields)
+  expect copies[0].fields == pairs("host=a ntp=pool theme=dark")
+  expect compare(copies).groups.is_empty()
+}
+
 test "no copies give an empty report" {
   report = compare([])
   expect report.baseline.findings.is_empty() and report.comparisons.is_empty()
+  expect report.groups.is_empty()
 }
 
 test "a name that's used twice is refused" {

@@ -1,0 +1,71 @@
+// Turns a copy's deviations into a patch, and applies one.
+
+import ./comparisons { Comparison }
+import ./records { Fields, Value, set_value, value_at }
+
+// Replaces the value that was found with the usual one. If that's `:missing`, it removes the field.
+pub data Correction { path: Text, found: Value, usual: Value }
+
+pub Correction is Shown {
+  fn text(self) -> Text { "{@path}: {@found} -> {@usual}" }
+}
+
+// The corrections for a copy, in the order of their paths.
+pub type Patch = List<Correction>
+
+// The field at this path holds neither the value that was found nor the usual one. It has changed
+// since the comparison, or the patch is for another group, so applying it could undo someone's
+// work.
+pub data Conflict { path: Text }
+
+pub Conflict is Shown {
+  fn text(self) -> Text {
+    "\"{@path}\" doesn't hold the value that the patch was made for"
+  }
+}
+
+// Returns a correction for each of the copy's deviations, and for no other difference.
+pub fn patch_for(comparison: Comparison) -> Patch {
+  comparison.differences.filter_map((path, difference) => {
+    :deviates_from(usual) = difference.reason else return none
+    Correction { path, found: difference.value, usual }
+  })
+}
+
+// Makes all of the corrections, or else none of them. Applying a patch twice does no harm.
+pub fn apply(patch: [Correction], edit fields: Fields) fails Conflict {
+  claim succeeds == every correction in patch { correction.fits(old fields) }
+  claim if fails { identical(fields, old fields) }
+
+  // A field is either left alone, or has the usual value that a correction gives for it.
+  claim if succeeds {
+    every path: Text { is_patched_at(path, patch, old fields, fields) }
+  }
+
+  if patch.first_where(correction => not correction.fits(fields)) is some(misfit) {
+    fail Conflict { path: misfit.path }
+  }
+
+  for at, correction in patch {
+    invariant every path: Text { is_patched_at(path, patch[..at], old fields, fields) }
+
+    set_value(edit fields, correction.path, correction.usual)
+  }
+}
+
+fn Correction.fits(self, fields: Fields) -> Bool {
+  claim result == (value_at(fields, @path) == @found or value_at(fields, @path) == @usual)
+
+  value = value_at(fields, @path)
+  value == @found or value == @usual
+}
+
+pub spec fn is_patched_at(path: Str, patch: [Correction], before: Fields, after: Fields) -> Bool {
+  if patch.all(correction => correction.path != path) {
+    value_at(after, path) == value_at(before, path)
+  } else {
+    any correction in patch {
+      correction.path == path and correction.usual == value_at(after, path)
+    }
+  }
+}
