@@ -6,6 +6,7 @@
 pub module
 
 import ./src/baselines { derive_baseline, is_backed }
+import ./src/cohorts
 import ./src/comparisons { compare_with }
 import ./src/groups { group_by_deviations }
 import ./src/patches
@@ -18,10 +19,12 @@ pub type Labels = records.Labels
 pub type Value = records.Value
 pub type Options = baselines.Options
 pub type Majority = votes.Majority
+pub type CohortSize = cohorts.CohortSize
 
 pub type Baseline = baselines.Baseline
 pub type Finding = baselines.Finding
 pub type Norm = baselines.Norm
+pub type LabelRule = cohorts.LabelRule
 pub type Comparison = comparisons.Comparison
 pub type Difference = comparisons.Difference
 pub type Reason = comparisons.Reason

@@ -63,6 +63,29 @@ test "a patch corrects the deviations, and leaves a copy's other differences alo
   expect compare(copies).groups.is_empty()
 }
 
+test "a stray copy is corrected to its own region's value, and not to the commonest one" {
+  copies =
+    fleet([(20, "region=us", "ntp=us"), (4, "region=eu", "ntp=eu"), (1, "region=eu", "ntp=us")])
+
+  report = compare(copies)
+  expect groups_of(report) == [`m24 | ntp: "us" -> "eu"`]
+  expect report.comparisons[20].differences.is_empty()
+  expect report.baseline.fields(pairs("region=eu")) == pairs("ntp=eu")
+  expect report.baseline.fields().is_empty()
+}
+
+test "where a path follows a label, a copy that's in no cohort isn't corrected" {
+  report = compare(fleet([
+    (8, "region=us", "ntp=us"),
+    (2, "region=eu", "ntp=eu"),
+    (1, "region=ap", "ntp=ap"),
+    (1, "", "ntp=eu"),
+  ]))
+
+  expect report.groups.is_empty()
+  expect report.comparisons[10..].all(each => each.differences["ntp"].reason == :no_majority)
+}
+
 test "no copies give an empty report" {
   report = compare([])
   expect report.baseline.findings.is_empty() and report.comparisons.is_empty()

@@ -1,17 +1,27 @@
 // Works out what is usual at each path.
 
-import ./records { Fields, Record, Value, set_value, value_at }
+import ./cohorts {
+  CohortSize, Division, LabelRule, best_rule, cohort_of, count_by_position, divide,
+}
+import ./records { Fields, Labels, Record, Value, set_value, value_at }
 import ./votes { Majority, Tally, is_majority, tally, usual_value }
 
-pub data Options { majority: Majority = 75 }
+pub data Options {
+  // The percentage of copies that have to hold a value for it to be usual.
+  majority: Majority = 75,
+  // How many copies have to share a label's value before it can explain anything.
+  min_cohort_size: CohortSize = 2,
+}
 
 // What the copies hold at a path, taken together.
 pub type Norm =
   // This value reaches the majority of all the copies. It may be `:missing`.
   | usual(Value)
+  // The value depends on a label, so each cohort has its own usual value.
+  | by_label(LabelRule)
   // Every copy has a value of its own, as with a host name.
   | unique_everywhere
-  // No value reaches the majority.
+  // No value reaches the majority, and no label explains that.
   | contested
 
 // `counts` says how many copies hold each value, with the commonest first.
@@ -20,26 +30,30 @@ pub data Finding { norm: Norm, counts: Tally }
 // Has a finding for each path that any copy has, in the order of the paths.
 pub data Baseline { findings: Map<Text, Finding> }
 
-pub fn Norm.usual_value(self) -> Value? {
+pub fn Norm.usual_value(self, labels: Labels) -> Value? {
   match self {
     :usual(value) => value
+    :by_label(rule) => rule.usual.get(try labels.get(rule.label))
     :unique_everywhere | :contested => none
   }
 }
 
-// Returns the value that a copy should hold at a path, or none if no value is usual there.
-pub fn Baseline.usual_value(self, path: Str) -> Value? {
+// Returns the value that a copy with these labels should hold at a path, or none if none is usual.
+pub fn Baseline.usual_value(self, path: Str, labels: Labels = Map()) -> Value? {
   finding = @findings.get(path) else return :missing
-  finding.norm.usual_value()
+  finding.norm.usual_value(labels)
 }
 
-// Returns the fields of a copy that has every usual value, and nothing else.
-pub fn Baseline.fields(self) -> Fields {
-  claim every path: Text { value_at(result, path) == (@usual_value(path) else :missing) }
+// Returns the fields that are usual for a copy with these labels. With no labels, those are the
+// ones that are usual for all copies.
+pub fn Baseline.fields(self, labels: Labels = Map()) -> Fields {
+  claim every path: Text {
+    value_at(result, path) == (@usual_value(path, labels) else :missing)
+  }
 
   var fields = Fields()
   for path, finding in @findings {
-    if finding.norm.usual_value() is some(:present(text)) { fields[path] = text }
+    if finding.norm.usual_value(labels) is some(:present(text)) { fields[path] = text }
   }
 
   fields
@@ -52,8 +66,9 @@ pub fn derive_baseline(records: [Record], options: Options) -> Baseline {
 
   claim every path, finding in result.findings { is_backed(finding.norm, records, path, options) }
 
+  divisions = divide(records, options.min_cohort_size)
   var findings = Map<Text, Finding>()
-  for path in all_paths(records) { findings[path] = examine(records, path, options) }
+  for path in all_paths(records) { findings[path] = examine(records, divisions, path, options) }
 
   Baseline { findings }
 }
@@ -81,11 +96,28 @@ fn all_paths(records: [Record]) -> List<Text> {
   paths.keys().sorted()
 }
 
-fn examine(records: [Record], path: Str, options: Options) -> Finding {
+fn examine(records: [Record], divisions: [Division], path: Str, options: Options) -> Finding {
+  proved require every division in divisions { division.is_of(records, options.min_cohort_size) }
+
   claim is_backed(result.norm, records, path, options)
 
-  counts = tally(records.map(record => value_at(record.fields, path)))
-  norm: Norm = if usual_value(counts, records.size, options.majority) is some(value) {
+  values = records.map(record => value_at(record.fields, path))
+  counts = tally(values)
+
+  // A label is tried first, or a large region's value would be forced on a small one. It takes two
+  // shared values for cohorts to differ, which spares most paths the search.
+  may_follow_label = counts.count((_, count) => count >= 2) >= 2
+  norm: Norm = if may_follow_label
+      and best_rule(divisions, values, options.majority) is some(rule) {
+    prove every label_value, value in rule.usual {
+      cohort = cohort_of(records, rule.label, label_value)
+      cohort.size >= options.min_cohort_size and prevails(value, cohort, path, options.majority)
+    } by {
+      count_by_position(records, values, rule.label, label_value, path, value)
+    }
+
+    :by_label(rule)
+  } else if usual_value(counts, records.size, options.majority) is some(value) {
     :usual(value)
   } else if counts.size == records.size and not counts.has(:missing) {
     :unique_everywhere
@@ -104,6 +136,10 @@ fn commonest_first(take counts: Tally) -> Tally {
 pub spec fn is_backed(norm: Norm, records: [Record], path: Str, options: Options) -> Bool {
   match norm {
     :usual(value) => prevails(value, records, path, options.majority)
+    :by_label(rule) => every label_value, value in rule.usual {
+      cohort = cohort_of(records, rule.label, label_value)
+      cohort.size >= options.min_cohort_size and prevails(value, cohort, path, options.majority)
+    }
     :unique_everywhere | :contested => {
       every value: Value { not prevails(value, records, path, options.majority) }
     }

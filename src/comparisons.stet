@@ -22,7 +22,7 @@ pub data Comparison { name: Text, labels: Labels, differences: Map<Text, Differe
 pub fn Comparison.rebuild(self, baseline: Baseline) -> Fields {
   claim every path: Text { value_at(result, path) == @recorded_value(baseline, path) }
 
-  var fields = baseline.fields()
+  var fields = baseline.fields(@labels)
   for path, difference in @differences { set_value(edit fields, path, difference.value) }
 
   fields
@@ -30,7 +30,7 @@ pub fn Comparison.rebuild(self, baseline: Baseline) -> Fields {
 
 pub spec fn Comparison.recorded_value(self, baseline: Baseline, path: Str) -> Value {
   if @differences.get(path) is some(difference) { return difference.value }
-  baseline.usual_value(path) else :missing
+  baseline.usual_value(path, @labels) else :missing
 }
 
 pub fn compare_with(baseline: Baseline, record: Record) -> Comparison {
@@ -44,7 +44,7 @@ pub fn compare_with(baseline: Baseline, record: Record) -> Comparison {
   var differences = Map<Text, Difference>()
   for path, finding in baseline.findings {
     value = value_at(record.fields, path)
-    if reason_for(value, finding) is some(reason) {
+    if reason_for(value, record.labels, finding) is some(reason) {
       differences[path] = Difference { value, reason }
     }
   }
@@ -53,8 +53,8 @@ pub fn compare_with(baseline: Baseline, record: Record) -> Comparison {
 }
 
 // Returns none if the baseline gives the copy this value, so that there's nothing to record.
-fn reason_for(value: Value, finding: Finding) -> Reason? {
-  if finding.norm.usual_value() is some(usual) {
+fn reason_for(value: Value, labels: Labels, finding: Finding) -> Reason? {
+  if finding.norm.usual_value(labels) is some(usual) {
     return if value == usual { none } else { :deviates_from(usual) }
   }
 

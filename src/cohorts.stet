@@ -1,0 +1,142 @@
+// Divides the copies by each label, and tests whether that explains their values at a path.
+
+import ./records { Record, Value, value_at }
+import ./votes { Majority, Tally, is_majority, reaches, tally, usual_value }
+
+// The fewest copies that make a cohort. It's never 1, since a label that names each copy would then
+// explain every mistake.
+pub type CohortSize = Int where it >= 2
+
+// The copies, divided by one label. A cohort is the copies that have the same value for it, and is
+// kept as their positions. A copy is in none if it lacks the label, or too few share its value.
+pub data Division { label: Text, cohorts: Map<Text, List<Size>> }
+
+// Says how the value at a path follows a label.
+pub data LabelRule {
+  label: Text,
+  // The usual value for each value of the label. A cohort with no majority has no entry.
+  usual: Map<Text, Value>,
+  // How many copies the rule doesn't account for. It's 0 if the label explains the path fully.
+  exceptions: Size,
+}
+
+// Returns a division for each label that any copy has, in the order of the labels.
+pub fn divide(records: [Record], min_size: CohortSize) -> List<Division> {
+  claim every division in result { division.is_of(records, min_size) }
+
+  var labels = Set<Text>()
+  for record in records {
+    for label, _ in record.labels { labels.add(label) }
+  }
+
+  labels.keys().sorted().map(label => divide_by(label, records, min_size))
+}
+
+fn divide_by(label: Str, records: [Record], min_size: CohortSize) -> Division {
+  claim result.is_of(records, min_size)
+
+  var cohorts = Map<Text, List<Size>>()
+  for at, record in records {
+    invariant every value: Text {
+      if cohorts.get(value) is some(members) {
+        members == positions(records[..at], label, value)
+      } else {
+        positions(records[..at], label, value).size == 0
+      }
+    }
+
+    if record.labels.get(label) is some(value) { cohorts.get_or_insert(value, []).push(at) }
+  }
+
+  cohorts.retain((_, members) => members.size >= min_size)
+  Division { label, cohorts: Map.of_pairs(cohorts.into_list().sorted()) }
+}
+
+// Returns the rule that accounts for the most copies, if any label explains the path. `values` has
+// each copy's value there. A tie goes to the simpler rule, so that a region is preferred to the
+// zones inside it, and then to the first label.
+pub fn best_rule(divisions: [Division], values: [Value], majority: Majority) -> LabelRule? {
+  claim if result is some(rule) {
+    any division in divisions { division.backs(rule, values, majority) }
+  }
+
+  rules = divisions.filter_map(division => division.explain(values, majority))
+  rules.min_by(rule => (rule.exceptions, rule.usual.size))
+}
+
+fn Division.explain(self, values: [Value], majority: Majority) -> LabelRule? {
+  claim if result is some(rule) { @backs(rule, values, majority) }
+
+  var usual = Map<Text, Value>(), pooled = Tally(), covered = 0, matched = 0
+  for label_value, members in @cohorts {
+    counts = tally(members.map(at => values[at]))
+    if usual_value(counts, members.size, majority) is some(value) {
+      matched += counts[value]
+      usual[label_value] = value
+    }
+
+    covered += members.size
+    for value, count in counts { pooled.get_or_insert(value, 0) += count }
+  }
+
+  // A few copies' labels can't speak for the rest.
+  if not reaches(covered, values.size, majority) { return none }
+
+  // One value accounts for this many copies with no help. The label has to account for a majority
+  // of the others, or small cohorts that happen to agree would pass for an explanation.
+  commonest = try pooled.values().max()
+  if matched <= commonest or not reaches(matched - commonest, covered - commonest, majority) {
+    return none
+  }
+
+  LabelRule { label: @label, usual, exceptions: values.size - matched }
+}
+
+// Whether the cohorts are large enough, and each has exactly the records with its label's value.
+pub spec fn Division.is_of(self, records: [Record], min_size: Int) -> Bool {
+  every value, members in @cohorts {
+    members.size >= min_size and members == positions(records, @label, value)
+  }
+}
+
+// Whether each value that a rule calls usual reaches the majority of its cohort.
+pub spec fn Division.backs(self, rule: LabelRule, values: [Value], majority: Int) -> Bool {
+  rule.label == @label and every label_value, value in rule.usual {
+    @cohorts.get(label_value) is some(members)
+      and is_majority(members.count(at => values.get(at) == value), members.size, majority)
+  }
+}
+
+// The positions of the records whose label has this value.
+pub spec fn positions(records: [Record], label: Str, value: Str) -> [Int] {
+  claim every at in result { 0 <= at < records.size }
+
+  last = records.last() else return []
+  earlier = positions(records[..records.size - 1], label, value)
+  if last.labels.get(label) == value { earlier + [records.size - 1] } else { earlier }
+}
+
+pub spec fn cohort_of(records: [Record], label: Str, value: Str) -> [Record] {
+  records.filter(record => record.labels.get(label) == value)
+}
+
+// A count over a cohort's positions is the same as a count over its records.
+pub proof fn count_by_position(
+  records: [Record],
+  values: [Value],
+  label: Str,
+  label_value: Str,
+  path: Str,
+  value: Value,
+) {
+  require every at, record in records { values.get(at) == value_at(record.fields, path) }
+
+  claim positions(records, label, label_value).size == cohort_of(records, label, label_value).size
+  claim positions(records, label, label_value).count(at => values.get(at) == value)
+    == cohort_of(records, label, label_value)
+      .count(record => value_at(record.fields, path) == value)
+
+  if records.size > 0 {
+    count_by_position(records[..records.size - 1], values, label, label_value, path, value)
+  }
+}
