@@ -24,6 +24,7 @@ pub type CohortSize = cohorts.CohortSize
 pub type Baseline = baselines.Baseline
 pub type Finding = baselines.Finding
 pub type Norm = baselines.Norm
+pub type Cohort = cohorts.Cohort
 pub type LabelRule = cohorts.LabelRule
 pub type Comparison = comparisons.Comparison
 pub type Difference = comparisons.Difference

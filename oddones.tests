@@ -86,6 +86,38 @@ test "where a path follows a label, a copy that's in no cohort isn't corrected" 
   expect report.comparisons[10..].all(each => each.differences["ntp"].reason == :no_majority)
 }
 
+test "a field that only one role has isn't removed, even if its values all differ" {
+  report = compare(fleet([
+    (1, "role=db", "replica=1"),
+    (1, "role=db", "replica=2"),
+    (1, "role=db", "replica=3"),
+    (1, "role=db", ""),
+    (1, "role=web", "replica=9"),
+    (20, "role=web", ""),
+  ]))
+
+  expect groups_of(report) == [`m04 | replica: "9" -> missing`]
+  expect report.baseline.findings["replica"].apart == [Cohort { label: "role", value: "db" }]
+  expect report.comparisons[0].differences["replica"].reason == :set_apart_by("role")
+}
+
+test "a cohort keeps its own value on a path that follows another label" {
+  report = compare(fleet([
+    (20, "role=web region=us", "pool=100"),
+    (10, "role=db region=us", "pool=500"),
+    (2, "role=web region=ap", "pool=50"),
+  ]))
+
+  expect report.baseline.findings["pool"].norm is :by_label(LabelRule { label: "role", .. })
+  expect report.comparisons[30].differences["pool"].reason == :set_apart_by("region")
+  expect report.groups.is_empty()
+}
+
+test "a minority of a cohort is corrected" {
+  report = compare(fleet([(2, "rack=1", "x=bad"), (1, "rack=1", "x=ok"), (9, "rack=2", "x=ok")]))
+  expect groups_of(report) == [`m00 m01 | x: "bad" -> "ok"`]
+}
+
 test "no copies give an empty report" {
   report = compare([])
   expect report.baseline.findings.is_empty() and report.comparisons.is_empty()

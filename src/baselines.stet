@@ -1,7 +1,8 @@
 // Works out what is usual at each path.
 
 import ./cohorts {
-  CohortSize, Division, LabelRule, best_rule, cohort_of, count_by_position, divide,
+  Cohort, CohortSize, Division, LabelRule, best_rule, cohort_of, cohorts_apart, count_by_position,
+  divide,
 }
 import ./records { Fields, Labels, Record, Value, set_value, value_at }
 import ./votes { Majority, Tally, is_majority, tally, usual_value }
@@ -24,8 +25,15 @@ pub type Norm =
   // No value reaches the majority, and no label explains that.
   | contested
 
-// `counts` says how many copies hold each value, with the commonest first.
-pub data Finding { norm: Norm, counts: Tally }
+// What was found at one path.
+pub data Finding {
+  norm: Norm,
+  // How many copies hold each value, with the commonest first.
+  counts: Tally,
+  // The cohorts in which a majority of the copies don't hold their usual value, as when only the
+  // databases have a replica id. Their label accounts for that, so they aren't corrected here.
+  apart: List<Cohort>,
+}
 
 // Has a finding for each path that any copy has, in the order of the paths.
 pub data Baseline { findings: Map<Text, Finding> }
@@ -125,7 +133,12 @@ fn examine(records: [Record], divisions: [Division], path: Str, options: Options
     :contested
   }
 
-  Finding { norm, counts: commonest_first(counts) }
+  departs = List.filled_by(records.size, at => {
+    norm.usual_value(records[at].labels) is some(usual) and values[at] != usual
+  })
+
+  apart = cohorts_apart(divisions, departs, options.majority)
+  Finding { norm, counts: commonest_first(counts), apart }
 }
 
 fn commonest_first(take counts: Tally) -> Tally {

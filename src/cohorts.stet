@@ -11,6 +11,9 @@ pub type CohortSize = Int where it >= 2
 // kept as their positions. A copy is in none if it lacks the label, or too few share its value.
 pub data Division { label: Text, cohorts: Map<Text, List<Size>> }
 
+// The copies whose label has this value.
+pub data Cohort { label: Text, value: Text }
+
 // Says how the value at a path follows a label.
 pub data LabelRule {
   label: Text,
@@ -90,6 +93,21 @@ fn Division.explain(self, values: [Value], majority: Majority) -> LabelRule? {
   }
 
   LabelRule { label: @label, usual, exceptions: values.size - matched }
+}
+
+// Returns the cohorts in which a majority departs from the baseline. `departs` says whether each
+// copy does.
+pub fn cohorts_apart(divisions: [Division], departs: [Bool], majority: Majority) -> List<Cohort> {
+  var apart = List<Cohort>()
+  for division in divisions {
+    for value, members in division.cohorts {
+      if reaches(members.count(at => departs[at]), members.size, majority) {
+        apart.push(Cohort { label: division.label, value })
+      }
+    }
+  }
+
+  apart
 }
 
 // Whether the cohorts are large enough, and each has exactly the records with its label's value.

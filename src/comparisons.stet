@@ -7,6 +7,8 @@ import ./records { Fields, Labels, Record, Value, set_value, value_at }
 pub type Reason =
   // This other value is the usual one.
   | deviates_from(Value)
+  // Another value is usual, but most copies that share this one's value of this label lack it too.
+  | set_apart_by(Text)
   // Every copy has a value of its own here.
   | unique_everywhere
   // No value is usual for this copy here.
@@ -55,7 +57,9 @@ pub fn compare_with(baseline: Baseline, record: Record) -> Comparison {
 // Returns none if the baseline gives the copy this value, so that there's nothing to record.
 fn reason_for(value: Value, labels: Labels, finding: Finding) -> Reason? {
   if finding.norm.usual_value(labels) is some(usual) {
-    return if value == usual { none } else { :deviates_from(usual) }
+    if value == usual { return none }
+    apart = finding.apart.first_where(cohort => labels.get(cohort.label) == cohort.value)
+    return if apart is some(cohort) { :set_apart_by(cohort.label) } else { :deviates_from(usual) }
   }
 
   // The baseline leaves out a path that has no usual value.
