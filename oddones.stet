@@ -10,7 +10,7 @@ import ./src/cohorts
 import ./src/comparisons { compare_with }
 import ./src/groups { group_by_deviations }
 import ./src/patches
-import ./src/records
+import ./src/records { value_at }
 import ./src/votes
 
 pub type Record = records.Record
@@ -66,6 +66,17 @@ pub fn compare(copies: [Record], options: Options = Options {}) -> Report fails 
     }
   }
 
+  // A patch only replaces what its copies really hold, and only by the value that's usual for them.
+  claim if succeeds {
+    every group in result.groups {
+      every name in group.names {
+        any record in copies {
+          record.name == name and suits(group.patch, record, result.baseline)
+        }
+      }
+    }
+  }
+
   check_names(copies)
   baseline = derive_baseline(copies, options)
   comparisons = copies.map(record => compare_with(baseline, record))
@@ -90,5 +101,13 @@ fn check_names(copies: [Record]) fails DuplicateName {
 pub spec fn has_distinct_names(copies: [Record]) -> Bool {
   every i in 0..copies.size {
     every j in 0..i { copies[i].name != copies[j].name }
+  }
+}
+
+pub spec fn suits(patch: [Correction], record: Record, baseline: Baseline) -> Bool {
+  every correction in patch {
+    correction.found == value_at(record.fields, correction.path)
+      and baseline.usual_value(correction.path, record.labels) == correction.usual
+      and correction.found != correction.usual
   }
 }

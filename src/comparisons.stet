@@ -43,6 +43,14 @@ pub fn compare_with(baseline: Baseline, record: Record) -> Comparison {
     result.recorded_value(baseline, path) == value_at(record.fields, path)
   }
 
+  claim every path, difference in result.differences {
+    if difference.reason is :deviates_from(usual) {
+      baseline.usual_value(path, record.labels) == usual
+        and difference.value == value_at(record.fields, path)
+        and difference.value != usual
+    }
+  }
+
   var differences = Map<Text, Difference>()
   for path, finding in baseline.findings {
     value = value_at(record.fields, path)

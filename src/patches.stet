@@ -26,10 +26,18 @@ pub Conflict is Shown {
 
 // Returns a correction for each of the copy's deviations, and for no other difference.
 pub fn patch_for(comparison: Comparison) -> Patch {
+  claim every correction in result { correction.is_recorded_in(comparison) }
+
   comparison.differences.filter_map((path, difference) => {
     :deviates_from(usual) = difference.reason else return none
     Correction { path, found: difference.value, usual }
   })
+}
+
+pub spec fn Correction.is_recorded_in(self, comparison: Comparison) -> Bool {
+  comparison.differences.get(@path) is some(difference)
+    and difference.value == @found
+    and difference.reason == :deviates_from(@usual)
 }
 
 // Makes all of the corrections, or else none of them. Applying a patch twice does no harm.
