@@ -1,0 +1,81 @@
+// Tries drawn fleets for what must never happen to an operator, however the rules are worded.
+
+import oddones { Record, Report }
+import random
+import ./fleets { draw_fleet, draw_options, paths }
+
+// The copies, after each has had its group's patch.
+fn patched(copies: [Record], report: Report) -> List<Record> {
+  var after = copy copies
+  for group in report.groups {
+    for edit record in after {
+      if group.names.has(record.name) { oddones.apply(group.patch, edit record.fields) }
+    }
+  }
+
+  after
+}
+
+test "patches never change a path on all of the copies that share a label" (seed: u64) {
+  var rng = random.new(seed)
+  copies = draw_fleet(edit rng)
+  options = draw_options(edit rng)
+  after = patched(copies, oddones.compare(copies, options))
+  for record in copies {
+    for label, value in record.labels {
+      peers =
+        List.filled_by(copies.size, at => at).filter(at => copies[at].labels.get(label) == value)
+      if peers.size < options.min_cohort_size { continue }
+      for path in paths {
+        expect peers.any(at => after[at].fields.get(path) == copies[at].fields.get(path))
+      }
+    }
+  }
+}
+
+test "a patched field has a value that at least two copies had, and no deviation is left" (
+  seed: u64,
+) {
+  var rng = random.new(seed)
+  copies = draw_fleet(edit rng)
+  report = oddones.compare(copies, draw_options(edit rng))
+  for at, record in patched(copies, report) {
+    for path in paths {
+      value = record.fields.get(path)
+      if report.comparisons[at].differences.get(path)?.reason is some(:deviates_from(_)) {
+        expect copies.count(other => other.fields.get(path) == value) >= 2
+        expect value == report.baseline.fields(record.labels).get(path)
+      } else {
+        expect value == copies[at].fields.get(path)
+      }
+    }
+  }
+}
+
+test "the order of the copies, their fields and their labels changes nothing" (seed: u64) {
+  var rng = random.new(seed)
+  copies = draw_fleet(edit rng)
+  options = draw_options(edit rng)
+  var shuffled = copies.map(record => Record {
+    name: record.name,
+    labels: Map.of_pairs(record.labels.into_list().reversed()),
+    fields: Map.of_pairs(record.fields.into_list().reversed()),
+  })
+
+  rng.shuffle(edit shuffled)
+  first = oddones.compare(copies, options)
+  second = oddones.compare(shuffled, options)
+
+  // Unlike `==`, the printed form shows the order of each map.
+  expect "{first.baseline}" == "{second.baseline}"
+  expect first.groups == second.groups
+  expect first.comparisons.all(comparison => second.comparisons.has(comparison))
+}
+
+test "any records at all are rebuilt exactly" (drawn: List<Record>) {
+  copies = List.filled_by(drawn.size, at => Record { ..drawn[at], name: "m{at}" })
+  report = oddones.compare(copies)
+  for at, record in copies {
+    expect report.comparisons[at].rebuild(report.baseline) == record.fields
+  }
+}
