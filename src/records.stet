@@ -1,5 +1,7 @@
 // The records that are compared, and what one of them holds at a path.
 
+import json
+
 // A record's values, by path. Both are compared byte for byte, and a path has no structure.
 pub type Fields = Map<Text, Text>
 
@@ -12,12 +14,13 @@ pub data Record { name: Text, labels: Labels = Map(), fields: Fields }
 // What a copy holds at a path. An empty field is `:present("")`.
 pub type Value = missing | present(Text)
 
-// Quotes a value that's present, so that no text can be read as a missing field.
+// Quotes and escapes a value that's present, so that no text can pass for a missing field or for
+// another line of a report.
 pub Value is Shown {
   fn text(self) -> Text {
     match self {
       :missing => "missing"
-      :present(text) => "\"{text}\""
+      :present(text) => json.quote(text)
     }
   }
 }

@@ -10,3 +10,7 @@ test "a missing field and an empty one are read, written and shown differently" 
   set_value(edit fields, "proxy", :missing)
   expect fields.is_empty()
 }
+
+test "a value is shown on one line" {
+  expect "{Value.present("say \"hi\"\nmissing")}" == `"say \"hi\"\nmissing"`
+}
