@@ -1,7 +1,7 @@
 // Compares many copies of a record that should be the same, when there's no master copy.
 //
 // `compare` derives the usual value for each path, and records how each copy differs from that.
-// It groups the copies that deviate in the same way, and gives each group a patch for `apply`.
+// It groups the copies that deviate in the same way, and gives each group a patch.
 
 pub module
 
@@ -49,6 +49,8 @@ DuplicateName is Shown {
   fn text(self) -> Text { "more than one copy is named \"{@name}\"" }
 }
 
+// Derives the baseline, and compares each copy with it. Its time grows with the number of copies
+// times the number of paths.
 pub fn compare(copies: [Record], options: Options = Options {}) -> Report fails DuplicateName {
   claim succeeds == has_distinct_names(copies)
 
@@ -83,12 +85,6 @@ pub fn compare(copies: [Record], options: Options = Options {}) -> Report fails 
   Report { baseline, groups: group_by_deviations(comparisons), comparisons }
 }
 
-// Corrects a copy's fields. It fails, and changes nothing, if one of them holds neither the value
-// that the patch found nor the usual one.
-pub fn apply(patch: [Correction], edit fields: Fields) fails Conflict {
-  patches.apply(patch, edit fields)
-}
-
 fn check_names(copies: [Record]) fails DuplicateName {
   claim succeeds == has_distinct_names(copies)
 
@@ -104,8 +100,8 @@ pub spec fn has_distinct_names(copies: [Record]) -> Bool {
   }
 }
 
-pub spec fn suits(patch: [Correction], record: Record, baseline: Baseline) -> Bool {
-  every correction in patch {
+pub spec fn suits(patch: Patch, record: Record, baseline: Baseline) -> Bool {
+  every correction in patch.corrections {
     correction.found == value_at(record.fields, correction.path)
       and baseline.usual_value(correction.path, record.labels) == correction.usual
       and correction.found != correction.usual

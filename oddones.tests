@@ -27,7 +27,8 @@ test "each difference is recorded with its reason, and the copies can be rebuilt
 // Each group, as its names and then its corrections.
 fn groups_of(report: Report) -> List<Text> {
   report.groups.map(group => {
-    "{group.names.join(" ")} | {group.patch.map(correction => "{correction}").join(", ")}"
+    corrections = group.patch.corrections.map(correction => "{correction}")
+    "{group.names.join(" ")} | {corrections.join(", ")}"
   })
 }
 
@@ -58,7 +59,7 @@ test "a patch corrects the deviations, and leaves a copy's other differences alo
     (1, "", "host=d ntp=pool"),
   ])
 
-  apply(compare(copies).groups[0].patch, edit copies[0].fields)
+  compare(copies).groups[0].patch.apply(edit copies[0].fields)
   expect copies[0].fields == pairs("host=a ntp=pool theme=dark")
   expect compare(copies).groups.is_empty()
 }

@@ -1,7 +1,7 @@
 // Groups the copies that have the same deviations.
 
 import ./comparisons { Comparison }
-import ./patches { Correction, Patch, patch_for }
+import ./patches { Patch, patch_for }
 
 // The copies that deviate in exactly the same way, in the order of their names. The patch lists
 // those deviations, and corrects any one of the copies.
@@ -17,7 +17,7 @@ pub fn group_by_deviations(comparisons: [Comparison]) -> List<Group> {
     invariant every known, names in names_by_patch { all_need(names, known, comparisons) }
 
     patch = patch_for(comparison)
-    if not patch.is_empty() {
+    if not patch.corrections.is_empty() {
       names_by_patch.get_or_insert(patch, []).push(comparison.name)
     }
   }
@@ -28,11 +28,11 @@ pub fn group_by_deviations(comparisons: [Comparison]) -> List<Group> {
 }
 
 // Whether each of these names is of a copy that has the deviations which the patch corrects.
-pub spec fn all_need(names: [Text], patch: [Correction], comparisons: [Comparison]) -> Bool {
+pub spec fn all_need(names: [Text], patch: Patch, comparisons: [Comparison]) -> Bool {
   every name in names {
     any comparison in comparisons {
       comparison.name == name
-        and every correction in patch { correction.is_recorded_in(comparison) }
+        and every correction in patch.corrections { correction.is_recorded_in(comparison) }
     }
   }
 }

@@ -11,7 +11,7 @@ pub Correction is Shown {
 }
 
 // The corrections for a copy, in the order of their paths.
-pub type Patch = List<Correction>
+pub data Patch { corrections: List<Correction> }
 
 // The field at this path holds neither the value that was found nor the usual one. It has changed
 // since the comparison, or the patch is for another group, so applying it could undo someone's
@@ -26,12 +26,14 @@ pub Conflict is Shown {
 
 // Returns a correction for each of the copy's deviations, and for no other difference.
 pub fn patch_for(comparison: Comparison) -> Patch {
-  claim every correction in result { correction.is_recorded_in(comparison) }
+  claim every correction in result.corrections { correction.is_recorded_in(comparison) }
 
-  comparison.differences.filter_map((path, difference) => {
+  corrections = comparison.differences.filter_map((path, difference) => {
     :deviates_from(usual) = difference.reason else return none
     Correction { path, found: difference.value, usual }
   })
+
+  Patch { corrections }
 }
 
 pub spec fn Correction.is_recorded_in(self, comparison: Comparison) -> Bool {
@@ -41,21 +43,21 @@ pub spec fn Correction.is_recorded_in(self, comparison: Comparison) -> Bool {
 }
 
 // Makes all of the corrections, or else none of them. Applying a patch twice does no harm.
-pub fn apply(patch: [Correction], edit fields: Fields) fails Conflict {
-  claim succeeds == every correction in patch { correction.fits(old fields) }
+pub fn Patch.apply(self, edit fields: Fields) fails Conflict {
+  claim succeeds == every correction in @corrections { correction.fits(old fields) }
   claim if fails { identical(fields, old fields) }
 
   // A field is either left alone, or has the usual value that a correction gives for it.
   claim if succeeds {
-    every path: Text { is_patched_at(path, patch, old fields, fields) }
+    every path: Text { is_patched_at(path, @corrections, old fields, fields) }
   }
 
-  if patch.first_where(correction => not correction.fits(fields)) is some(misfit) {
+  if @corrections.first_where(correction => not correction.fits(fields)) is some(misfit) {
     fail Conflict { path: misfit.path }
   }
 
-  for at, correction in patch {
-    invariant every path: Text { is_patched_at(path, patch[..at], old fields, fields) }
+  for at, correction in @corrections {
+    invariant every path: Text { is_patched_at(path, @corrections[..at], old fields, fields) }
 
     set_value(edit fields, correction.path, correction.usual)
   }
@@ -68,11 +70,11 @@ fn Correction.fits(self, fields: Fields) -> Bool {
   value == @found or value == @usual
 }
 
-pub spec fn is_patched_at(path: Str, patch: [Correction], before: Fields, after: Fields) -> Bool {
-  if patch.all(correction => correction.path != path) {
+pub spec fn is_patched_at(path: Str, made: [Correction], before: Fields, after: Fields) -> Bool {
+  if made.all(correction => correction.path != path) {
     value_at(after, path) == value_at(before, path)
   } else {
-    any correction in patch {
+    any correction in made {
       correction.path == path and correction.usual == value_at(after, path)
     }
   }

@@ -1,27 +1,29 @@
 import ./samples { pairs }
 
-const sample: Patch = [
-  Correction { path: "debug", found: :present("1"), usual: :missing },
-  Correction { path: "ntp", found: :present("old"), usual: :present("pool") },
-  Correction { path: "proxy", found: :missing, usual: :present("") },
-]
+const sample = Patch {
+  corrections: [
+    Correction { path: "debug", found: :present("1"), usual: :missing },
+    Correction { path: "ntp", found: :present("old"), usual: :present("pool") },
+    Correction { path: "proxy", found: :missing, usual: :present("") },
+  ],
+}
 
 test "a patch removes, changes and adds fields, and can be applied again" {
   var fields = pairs("host=a debug=1 ntp=old")
   for _ in 0..2 {
-    apply(sample, edit fields)
+    sample.apply(edit fields)
     expect fields == pairs("host=a ntp=pool proxy=")
   }
 }
 
 test "a patch changes nothing if a field has been edited since" {
   var fields = pairs("debug=1 ntp=old proxy=squid")
-  expect apply(sample, edit fields) fails Conflict { path: "proxy" }
+  expect sample.apply(edit fields) fails Conflict { path: "proxy" }
   expect fields == pairs("debug=1 ntp=old proxy=squid")
 }
 
 test "corrections and conflicts can be printed" {
-  expect sample.map(correction => "{correction}")
+  expect sample.corrections.map(correction => "{correction}")
     == [`debug: "1" -> missing`, `ntp: "old" -> "pool"`, `proxy: missing -> ""`]
 
   expect "{Conflict { path: "ntp" }}" == `"ntp" doesn't hold the value that the patch was made for`

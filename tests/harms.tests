@@ -9,7 +9,7 @@ fn patched(copies: [Record], report: Report) -> List<Record> {
   var after = copy copies
   for group in report.groups {
     for edit record in after {
-      if group.names.has(record.name) { oddones.apply(group.patch, edit record.fields) }
+      if group.names.has(record.name) { group.patch.apply(edit record.fields) }
     }
   }
 

@@ -115,7 +115,7 @@ test "the findings and the groups agree with the model" (seed: u64) {
   for group in report.groups {
     expect report.groups.count(other => other.patch == group.patch) == 1
     expect not group.names.is_empty()
-    for name in group.names { expect patches.put(name, group.patch) is none }
+    for name in group.names { expect patches.put(name, group.patch.corrections) is none }
   }
 
   expect patches == model.patches()
