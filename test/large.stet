@@ -1,0 +1,65 @@
+// Compares 400 machines that have 5,000 settings each, and checks that every planted mistake is
+// found.
+
+import oddones { Fields, Labels, Record }
+
+const machine_count = 400
+const setting_count = 5000
+
+// Each machine also has settings whose paths no other machine has.
+const own_setting_count = 50
+
+// The settings that a machine should have. Most are the same everywhere.
+fn correct_fields(machine: Int) -> Fields {
+  var fields = Fields()
+  for setting in 0..setting_count {
+    fields["service.{setting / 50}.setting.{setting}"] = match setting % 20 {
+      0 => "for region {machine % 4}"
+      1 => "for role {machine % 5}"
+      2 => "for machine {machine}"
+      3 => "one of three {machine % 3}"
+      else => "value {setting}"
+    }
+  }
+
+  fields
+}
+
+fn drifted_record(machine: Int) -> Record {
+  var fields = correct_fields(machine)
+  for n in 0..own_setting_count { fields["left.over.{machine}.{n}"] = "" }
+
+  // Seven machines in a row share a mistake in a common setting, and one in a region's.
+  for setting in [machine / 7 * 20, machine / 7 * 20 + 4] {
+    fields["service.{setting / 50}.setting.{setting}"] = "drifted"
+  }
+
+  labels = Labels.of_pairs([
+    ("host", "{machine}"),
+    ("rack", "{machine / 20}"),
+    ("region", "{machine % 4}"),
+    ("role", "{machine % 5}"),
+  ])
+
+  Record { name: machine.zero_pad(3), labels, fields }
+}
+
+fn main() {
+  records = List.filled_by(machine_count, drifted_record)
+  start = Clock.monotonic()
+  report = oddones.compare(records)
+  Console.print("compared in {Clock.monotonic() - start}")
+
+  for machine, record in records {
+    if report.comparisons[machine].rebuild(report.baseline) != record.fields {
+      panic("a machine wasn't rebuilt exactly")
+    }
+
+    group = report.groups.first_where(group => group.names.has(record.name))
+      else panic("a drifted machine is in no group")
+
+    var fields = copy record.fields
+    group.patch.apply(edit fields)
+    if fields != correct_fields(machine) { panic("a patch didn't correct its machine") }
+  }
+}
