@@ -5,8 +5,8 @@
 
 pub module
 
-import ./src/baselines { derive_baseline, is_backed }
-import ./src/cohorts
+import ./src/baselines { derive_baseline, is_backed, prevails }
+import ./src/cohorts { cohort_of }
 import ./src/comparisons { compare_with }
 import ./src/groups { group_by_deviations }
 import ./src/patches
@@ -79,9 +79,32 @@ pub fn compare(copies: [Record], options: Options = Options {}) -> Report fails 
     }
   }
 
+  // Whatever the baseline says, no patch writes a value that only a minority holds.
+  claim if succeeds {
+    every group in result.groups {
+      every name in group.names {
+        any record in copies {
+          record.name == name and every correction in group.patch.corrections {
+            has_support(correction, record, copies, options.majority)
+          }
+        }
+      }
+    }
+  }
+
   check_names(copies)
   baseline = derive_baseline(copies, options)
   comparisons = copies.map(record => compare_with(baseline, record))
+  prove every record in copies {
+    every correction: Correction {
+      if baseline.usual_value(correction.path, record.labels) == correction.usual {
+        has_support(correction, record, copies, options.majority)
+      }
+    }
+  } by {
+    usual_has_support(correction, record, copies, baseline, options)
+  }
+
   Report { baseline, groups: group_by_deviations(comparisons), comparisons }
 }
 
@@ -105,5 +128,41 @@ pub spec fn suits(patch: Patch, record: Record, baseline: Baseline) -> Bool {
     correction.found == value_at(record.fields, correction.path)
       and baseline.usual_value(correction.path, record.labels) == correction.usual
       and correction.found != correction.usual
+  }
+}
+
+// Whether the new value has the majority of all the copies, or of those that share a label with
+// this one.
+pub spec fn has_support(
+  correction: Correction,
+  record: Record,
+  copies: [Record],
+  majority: Int,
+) -> Bool {
+  prevails(correction.usual, copies, correction.path, majority)
+    or any label, value in record.labels {
+      prevails(correction.usual, cohort_of(copies, label, value), correction.path, majority)
+    }
+}
+
+// A path that has no finding is missing from every copy, so `:missing` has the majority there.
+proof fn usual_has_support(
+  correction: Correction,
+  record: Record,
+  copies: [Record],
+  baseline: Baseline,
+  options: Options,
+) {
+  require copies.size > 0
+  require every other in copies {
+    every path, _ in other.fields { baseline.findings.has(path) }
+  }
+
+  require every path, finding in baseline.findings {
+    is_backed(finding.norm, copies, path, options)
+  }
+
+  claim if baseline.usual_value(correction.path, record.labels) == correction.usual {
+    has_support(correction, record, copies, options.majority)
   }
 }
