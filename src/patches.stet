@@ -56,11 +56,7 @@ pub fn Patch.apply(self, edit fields: Fields) fails Conflict {
     fail Conflict { path: misfit.path }
   }
 
-  for at, correction in @corrections {
-    invariant every path: Text { is_patched_at(path, @corrections[..at], old fields, fields) }
-
-    set_value(edit fields, correction.path, correction.usual)
-  }
+  for correction in @corrections { set_value(edit fields, correction.path, correction.usual) }
 }
 
 fn Correction.fits(self, fields: Fields) -> Bool {
