@@ -2,6 +2,7 @@
 
 ## Open questions
 - **What if a label explains a path, but for a few copies?** SPEC.md only speaks of differences that a label "fully explains". Taken strictly, one European machine with the American time server would stop `region` from explaining the path, and the 99 that are right would be patched to the American value. So a label still counts when it accounts for the chosen majority of the differences. The baseline then says how many exceptions there are, and 0 means that the label explains the path fully. The cost is that if 8 of a rack's 10 machines have the same mistake, and `rack` is a label, the mistake can be taken for that rack's usual value.
+- **Is it drift when a whole cohort differs?** The data can't say, so the package proposes no correction where a majority of a cohort departs from the baseline, even if those copies differ from each other too. With the default cohort size, that's so for two machines that are alone in sharing a label's value.
 - **A majority of which copies?** Of all of them, or for a path that follows a label, of those with the same value of that label. Copies that lack the path are counted, so it can be usual for a path to be missing.
 
 ## Rules that must always hold
@@ -12,3 +13,13 @@
 5. What sets my region or my role apart isn't "corrected", and nor is my host name.
 6. Copies are in the same group exactly when they have the same deviations, and the group's patch corrects each of them.
 7. The order in which I list copies, fields or labels doesn't change what is found.
+
+## Other rules
+- A copy that lacks a label is in no cohort for it, and an empty label is a value like any other. To use a flag as a label, give it to every copy, as "yes" or "no".
+- Where a path follows a label, a copy has no usual value there if it's in no cohort, or if its cohort has no majority. Its value is recorded, and isn't corrected.
+- A path follows one label at most. The one with the fewest exceptions wins, then the one with the fewest usual values to list, then the first by name. For a value that depends on two labels, the caller can add a label that combines them.
+- Differences that aren't corrected don't split a group.
+- A path that few copies have is usually missing, so their patches remove it, unless their cohort is set apart. That includes a path whose name is particular to one machine.
+- A single copy is its own baseline, and no copies give an empty report.
+- Paths, labels and a group's names are listed in byte order, and groups of the same size by their names. Comparisons are in the order that the copies were given. A rebuilt copy's fields may be in another order than the original's.
+- A patch can be applied twice.
