@@ -114,6 +114,26 @@ test "a cohort keeps its own value on a path that follows another label" {
   expect report.groups.is_empty()
 }
 
+test "where several cohorts are set apart, each copy is given the first of its own" {
+  report = compare(fleet([
+    (1, "region=eu role=db", "x=1"),
+    (1, "region=eu role=web", "x=2"),
+    (1, "region=us role=db", "x=3"),
+    (1, "region=us role=web", "x=4"),
+    (20, "region=us role=web", "x=0"),
+  ]))
+
+  expect report.baseline.findings["x"].apart
+    == [Cohort { label: "region", value: "eu" }, Cohort { label: "role", value: "db" }]
+
+  expect report.comparisons[..4].map(each => each.differences["x"].reason) == [
+    :set_apart_by("region"),
+    :set_apart_by("region"),
+    :set_apart_by("role"),
+    :deviates_from(:present("0")),
+  ]
+}
+
 test "a minority of a cohort is corrected" {
   report = compare(fleet([(2, "rack=1", "x=bad"), (1, "rack=1", "x=ok"), (9, "rack=2", "x=ok")]))
   expect groups_of(report) == [`m00 m01 | x: "bad" -> "ok"`]

@@ -1,8 +1,10 @@
 // Checks the package against a slow, plain model of its rules, which calls none of its code.
 
-import oddones { Correction, Norm, Options, Record, Value }
+import oddones {
+  Cohort, Correction, Difference, Group, LabelRule, Norm, Options, Patch, Reason, Record, Value,
+}
 import random
-import ./fleets { draw_fleet, draw_options, label_names, paths }
+import ./fleets { draw_fleet, draw_options }
 
 data Model { copies: List<Record>, options: Options }
 
@@ -10,113 +12,160 @@ fn held(record: Record, path: Str) -> Value {
   if record.fields.has(path) { :present(record.fields[path]) } else { :missing }
 }
 
-fn holders(among: [Record], path: Str, value: Value) -> Int {
-  among.count(record => held(record, path) == value)
+fn counts(among: [Record], path: Str) -> Map<Value, Int> {
+  var counted = Map<Value, Int>()
+  for record in among { counted.increment(held(record, path)) }
+
+  counted
 }
+
+fn in_order(texts: [Text]) -> List<Text> { Set.of(texts).keys().sorted() }
+
+fn Model.paths(self) -> List<Text> { in_order(@copies.flat_map(record => record.fields.keys())) }
+fn Model.labels(self) -> List<Text> { in_order(@copies.flat_map(record => record.labels.keys())) }
 
 fn Model.is_enough(self, count: Int, total: Int) -> Bool {
   count >= max((total * @options.majority).ceil_div(100), total / 2 + 1)
 }
 
 fn Model.prevailing(self, among: [Record], path: Str) -> Value? {
-  values = among.map(record => held(record, path))
-  values.first_where(value => @is_enough(holders(among, path, value), among.size))
+  (value, count) = try counts(among, path).into_list().max_by(((_, count)) => count)
+  if @is_enough(count, among.size) { value } else { none }
 }
 
-// The copies in this one's cohort, which are none if it isn't in one.
-fn Model.peers(self, record: Record, label: Str) -> List<Record> {
-  value = record.labels.get(label) else return []
-  peers = @copies.filter(other => other.labels.get(label) == value)
-  if peers.size >= @options.min_cohort_size { peers } else { [] }
+fn is_in(record: Record, cohort: Cohort) -> Bool { record.labels.get(cohort.label) == cohort.value }
+
+fn Model.members(self, cohort: Cohort) -> List<Record> {
+  @copies.filter(record => is_in(record, cohort))
 }
 
-// Returns how well a label explains a path, where less is better, or none if it doesn't.
-fn Model.rank(self, label: Str, path: Str) -> (Int, Int)? {
-  covered = @copies.filter(record => not @peers(record, label).is_empty())
-  matching =
-    covered.filter(record => @prevailing(@peers(record, label), path) == held(record, path))
-  commonest = try covered.map(record => holders(covered, path, held(record, path))).max()
-  if not @is_enough(covered.size, @copies.size) { return none }
-  if not @is_enough(matching.size - commonest, covered.size - commonest) { return none }
-  (@copies.size - matching.size, Set.of(matching.map(record => record.labels[label])).size)
+fn Model.cohorts(self, label: Str) -> List<Cohort> {
+  in_order(@copies.filter_map(record => record.labels.get(label)))
+    .map(value => Cohort { label, value })
+    .filter(cohort => @members(cohort).size >= @options.min_cohort_size)
 }
 
-fn Model.explaining_label(self, path: Str) -> Text? {
-  best = try label_names.filter_map(label => @rank(label, path)).min()
-  label_names.first_where(label => @rank(label, path) == best)
-}
-
-fn Model.describe(self, path: Str) -> Text {
-  if @explaining_label(path) is some(label) and @rank(label, path) is some((exceptions, _)) {
-    return "by {label} but for {exceptions}"
+// Returns none if the label doesn't explain the path.
+fn Model.rule(self, label: Str, path: Str) -> LabelRule? {
+  var usual = Map<Text, Value>(), covered = List<Record>()
+  for cohort in @cohorts(label) {
+    covered.append(@members(cohort))
+    if @prevailing(@members(cohort), path) is some(value) { usual[cohort.value] = value }
   }
 
-  if @prevailing(@copies, path) is some(value) { return "usual {value}" }
-  is_unique = @copies.all(record => {
-    record.fields.has(path) and holders(@copies, path, held(record, path)) == 1
-  })
-
-  if is_unique { "unique" } else { "contested" }
+  matching = covered.count(record => usual.get(record.labels[label]) == held(record, path))
+  commonest = try counts(covered, path).values().max()
+  if not @is_enough(covered.size, @copies.size) { return none }
+  if not @is_enough(matching - commonest, covered.size - commonest) { return none }
+  LabelRule { label, usual, exceptions: @copies.size - matching }
 }
 
-// Each copy's corrections, by its name.
-fn Model.patches(self) -> Map<Text, List<Correction>> {
-  var patches = Map<Text, List<Correction>>()
-  for path in paths {
-    explaining = @explaining_label(path)
-    var departures = Map<Text, Correction>()
-    for record in @copies {
-      voters = if explaining is some(label) { @peers(record, label) } else { @copies }
-      if @prevailing(voters, path) is some(usual) and usual != held(record, path) {
-        departures[record.name] = Correction { path, found: held(record, path), usual }
+fn Model.norm(self, path: Str) -> Norm {
+  rules = @labels().filter_map(label => @rule(label, path))
+  ranked = rules.sorted_by(rule => (rule.exceptions, rule.usual.size, rule.label[..]))
+  if ranked.first() is some(best) { return :by_label(best) }
+  if @prevailing(@copies, path) is some(value) { return :usual(value) }
+  is_unique = counts(@copies, path).all((value, count) => value != :missing and count == 1)
+  if is_unique { :unique_everywhere } else { :contested }
+}
+
+// The value that's usual for this copy.
+fn expected(norm: Norm, record: Record) -> Value? {
+  if norm is :usual(value) { return value }
+  :by_label(rule) = norm else return none
+  rule.usual.get(try record.labels.get(rule.label))
+}
+
+fn Model.apart(self, norm: Norm, path: Str) -> List<Cohort> {
+  @labels().flat_map(label => @cohorts(label)).filter(cohort => {
+    members = @members(cohort)
+    departing = members.count(record => {
+      expected(norm, record) is some(usual) and usual != held(record, path)
+    })
+
+    @is_enough(departing, members.size)
+  })
+}
+
+// Why this copy's value has to be recorded, if it does.
+fn reason(record: Record, path: Str, norm: Norm, apart: [Cohort]) -> Reason? {
+  if held(record, path) == (expected(norm, record) else :missing) { return none }
+  if norm is :unique_everywhere { return :unique_everywhere }
+  usual = expected(norm, record) else return :no_majority
+  own = apart.filter(cohort => is_in(record, cohort)).map(cohort => cohort.label)
+  if own.min() is some(label) { :set_apart_by(label) } else { :deviates_from(usual) }
+}
+
+// A copy's differences, in the order of their paths.
+type Differences = List<(Text, Difference)>
+
+fn Model.differences(self) -> List<Differences> {
+  var differences = List.filled(@copies.size, Differences())
+  for path in @paths() {
+    norm = @norm(path)
+    apart = @apart(norm, path)
+    for at, record in @copies {
+      if reason(record, path, norm, apart) is some(why) {
+        differences[at].push((path, Difference { value: held(record, path), reason: why }))
       }
     }
+  }
 
-    for record in @copies {
-      correction = departures.get(record.name) else continue
-      is_apart = label_names.any(label => {
-        peers = @peers(record, label)
-        @is_enough(peers.count(peer => departures.has(peer.name)), peers.size)
-      })
+  differences
+}
 
-      if not is_apart { patches.get_or_insert(record.name, []).push(correction) }
+fn corrections(differences: Differences) -> List<Correction> {
+  differences.filter_map(((path, difference)) => {
+    :deviates_from(usual) = difference.reason else return none
+    Correction { path, found: difference.value, usual }
+  })
+}
+
+// `differences` has each copy's.
+fn Model.groups(self, differences: [Differences]) -> List<Group> {
+  var groups = List<Group>()
+  for at in List.filled_by(@copies.size, at => at).sorted_by(at => @copies[at].name[..]) {
+    patch = Patch { corrections: corrections(differences[at]) }
+    if edit groups.first_where(group => group.patch == patch) is some(group) {
+      group.names.push(@copies[at].name)
+    } else if not patch.corrections.is_empty() {
+      groups.push(Group { names: [@copies[at].name], patch })
     }
   }
 
-  patches
+  // The sort is stable, so groups of one size stay in the order of their first names.
+  groups.sorted_by(group => -group.names.size)
 }
 
-fn describe(norm: Norm) -> Text {
-  match norm {
-    :usual(value) => "usual {value}"
-    :by_label(rule) => "by {rule.label} but for {rule.exceptions}"
-    :unique_everywhere => "unique"
-    :contested => "contested"
-  }
-}
-
-test "the findings and the groups agree with the model" (seed: u64) {
-  var rng = random.new(seed)
-  copies = draw_fleet(edit rng)
-  options = draw_options(edit rng)
+// Compares every part of the report. `==` ignores a map's order, so maps are compared as lists.
+fn expect_agreement(copies: [Record], options: Options) {
   model = Model { copies, options }
   report = oddones.compare(copies, options)
 
-  expect report.baseline.findings.keys()
-    == paths.filter(path => copies.any(record => record.fields.has(path)))
-
+  expect report.baseline.findings.keys() == model.paths()
   for path, finding in report.baseline.findings {
-    expect describe(finding.norm) == model.describe(path)
-    expect finding.counts.values().sum() == copies.size
-    for value, count in finding.counts { expect count == holders(copies, path, value) }
+    norm = model.norm(path)
+    expect finding.norm == norm
+    if finding.norm is :by_label(rule) { expect rule.usual.keys().is_sorted() }
+    expect finding.apart == model.apart(norm, path)
+    expect finding.counts.size == counts(copies, path).size
+    for value, count in counts(copies, path) { expect finding.counts.get(value) == count }
+
+    expect finding.counts.values().reversed().is_sorted()
   }
 
-  var patches = Map<Text, List<Correction>>()
-  for group in report.groups {
-    expect report.groups.count(other => other.patch == group.patch) == 1
-    expect not group.names.is_empty()
-    for name in group.names { expect patches.put(name, group.patch.corrections) is none }
+  differences = model.differences()
+  expect report.comparisons.size == copies.size
+  for at, comparison in report.comparisons {
+    expect comparison.name == copies[at].name and comparison.labels == copies[at].labels
+    expect comparison.differences.into_list() == differences[at]
   }
 
-  expect patches == model.patches()
+  expect report.groups == model.groups(differences)
+}
+
+test "the whole report agrees with the model" (seed: u64) {
+  var rng = random.new(seed)
+  copies = draw_fleet(edit rng)
+  expect_agreement(copies, draw_options(edit rng))
 }
