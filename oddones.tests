@@ -139,6 +139,23 @@ test "a minority of a cohort is corrected" {
   expect groups_of(report) == [`m00 m01 | x: "bad" -> "ok"`]
 }
 
+test "text that only looks the same is different, and paths are listed in byte order" {
+  (composed, decomposed) = ("\u{e9}", "e\u{301}")
+  report = compare(fleet([
+    (1, "", "{composed}={decomposed} z=1"),
+    (1, "", "{decomposed}={composed} z=1"),
+    (1, "", "{composed}={composed} Z=1"),
+    (9, "", "{composed}={composed} z=1"),
+  ]))
+
+  expect report.baseline.findings.keys() == ["Z", decomposed, "z", composed]
+  expect groups_of(report) == [
+    "m00 | {composed}: \"{decomposed}\" -> \"{composed}\"",
+    "m01 | {decomposed}: \"{composed}\" -> missing, {composed}: missing -> \"{composed}\"",
+    `m02 | Z: "1" -> missing, z: missing -> "1"`,
+  ]
+}
+
 test "no copies give an empty report" {
   report = compare([])
   expect report.baseline.findings.is_empty() and report.comparisons.is_empty()

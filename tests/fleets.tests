@@ -1,44 +1,94 @@
-// Draws small fleets. Wholly random ones would seldom have a majority or follow a label, so each
-// path is given a pattern, and then some noise.
+// Draws fleets. Wholly random ones would seldom have a majority or follow a label, so each path is
+// given a pattern, and then some noise.
 
 import oddones { Options, Record }
 import random { Rng }
 
-pub const paths: List<Text> = ["", "a", "b"]
-pub const label_names: List<Text> = ["rack", "region", "role"]
+// Names, labels, paths and values all come from these. They're alike in ways that a comparison
+// might overlook: case, spaces, composed and decomposed accents, a NUL, or a long common start.
+const texts: List<Text> = [
+  "",
+  " ",
+  "1",
+  "01",
+  "1.0",
+  "a",
+  "A",
+  "a ",
+  "a\n",
+  "a\u{0}",
+  "a.b",
+  "missing",
+  "\"\"",
+  "\u{e9}",
+  "e\u{301}",
+  "\u{c9}",
+  "\u{df}",
+  "ss",
+  "東京",
+  "\u{ff21}",
+  "\u{1f600}",
+  "\u{fffd}",
+  "a text that is too long to be kept inline, 1",
+  "a text that is too long to be kept inline, 2",
+]
 
-// The first of these stands for a missing field or label.
-const choices: List<Text?> = [none, "", "1", "2", "missing"]
+// Half of the fleets are small, since that's where ties and bare majorities are common.
+const size_ranges = [(0, 12), (0, 24), (0, 24), (0, 24), (25, 60), (25, 60), (61, 256), (257, 450)]
 
 pub fn draw_fleet(edit rng: Rng) -> List<Record> {
-  var copies = List.filled_by(rng.below(25), at => Record { name: "m{at}", fields: Map() })
-  for label in label_names {
-    kinds = 1 + rng.below(4)
-    for edit record in copies {
-      pick = if rng.below(12) == 0 { rng.below(choices.size) } else { 1 + rng.below(kinds) }
-      if choices[pick] is some(value) { record.labels[label] = value }
-    }
+  (fewest, most) = size_ranges[rng.below(size_ranges.size)]
+  var copies = List.filled_by(rng.between(fewest, most), at => {
+    Record { name: "{texts[at % texts.size]}#{at / texts.size}", fields: Map() }
+  })
+
+  rng.shuffle(edit copies)
+  labels = rng.sample(texts, rng.between(1, 4))
+  for label in labels { draw_label(edit copies, label, edit rng) }
+
+  paths = rng.sample(texts, rng.between(1, texts.size))
+  for path in paths {
+    draw_path(edit copies, path, labels[rng.below(labels.size)], edit rng)
   }
 
-  for path in paths { draw_path(edit copies, path, edit rng) }
+  for _ in 0..rng.below(4) { draw_shared_mistake(edit copies, paths, edit rng) }
 
   copies
 }
 
+// Returns a few texts, after a none that stands for a missing field or label.
+fn draw_choices(count: Size, edit rng: Rng) -> List<Text?> {
+  var choices: List<Text?> = [none]
+  for text in rng.sample(texts, count) { choices.push(text) }
+
+  choices
+}
+
+fn draw_label(edit copies: [Record], label: Str, edit rng: Rng) {
+  choices = draw_choices(if rng.chance(0.25) { 16 } else { 4 }, edit rng)
+  kinds = rng.between(1, choices.size - 1)
+  for edit record in copies {
+    pick = if rng.below(12) == 0 { rng.below(choices.size) } else { rng.between(1, kinds) }
+    if choices[pick] is some(value) { record.labels[label] = value }
+  }
+}
+
 type Pattern = constant | by_label | unique_everywhere | unique_in_cohort
 
-fn draw_path(edit copies: [Record], path: Str, edit rng: Rng) {
+fn draw_path(edit copies: [Record], path: Str, label: Str, edit rng: Rng) {
   pattern = Pattern.all[rng.below(Pattern.all.size)]
-  label = label_names[rng.below(label_names.size)]
-  values = List.filled_by(choices.size, _ => choices[rng.below(choices.size)])
-  noise_percent = [0, 5, 15, 50][rng.below(4)]
+  choices = draw_choices(4, edit rng)
+  common = choices[rng.below(choices.size)]
+  noise_percent = [0, 0, 1, 5, 15, 50][rng.below(6)]
+  var by_label = Map<Text?, Text?>()
   for edit record in copies {
-    kind = choices.find(record.labels.get(label)) else panic("labels are drawn from the choices")
+    kind: Text? = record.labels.get(label)
+    if not by_label.has(kind) { by_label[kind] = choices[rng.below(choices.size)] }
     var value: Text? = match pattern {
-      :constant => values[0]
-      :by_label => values[kind]
+      :constant => common
+      :by_label => by_label[kind]
       :unique_everywhere => record.name
-      :unique_in_cohort => if kind == 2 { record.name } else { values[0] }
+      :unique_in_cohort => if by_label.position(kind) == 1 { record.name } else { common }
     }
 
     if rng.below(100) < noise_percent { value = choices[rng.below(choices.size)] }
@@ -46,6 +96,69 @@ fn draw_path(edit copies: [Record], path: Str, edit rng: Rng) {
   }
 }
 
+// Gives a few copies the same wrong value at some paths, so that a group can have several copies
+// and a long patch.
+fn draw_shared_mistake(edit copies: [Record], paths: [Text], edit rng: Rng) {
+  mistaken = rng.sample(paths, rng.between(1, paths.size))
+  value = texts[rng.below(texts.size)]
+  for edit record in copies {
+    if rng.below(12) != 0 { continue }
+    for path in mistaken { record.fields[path] = value }
+  }
+}
+
 pub fn draw_options(edit rng: Rng) -> Options {
-  Options { majority: [50, 66, 75, 75, 90, 100][rng.below(6)], min_cohort_size: 2 + rng.below(2) }
+  Options {
+    majority: [50, 66, 75, 75, 90, 100, rng.between(50, 100)][rng.below(7)],
+    min_cohort_size: [2, 2, 3, 3, rng.between(2, 30)][rng.below(5)],
+  }
+}
+
+// Every path that one of the copies has, in byte order.
+pub fn paths_of(copies: [Record]) -> List<Text> {
+  Set.of(copies.flat_map(record => record.fields.keys())).keys().sorted()
+}
+
+// The other tests can only notice a mistake in a case that's drawn.
+test "the drawn fleets reach the rarer cases" {
+  var reached = Set<Text>(), patch_sizes = Set<Int>()
+  for seed in 0..100 {
+    var rng = random.new(u64(seed))
+    copies = draw_fleet(edit rng)
+    report = oddones.compare(copies, draw_options(edit rng))
+    if copies.size > 256 { reached.add("hundreds of copies") }
+    for path, finding in report.baseline.findings {
+      reached.add(match finding.norm {
+        :usual(value) => if value is :missing { "usually missing" } else { "usual" }
+        :by_label(rule) => if rule.exceptions == 0 { "by label" } else { "by label, mostly" }
+        :unique_everywhere => "unique"
+        :contested => "contested"
+      })
+
+      if not path.bytes.is_ascii() { reached.add("a path that isn't ASCII") }
+      if Set.of(finding.apart.map(cohort => cohort.label)).size > 1 {
+        reached.add("two labels set cohorts apart")
+      }
+    }
+
+    for group in report.groups {
+      patch_sizes.add(group.patch.corrections.size)
+      if group.names.size > 2 and group.patch.corrections.size > 2 { reached.add("a large group") }
+    }
+  }
+
+  expect reached.keys().sorted() == [
+    "a large group",
+    "a path that isn't ASCII",
+    "by label",
+    "by label, mostly",
+    "contested",
+    "hundreds of copies",
+    "two labels set cohorts apart",
+    "unique",
+    "usual",
+    "usually missing",
+  ]
+
+  for size in 1..=10 { expect patch_sizes.has(size) }
 }

@@ -2,7 +2,7 @@
 
 import oddones { Record, Report }
 import random
-import ./fleets { draw_fleet, draw_options, paths }
+import ./fleets { draw_fleet, draw_options, paths_of }
 
 // The copies, after each has had its group's patch.
 fn patched(copies: [Record], report: Report) -> List<Record> {
@@ -21,14 +21,13 @@ test "patches never change a path on all of the copies that share a label" (seed
   copies = draw_fleet(edit rng)
   options = draw_options(edit rng)
   after = patched(copies, oddones.compare(copies, options))
-  for record in copies {
-    for label, value in record.labels {
-      peers =
-        List.filled_by(copies.size, at => at).filter(at => copies[at].labels.get(label) == value)
-      if peers.size < options.min_cohort_size { continue }
-      for path in paths {
-        expect peers.any(at => after[at].fields.get(path) == copies[at].fields.get(path))
-      }
+  paths = paths_of(copies)
+  for (label, value) in Set.of(copies.flat_map(record => record.labels.into_list())) {
+    peers =
+      List.filled_by(copies.size, at => at).filter(at => copies[at].labels.get(label) == value)
+    if peers.size < options.min_cohort_size { continue }
+    for path in paths {
+      expect peers.any(at => after[at].fields.get(path) == copies[at].fields.get(path))
     }
   }
 }
@@ -39,6 +38,7 @@ test "a patched field has a value that at least two copies had, and no deviation
   var rng = random.new(seed)
   copies = draw_fleet(edit rng)
   report = oddones.compare(copies, draw_options(edit rng))
+  paths = paths_of(copies)
   for at, record in patched(copies, report) {
     for path in paths {
       value = record.fields.get(path)

@@ -6,13 +6,14 @@ import oddones {
 import random
 import ./fleets { draw_fleet, draw_options }
 
-data Model { copies: List<Record>, options: Options }
+// The copies are frozen so that lists of them are cheap to make.
+data Model { copies: List<Frozen<Record>>, options: Options }
 
 fn held(record: Record, path: Str) -> Value {
   if record.fields.has(path) { :present(record.fields[path]) } else { :missing }
 }
 
-fn counts(among: [Record], path: Str) -> Map<Value, Int> {
+fn counts(among: [Frozen<Record>], path: Str) -> Map<Value, Int> {
   var counted = Map<Value, Int>()
   for record in among { counted.increment(held(record, path)) }
 
@@ -28,14 +29,14 @@ fn Model.is_enough(self, count: Int, total: Int) -> Bool {
   count >= max((total * @options.majority).ceil_div(100), total / 2 + 1)
 }
 
-fn Model.prevailing(self, among: [Record], path: Str) -> Value? {
+fn Model.prevailing(self, among: [Frozen<Record>], path: Str) -> Value? {
   (value, count) = try counts(among, path).into_list().max_by(((_, count)) => count)
   if @is_enough(count, among.size) { value } else { none }
 }
 
 fn is_in(record: Record, cohort: Cohort) -> Bool { record.labels.get(cohort.label) == cohort.value }
 
-fn Model.members(self, cohort: Cohort) -> List<Record> {
+fn Model.members(self, cohort: Cohort) -> List<Frozen<Record>> {
   @copies.filter(record => is_in(record, cohort))
 }
 
@@ -47,10 +48,11 @@ fn Model.cohorts(self, label: Str) -> List<Cohort> {
 
 // Returns none if the label doesn't explain the path.
 fn Model.rule(self, label: Str, path: Str) -> LabelRule? {
-  var usual = Map<Text, Value>(), covered = List<Record>()
+  var usual = Map<Text, Value>(), covered = List<Frozen<Record>>()
   for cohort in @cohorts(label) {
-    covered.append(@members(cohort))
-    if @prevailing(@members(cohort), path) is some(value) { usual[cohort.value] = value }
+    members = @members(cohort)
+    if @prevailing(members, path) is some(value) { usual[cohort.value] = value }
+    covered.append(members)
   }
 
   matching = covered.count(record => usual.get(record.labels[label]) == held(record, path))
@@ -139,7 +141,7 @@ fn Model.groups(self, differences: [Differences]) -> List<Group> {
 
 // Compares every part of the report. `==` ignores a map's order, so maps are compared as lists.
 fn expect_agreement(copies: [Record], options: Options) {
-  model = Model { copies, options }
+  model = Model { copies: copies.map(record => Frozen.of(record)), options }
   report = oddones.compare(copies, options)
 
   expect report.baseline.findings.keys() == model.paths()
@@ -148,8 +150,8 @@ fn expect_agreement(copies: [Record], options: Options) {
     expect finding.norm == norm
     if finding.norm is :by_label(rule) { expect rule.usual.keys().is_sorted() }
     expect finding.apart == model.apart(norm, path)
-    expect finding.counts.size == counts(copies, path).size
-    for value, count in counts(copies, path) { expect finding.counts.get(value) == count }
+    expect finding.counts.size == counts(model.copies, path).size
+    for value, count in counts(model.copies, path) { expect finding.counts.get(value) == count }
 
     expect finding.counts.values().reversed().is_sorted()
   }
@@ -165,6 +167,7 @@ fn expect_agreement(copies: [Record], options: Options) {
 }
 
 test "the whole report agrees with the model" (seed: u64) {
+  set_time_limit(120s)
   var rng = random.new(seed)
   copies = draw_fleet(edit rng)
   expect_agreement(copies, draw_options(edit rng))
