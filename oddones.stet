@@ -61,6 +61,12 @@ pub fn compare(copies: [Record], options: Options = Options {}) -> Report fails 
     }
   }
 
+  // Each of a copy's differences is recorded with the right reason, and nothing else is.
+  claim if succeeds {
+    result.comparisons.size == copies.size
+      and every at, record in copies { result.comparisons[at].describes(record, result.baseline) }
+  }
+
   // A value is only called usual if it reaches the majority.
   claim if succeeds {
     every path, finding in result.baseline.findings {

@@ -39,6 +39,13 @@ pub data Finding {
 pub data Baseline { findings: Map<Text, Finding> }
 
 pub fn Norm.usual_value(self, labels: Labels) -> Value? {
+  // The other claims are worded by this function, so a slip here would change them too.
+  claim if self is :usual(value) { result == value }
+  claim if self is :unique_everywhere | :contested { result is none }
+  claim if self is :by_label(rule) {
+    if labels.get(rule.label) is some(own) { result == rule.usual.get(own) } else { result is none }
+  }
+
   match self {
     :usual(value) => value
     :by_label(rule) => rule.usual.get(try labels.get(rule.label))
@@ -48,6 +55,12 @@ pub fn Norm.usual_value(self, labels: Labels) -> Value? {
 
 // Returns the value that a copy with these labels should hold at a path, or none if none is usual.
 pub fn Baseline.usual_value(self, path: Str, labels: Labels = Map()) -> Value? {
+  claim if @findings.has(path) {
+    result == @findings[path].norm.usual_value(labels)
+  } else {
+    result == :missing
+  }
+
   finding = @findings.get(path) else return :missing
   finding.norm.usual_value(labels)
 }

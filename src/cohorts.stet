@@ -1,6 +1,6 @@
 // Divides the copies by each label, and tests whether that explains their values at a path.
 
-import ./records { Record, Value, value_at }
+import ./records { Labels, Record, Value, value_at }
 import ./votes { Majority, Tally, is_majority, reaches, tally, usual_value }
 
 // The fewest copies that make a cohort. It's never 1, since a label that names each copy would then
@@ -133,6 +133,8 @@ pub spec fn positions(records: [Record], label: Str, value: Str) -> [Int] {
   earlier = positions(records[..records.size - 1], label, value)
   if last.labels.get(label) == value { earlier + [records.size - 1] } else { earlier }
 }
+
+pub spec fn Cohort.includes(self, labels: Labels) -> Bool { labels.get(@label) == @value }
 
 pub spec fn cohort_of(records: [Record], label: Str, value: Str) -> [Record] {
   records.filter(record => record.labels.get(label) == value)

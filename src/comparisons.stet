@@ -35,24 +35,62 @@ pub spec fn Comparison.recorded_value(self, baseline: Baseline, path: Str) -> Va
   baseline.usual_value(path, @labels) else :missing
 }
 
+// Whether the differences are just those paths where the copy isn't as the baseline gives it, each
+// with what the copy holds and the right reason.
+pub spec fn Comparison.describes(self, record: Record, baseline: Baseline) -> Bool {
+  @name == record.name and identical(@labels, record.labels) and every path: Text {
+    value = value_at(record.fields, path)
+    differs = value != (baseline.usual_value(path, record.labels) else :missing)
+    if @differences.get(path) is some(difference) {
+      differs
+        and difference.value == value
+        and baseline.findings.get(path) is some(finding)
+        and is_reason(difference.reason, record.labels, finding)
+    } else {
+      not differs
+    }
+  }
+}
+
+pub spec fn is_reason(reason: Reason, labels: Labels, finding: Finding) -> Bool {
+  usual = finding.norm.usual_value(labels)
+  match reason {
+    :deviates_from(value) => {
+      usual == value and every cohort in finding.apart { not cohort.includes(labels) }
+    }
+    :set_apart_by(label) => {
+      usual is not none
+        and any cohort in finding.apart { cohort.label == label and cohort.includes(labels) }
+    }
+    :unique_everywhere => finding.norm is :unique_everywhere
+    :no_majority => usual is none and finding.norm is not :unique_everywhere
+  }
+}
+
 pub fn compare_with(baseline: Baseline, record: Record) -> Comparison {
   proved require every path, _ in record.fields { baseline.findings.has(path) }
 
-  claim result.name == record.name and identical(result.labels, record.labels)
   claim every path: Text {
     result.recorded_value(baseline, path) == value_at(record.fields, path)
   }
 
-  claim every path, difference in result.differences {
-    if difference.reason is :deviates_from(usual) {
-      baseline.usual_value(path, record.labels) == usual
-        and difference.value == value_at(record.fields, path)
-        and difference.value != usual
-    }
-  }
+  claim result.describes(record, baseline)
 
   var differences = Map<Text, Difference>()
   for path, finding in baseline.findings {
+    invariant every known, difference in differences {
+      baseline.findings.get(known) is some(found)
+        and difference.value == value_at(record.fields, known)
+        and difference.value != (found.norm.usual_value(record.labels) else :missing)
+        and is_reason(difference.reason, record.labels, found)
+    }
+
+    invariant every known, found in baseline.findings {
+      _rest.has(known)
+        or differences.has(known)
+        or value_at(record.fields, known) == (found.norm.usual_value(record.labels) else :missing)
+    }
+
     value = value_at(record.fields, path)
     if reason_for(value, record.labels, finding) is some(reason) {
       differences[path] = Difference { value, reason }
@@ -64,6 +102,9 @@ pub fn compare_with(baseline: Baseline, record: Record) -> Comparison {
 
 // Returns none if the baseline gives the copy this value, so that there's nothing to record.
 fn reason_for(value: Value, labels: Labels, finding: Finding) -> Reason? {
+  claim (result is none) == (value == (finding.norm.usual_value(labels) else :missing))
+  claim if result is some(reason) { is_reason(reason, labels, finding) }
+
   if finding.norm.usual_value(labels) is some(usual) {
     if value == usual { return none }
     apart = finding.apart.first_where(cohort => labels.get(cohort.label) == cohort.value)
