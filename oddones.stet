@@ -10,7 +10,7 @@ import ./src/cohorts { cohort_of }
 import ./src/comparisons { compare_with }
 import ./src/groups { group_by_deviations }
 import ./src/patches
-import ./src/records { value_at }
+import ./src/records { is_ascending, value_at }
 import ./src/votes
 
 pub type Record = records.Record
@@ -65,6 +65,12 @@ pub fn compare(copies: [Record], options: Options = Options {}) -> Report fails 
   claim if succeeds {
     result.comparisons.size == copies.size
       and every at, record in copies { result.comparisons[at].describes(record, result.baseline) }
+  }
+
+  // Paths are listed in byte order.
+  claim if succeeds {
+    is_ascending(result.baseline.findings.keys())
+      and every comparison in result.comparisons { is_ascending(comparison.differences.keys()) }
   }
 
   // A value is only called usual if it reaches the majority.

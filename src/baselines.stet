@@ -4,7 +4,7 @@ import ./cohorts {
   Cohort, CohortSize, Division, LabelRule, best_rule, cohort_of, cohorts_apart, count_by_position,
   divide,
 }
-import ./records { Fields, Labels, Record, Value, set_value, value_at }
+import ./records { Fields, Labels, Record, Value, is_ascending, set_value, value_at }
 import ./votes { Majority, Tally, is_majority, tally, usual_value }
 
 pub data Options {
@@ -86,10 +86,16 @@ pub fn derive_baseline(records: [Record], options: Options) -> Baseline {
   }
 
   claim every path, finding in result.findings { is_backed(finding.norm, records, path, options) }
+  claim is_ascending(result.findings.keys())
 
   divisions = divide(records, options.min_cohort_size)
   var findings = Map<Text, Finding>()
-  for path in all_paths(records) { findings[path] = examine(records, divisions, path, options) }
+  paths = all_paths(records)
+  for at, path in paths {
+    invariant findings.keys() == paths[..at]
+
+    findings[path] = examine(records, divisions, path, options)
+  }
 
   Baseline { findings }
 }
@@ -98,6 +104,8 @@ fn all_paths(records: [Record]) -> List<Text> {
   claim every record in records {
     every path, _ in record.fields { result.has(path) }
   }
+
+  claim is_ascending(result)
 
   var paths = Set<Text>()
   for at, record in records {

@@ -1,7 +1,7 @@
 // Records how one copy differs from the baseline, and rebuilds the copy from that.
 
 import ./baselines { Baseline, Finding }
-import ./records { Fields, Labels, Record, Value, set_value, value_at }
+import ./records { Fields, Labels, Record, Value, is_ascending, set_value, value_at }
 
 // Why a copy differs from the baseline. Only a deviation is corrected.
 pub type Reason =
@@ -75,6 +75,7 @@ pub fn compare_with(baseline: Baseline, record: Record) -> Comparison {
   }
 
   claim result.describes(record, baseline)
+  claim if is_ascending(baseline.findings.keys()) { is_ascending(result.differences.keys()) }
 
   var differences = Map<Text, Difference>()
   for path, finding in baseline.findings {
@@ -89,6 +90,12 @@ pub fn compare_with(baseline: Baseline, record: Record) -> Comparison {
       _rest.has(known)
         or differences.has(known)
         or value_at(record.fields, known) == (found.norm.usual_value(record.labels) else :missing)
+    }
+
+    invariant if is_ascending(baseline.findings.keys()) {
+      is_ascending(differences.keys()) and every known, _ in differences {
+        every later, _ in baseline.findings { not _rest.has(later) or known < later }
+      }
     }
 
     value = value_at(record.fields, path)

@@ -1,7 +1,7 @@
 // Turns a copy's deviations into a patch, and applies one.
 
 import ./comparisons { Comparison }
-import ./records { Fields, Value, set_value, value_at }
+import ./records { Fields, Value, is_ascending, set_value, value_at }
 
 // Replaces the value that was found with the usual one. If that's `:missing`, it removes the field.
 pub data Correction { path: Text, found: Value, usual: Value }
@@ -26,7 +26,11 @@ pub Conflict is Shown {
 
 // Returns a correction for each of the copy's deviations, and for no other difference.
 pub fn patch_for(comparison: Comparison) -> Patch {
-  claim every correction in result.corrections { correction.is_recorded_in(comparison) }
+  claim every correction: Correction {
+    result.corrections.has(correction) == correction.is_recorded_in(comparison)
+  }
+
+  claim if is_ascending(comparison.differences.keys()) { result.is_in_order() }
 
   corrections = comparison.differences.filter_map((path, difference) => {
     :deviates_from(usual) = difference.reason else return none
@@ -34,6 +38,12 @@ pub fn patch_for(comparison: Comparison) -> Patch {
   })
 
   Patch { corrections }
+}
+
+pub spec fn Patch.is_in_order(self) -> Bool {
+  every j in 0..@corrections.size {
+    every i in 0..j { @corrections[i].path < @corrections[j].path }
+  }
 }
 
 pub spec fn Correction.is_recorded_in(self, comparison: Comparison) -> Bool {

@@ -44,3 +44,10 @@ pub fn set_value(edit fields: Fields, path: Str, value: Value) {
     :present(text) => fields[path] = text
   }
 }
+
+// Whether these are in byte order, with none repeated.
+pub spec fn is_ascending(texts: [Text]) -> Bool {
+  every j in 0..texts.size {
+    every i in 0..j { texts[i] < texts[j] }
+  }
+}
