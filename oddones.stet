@@ -5,11 +5,13 @@
 
 pub module
 
+part proofs/oddones
+
 import ./src/baselines { derive_baseline, is_backed, prevails }
 import ./src/cohorts { cohort_of }
 import ./src/comparisons { compare_with }
-import ./src/groups { group_by_deviations }
-import ./src/patches
+import ./src/groups { group_by_deviations, is_grouping }
+import ./src/patches { deviations_of, is_in_order }
 import ./src/records { is_ascending, value_at }
 import ./src/votes
 
@@ -91,6 +93,40 @@ pub fn compare(copies: [Record], options: Options = Options {}) -> Report fails 
     }
   }
 
+  // Every copy that deviates is in a group.
+  claim if succeeds {
+    every record in copies {
+      every correction: Correction {
+        if is_needed(correction, record, result.baseline) {
+          any group in result.groups { group.names.has(record.name) }
+        }
+      }
+    }
+  }
+
+  // A copy is in a group exactly when the patch has all of its deviations and nothing else. So
+  // copies that deviate alike are never split up.
+  claim if succeeds {
+    every group in result.groups {
+      every record in copies {
+        group.names.has(record.name) == is_patch_for(group.patch, record, result.baseline)
+      }
+    }
+  }
+
+  // No group or patch is empty, and no copy or path is listed twice.
+  claim if succeeds {
+    every at, group in result.groups {
+      group.names.size > 0
+        and group.patch.corrections.size > 0
+        and is_ascending(group.names)
+        and is_in_order(group.patch.corrections)
+        and every earlier in result.groups[..at] {
+          every name in group.names { not earlier.names.has(name) }
+        }
+    }
+  }
+
   // Whatever the baseline says, no patch writes a value that only a minority holds.
   claim if succeeds {
     every group in result.groups {
@@ -107,6 +143,8 @@ pub fn compare(copies: [Record], options: Options = Options {}) -> Report fails 
   check_names(copies)
   baseline = derive_baseline(copies, options)
   comparisons = copies.map(record => compare_with(baseline, record))
+  groups = group_by_deviations(comparisons)
+  proof groups_are_exact(groups, comparisons, copies, baseline)
   prove every record in copies {
     every correction: Correction {
       if baseline.usual_value(correction.path, record.labels) == correction.usual {
@@ -117,7 +155,7 @@ pub fn compare(copies: [Record], options: Options = Options {}) -> Report fails 
     usual_has_support(correction, record, copies, baseline, options)
   }
 
-  Report { baseline, groups: group_by_deviations(comparisons), comparisons }
+  Report { baseline, comparisons, groups }
 }
 
 fn check_names(copies: [Record]) fails DuplicateName {
@@ -143,6 +181,22 @@ pub spec fn suits(patch: Patch, record: Record, baseline: Baseline) -> Bool {
   }
 }
 
+pub spec fn is_patch_for(patch: Patch, record: Record, baseline: Baseline) -> Bool {
+  every correction: Correction {
+    patch.corrections.has(correction) == is_needed(correction, record, baseline)
+  }
+}
+
+// Whether this is one of the copy's deviations: it lacks the value that's usual for it, and none
+// of its cohorts is set apart at that path.
+pub spec fn is_needed(correction: Correction, record: Record, baseline: Baseline) -> Bool {
+  correction.found == value_at(record.fields, correction.path)
+    and correction.found != correction.usual
+    and baseline.findings.get(correction.path) is some(finding)
+    and finding.norm.usual_value(record.labels) == correction.usual
+    and every cohort in finding.apart { not cohort.includes(record.labels) }
+}
+
 // Whether the new value has the majority of all the copies, or of those that share a label with
 // this one.
 pub spec fn has_support(
@@ -155,26 +209,4 @@ pub spec fn has_support(
     or any label, value in record.labels {
       prevails(correction.usual, cohort_of(copies, label, value), correction.path, majority)
     }
-}
-
-// A path that has no finding is missing from every copy, so `:missing` has the majority there.
-proof fn usual_has_support(
-  correction: Correction,
-  record: Record,
-  copies: [Record],
-  baseline: Baseline,
-  options: Options,
-) {
-  require copies.size > 0
-  require every other in copies {
-    every path, _ in other.fields { baseline.findings.has(path) }
-  }
-
-  require every path, finding in baseline.findings {
-    is_backed(finding.norm, copies, path, options)
-  }
-
-  claim if baseline.usual_value(correction.path, record.labels) == correction.usual {
-    has_support(correction, record, copies, options.majority)
-  }
 }

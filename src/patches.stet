@@ -26,11 +26,8 @@ pub Conflict is Shown {
 
 // Returns a correction for each of the copy's deviations, and for no other difference.
 pub fn patch_for(comparison: Comparison) -> Patch {
-  claim every correction: Correction {
-    result.corrections.has(correction) == correction.is_recorded_in(comparison)
-  }
-
-  claim if is_ascending(comparison.differences.keys()) { result.is_in_order() }
+  claim result.corrections == deviations_of(comparison)
+  claim if is_ascending(comparison.differences.keys()) { is_in_order(result.corrections) }
 
   corrections = comparison.differences.filter_map((path, difference) => {
     :deviates_from(usual) = difference.reason else return none
@@ -40,9 +37,26 @@ pub fn patch_for(comparison: Comparison) -> Patch {
   Patch { corrections }
 }
 
-pub spec fn Patch.is_in_order(self) -> Bool {
-  every j in 0..@corrections.size {
-    every i in 0..j { @corrections[i].path < @corrections[j].path }
+pub spec fn deviations_of(comparison: Comparison) -> [Correction] {
+  opaque
+
+  claim every correction: Correction {
+    result.has(correction) == correction.is_recorded_in(comparison)
+  }
+
+  comparison.differences.entry_list().filter_map(entry => {
+    if entry.value.reason is :deviates_from(usual) {
+      Correction { path: entry.key, found: entry.value.value, usual }
+    } else {
+      none
+    }
+  })
+}
+
+// Whether their paths are in byte order, with none repeated.
+pub spec fn is_in_order(corrections: [Correction]) -> Bool {
+  every j in 0..corrections.size {
+    every i in 0..j { corrections[i].path < corrections[j].path }
   }
 }
 

@@ -1,0 +1,84 @@
+// The lemmas behind the claims of `compare`.
+
+part of oddones
+
+// A path that has no finding is missing from every copy, so `:missing` has the majority there.
+proof fn usual_has_support(
+  correction: Correction,
+  record: Record,
+  copies: [Record],
+  baseline: Baseline,
+  options: Options,
+) {
+  require copies.size > 0
+  require every other in copies {
+    every path, _ in other.fields { baseline.findings.has(path) }
+  }
+
+  require every path, finding in baseline.findings {
+    is_backed(finding.norm, copies, path, options)
+  }
+
+  claim if baseline.usual_value(correction.path, record.labels) == correction.usual {
+    has_support(correction, record, copies, options.majority)
+  }
+}
+
+// The groups are made from the comparisons. This restates them by the copies themselves.
+proof fn groups_are_exact(
+  groups: [Group],
+  comparisons: [Comparison],
+  copies: [Record],
+  baseline: Baseline,
+) {
+  require has_distinct_names(copies), is_grouping(groups, comparisons)
+  require comparisons.size == copies.size
+  require every at, record in copies { comparisons[at].describes(record, baseline) }
+
+  claim every record in copies {
+    every correction: Correction {
+      if is_needed(correction, record, baseline) {
+        any group in groups { group.names.has(record.name) }
+      }
+    }
+  }
+
+  claim every group in groups {
+    every record in copies {
+      group.names.has(record.name) == is_patch_for(group.patch, record, baseline)
+    }
+  }
+
+  claim every at, group in groups {
+    every earlier in groups[..at] {
+      every name in group.names { not earlier.names.has(name) }
+    }
+  }
+
+  prove every at, record in copies {
+    every correction: Correction {
+      deviations_of(comparisons[at]).has(correction) == is_needed(correction, record, baseline)
+    }
+  }
+
+  prove every group in groups {
+    every at, record in copies {
+      if is_patch_for(group.patch, record, baseline) {
+        group.patch.corrections == deviations_of(comparisons[at])
+      }
+    }
+  } by {
+    prove deviations_of(comparisons[at]).has(group.patch.corrections[0])
+    prove is_in_order(deviations_of(comparisons[at]))
+    same_corrections(group.patch.corrections, deviations_of(comparisons[at]))
+  }
+}
+
+proof fn same_corrections(a: [Correction], b: [Correction]) {
+  require is_in_order(a), is_in_order(b)
+  require every correction: Correction { a.has(correction) == b.has(correction) }
+
+  claim a == b
+
+  same_members_sorted(a, b, (x, y) => x.path < y.path)
+}
