@@ -7,7 +7,7 @@ pub module
 
 part proofs/oddones
 
-import ./src/baselines { derive_baseline, is_backed, prevails }
+import ./src/baselines { derive_baseline, is_backed, is_counted, prevails }
 import ./src/cohorts { cohort_of }
 import ./src/comparisons { compare_with }
 import ./src/groups { group_by_deviations, is_grouping }
@@ -75,7 +75,13 @@ pub fn compare(copies: [Record], options: Options = Options {}) -> Report fails 
       and every comparison in result.comparisons { is_ascending(comparison.differences.keys()) }
   }
 
-  // A value is only called usual if it reaches the majority.
+  // The counts are right.
+  claim if succeeds {
+    every path, finding in result.baseline.findings { is_counted(finding, copies, path) }
+  }
+
+  // A value is only called usual if it reaches the majority. Where none does, a path is called
+  // unique exactly when every copy has a value of its own.
   claim if succeeds {
     every path, finding in result.baseline.findings {
       is_backed(finding.norm, copies, path, options)

@@ -86,6 +86,7 @@ pub fn derive_baseline(records: [Record], options: Options) -> Baseline {
   }
 
   claim every path, finding in result.findings { is_backed(finding.norm, records, path, options) }
+  claim every path, finding in result.findings { is_counted(finding, records, path) }
   claim is_ascending(result.findings.keys())
 
   divisions = divide(records, options.min_cohort_size)
@@ -129,9 +130,15 @@ fn examine(records: [Record], divisions: [Division], path: Str, options: Options
   proved require every division in divisions { division.is_of(records, options.min_cohort_size) }
 
   claim is_backed(result.norm, records, path, options)
+  claim is_counted(result, records, path)
 
   values = records.map(record => value_at(record.fields, path))
   counts = tally(values)
+
+  prove (counts.size == records.size and not counts.has(:missing)) == is_unique(records, path) by {
+    prove every at, record in records { values[at] == value_at(record.fields, path) }
+    prove counts.has(:missing) == values.has(:missing)
+  }
 
   // A label is tried first, or a large region's value would be forced on a small one. It takes two
   // shared values for cohorts to differ, which spares most paths the search.
@@ -163,6 +170,8 @@ fn examine(records: [Record], divisions: [Division], path: Str, options: Options
 }
 
 fn commonest_first(take counts: Tally) -> Tally {
+  claim every value: Value { result.get(value) == (old counts).get(value) }
+
   Map.of_pairs(counts.into_list().sorted_by(((value, count)) => (-count, "{value}")))
 }
 
@@ -175,7 +184,28 @@ pub spec fn is_backed(norm: Norm, records: [Record], path: Str, options: Options
       cohort.size >= options.min_cohort_size and prevails(value, cohort, path, options.majority)
     }
     :unique_everywhere | :contested => {
-      every value: Value { not prevails(value, records, path, options.majority) }
+      (norm is :unique_everywhere) == is_unique(records, path)
+        and every value: Value { not prevails(value, records, path, options.majority) }
+    }
+  }
+}
+
+// Whether every copy has the path, and no two have the same value there.
+pub spec fn is_unique(records: [Record], path: Str) -> Bool {
+  every i, record in records {
+    record.fields.has(path)
+      and every j in 0..i { records[j].fields.get(path) != record.fields.get(path) }
+  }
+}
+
+// Whether the counts list just the values that are held, each with its number of holders.
+pub spec fn is_counted(finding: Finding, records: [Record], path: Str) -> Bool {
+  every value: Value {
+    holders = records.count(record => value_at(record.fields, path) == value)
+    if finding.counts.get(value) is some(count) {
+      count == holders and count > 0
+    } else {
+      holders == 0
     }
   }
 }

@@ -24,11 +24,18 @@ pub fn tally(values: [Value]) -> Tally {
     (result.get(value) else 0) == values.count(each => each == value)
   }
 
+  claim every _, count in result { count > 0 }
+  claim (result.size == values.size) == values.all_distinct(value => value)
+
   var counts = Tally()
   for at, held in values {
     invariant every value: Value {
       (counts.get(value) else 0) == values[..at].count(each => each == value)
     }
+
+    invariant every _, count in counts { count > 0 }
+    invariant counts.size <= at
+    invariant (counts.size == at) == values[..at].all_distinct(value => value)
 
     counts.get_or_insert(held, 0) += 1
   }
