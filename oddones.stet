@@ -7,7 +7,9 @@ pub module
 
 part proofs/oddones
 
-import ./src/baselines { derive_baseline, is_backed, is_counted, prevails }
+import ./src/baselines {
+  departs_from, derive_baseline, is_backed, is_counted, lists_apart, prevails,
+}
 import ./src/cohorts { cohort_of }
 import ./src/comparisons { compare_with }
 import ./src/groups { group_by_deviations, is_grouping }
@@ -88,6 +90,11 @@ pub fn compare(copies: [Record], options: Options = Options {}) -> Report fails 
     }
   }
 
+  // A cohort is set apart exactly when a majority of it lacks its usual value.
+  claim if succeeds {
+    every path, finding in result.baseline.findings { lists_apart(finding, copies, path, options) }
+  }
+
   // A patch only replaces what its copies really hold, and only by the value that's usual for them.
   claim if succeeds {
     every group in result.groups {
@@ -146,11 +153,24 @@ pub fn compare(copies: [Record], options: Options = Options {}) -> Report fails 
     }
   }
 
+  // Whatever the baseline says, no path is patched on the whole of a cohort.
+  claim if succeeds {
+    every cohort: Cohort {
+      every path: Text { is_spared(cohort, path, copies, result.groups, options) }
+    }
+  }
+
   check_names(copies)
   baseline = derive_baseline(copies, options)
   comparisons = copies.map(record => compare_with(baseline, record))
   groups = group_by_deviations(comparisons)
   proof groups_are_exact(groups, comparisons, copies, baseline)
+  prove every cohort: Cohort {
+    every path: Text { is_spared(cohort, path, copies, groups, options) }
+  } by {
+    cohort_is_spared(cohort, path, copies, groups, baseline, options)
+  }
+
   prove every record in copies {
     every correction: Correction {
       if baseline.usual_value(correction.path, record.labels) == correction.usual {
@@ -215,4 +235,25 @@ pub spec fn has_support(
     or any label, value in record.labels {
       prevails(correction.usual, cohort_of(copies, label, value), correction.path, majority)
     }
+}
+
+// Whether one of the copies that share this label's value is left alone at a path, if there are
+// enough of them to be a cohort.
+pub spec fn is_spared(
+  cohort: Cohort,
+  path: Str,
+  copies: [Record],
+  groups: [Group],
+  options: Options,
+) -> Bool {
+  members = cohort_of(copies, cohort.label, cohort.value)
+  members.size < options.min_cohort_size
+    or any record in members { not is_patched(record, path, groups) }
+}
+
+pub spec fn is_patched(record: Record, path: Str, groups: [Group]) -> Bool {
+  any group in groups {
+    group.names.has(record.name)
+      and any correction in group.patch.corrections { correction.path == path }
+  }
 }

@@ -82,3 +82,37 @@ proof fn same_corrections(a: [Correction], b: [Correction]) {
 
   same_members_sorted(a, b, (x, y) => x.path < y.path)
 }
+
+// If all of a cohort were patched, all of it would depart from the baseline, and so be set apart.
+proof fn cohort_is_spared(
+  cohort: Cohort,
+  path: Str,
+  copies: [Record],
+  groups: [Group],
+  baseline: Baseline,
+  options: Options,
+) {
+  require every known, finding in baseline.findings { lists_apart(finding, copies, known, options) }
+  require every group in groups {
+    every record in copies {
+      group.names.has(record.name) == is_patch_for(group.patch, record, baseline)
+    }
+  }
+
+  claim is_spared(cohort, path, copies, groups, options)
+
+  members = cohort_of(copies, cohort.label, cohort.value)
+  if not is_spared(cohort, path, copies, groups, options) {
+    prove every record in members {
+      baseline.findings.get(path) is some(finding)
+        and departs_from(finding.norm, record, path)
+        and not finding.apart.has(cohort)
+    }
+
+    prove members.has(members[0])
+    if baseline.findings.get(path) is some(finding) {
+      prove members.count(record => departs_from(finding.norm, record, path)) == members.size
+      prove finding.apart.has(cohort)
+    }
+  }
+}

@@ -1,8 +1,8 @@
 // Works out what is usual at each path.
 
 import ./cohorts {
-  Cohort, CohortSize, Division, LabelRule, best_rule, cohort_of, cohorts_apart, count_by_position,
-  divide,
+  Cohort, CohortSize, Division, LabelRule, are_divisions_of, best_rule, cohort_of, cohorts_apart,
+  count_by_position, divide, positions,
 }
 import ./records { Fields, Labels, Record, Value, is_ascending, set_value, value_at }
 import ./votes { Majority, Tally, is_majority, tally, usual_value }
@@ -87,6 +87,7 @@ pub fn derive_baseline(records: [Record], options: Options) -> Baseline {
 
   claim every path, finding in result.findings { is_backed(finding.norm, records, path, options) }
   claim every path, finding in result.findings { is_counted(finding, records, path) }
+  claim every path, finding in result.findings { lists_apart(finding, records, path, options) }
   claim is_ascending(result.findings.keys())
 
   divisions = divide(records, options.min_cohort_size)
@@ -127,10 +128,11 @@ fn all_paths(records: [Record]) -> List<Text> {
 }
 
 fn examine(records: [Record], divisions: [Division], path: Str, options: Options) -> Finding {
-  proved require every division in divisions { division.is_of(records, options.min_cohort_size) }
+  proved require are_divisions_of(divisions, records, options.min_cohort_size)
 
   claim is_backed(result.norm, records, path, options)
   claim is_counted(result, records, path)
+  claim lists_apart(result, records, path, options)
 
   values = records.map(record => value_at(record.fields, path))
   counts = tally(values)
@@ -149,7 +151,13 @@ fn examine(records: [Record], divisions: [Division], path: Str, options: Options
       cohort = cohort_of(records, rule.label, label_value)
       cohort.size >= options.min_cohort_size and prevails(value, cohort, path, options.majority)
     } by {
-      count_by_position(records, values, rule.label, label_value, path, value)
+      count_by_position(
+        records,
+        rule.label,
+        label_value,
+        at => values.get(at) == value,
+        record => value_at(record.fields, path) == value,
+      )
     }
 
     :by_label(rule)
@@ -161,12 +169,52 @@ fn examine(records: [Record], divisions: [Division], path: Str, options: Options
     :contested
   }
 
+  apart = set_apart(records, divisions, values, norm, path, options)
+  Finding { norm, counts: commonest_first(counts), apart }
+}
+
+fn set_apart(
+  records: [Record],
+  divisions: [Division],
+  values: [Value],
+  norm: Norm,
+  path: Str,
+  options: Options,
+) -> List<Cohort> {
+  proved require are_divisions_of(divisions, records, options.min_cohort_size)
+  proved require values == records.map(record => value_at(record.fields, path))
+
+  claim every cohort: Cohort {
+    result.has(cohort) == is_apart(cohort, norm, records, path, options)
+  }
+
   departs = List.filled_by(records.size, at => {
     norm.usual_value(records[at].labels) is some(usual) and values[at] != usual
   })
 
   apart = cohorts_apart(divisions, departs, options.majority)
-  Finding { norm, counts: commonest_first(counts), apart }
+  prove every cohort: Cohort {
+    apart.has(cohort) == is_apart(cohort, norm, records, path, options)
+  } by {
+    count_by_position(
+      records,
+      cohort.label,
+      cohort.value,
+      at => departs.get(at) == true,
+      record => departs_from(norm, record, path),
+    )
+
+    spec members = positions(records, cohort.label, cohort.value)
+    prove members.size == 0 or any division in divisions { division.label == cohort.label }
+    prove every division in divisions {
+      if division.label == cohort.label {
+        division.sets_apart(cohort, departs, options.majority)
+          == is_apart(cohort, norm, records, path, options)
+      }
+    }
+  }
+
+  apart
 }
 
 fn commonest_first(take counts: Tally) -> Tally {
@@ -208,6 +256,28 @@ pub spec fn is_counted(finding: Finding, records: [Record], path: Str) -> Bool {
       holders == 0
     }
   }
+}
+
+pub spec fn lists_apart(finding: Finding, records: [Record], path: Str, options: Options) -> Bool {
+  every cohort: Cohort {
+    finding.apart.has(cohort) == is_apart(cohort, finding.norm, records, path, options)
+  }
+}
+
+pub spec fn is_apart(
+  cohort: Cohort,
+  norm: Norm,
+  records: [Record],
+  path: Str,
+  options: Options,
+) -> Bool {
+  members = cohort_of(records, cohort.label, cohort.value)
+  departing = members.count(record => departs_from(norm, record, path))
+  members.size >= options.min_cohort_size and is_majority(departing, members.size, options.majority)
+}
+
+pub spec fn departs_from(norm: Norm, record: Record, path: Str) -> Bool {
+  norm.usual_value(record.labels) is some(usual) and value_at(record.fields, path) != usual
 }
 
 pub spec fn prevails(value: Value, records: [Record], path: Str, majority: Int) -> Bool {

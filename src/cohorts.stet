@@ -25,18 +25,28 @@ pub data LabelRule {
 
 // Returns a division for each label that any copy has, in the order of the labels.
 pub fn divide(records: [Record], min_size: CohortSize) -> List<Division> {
-  claim every division in result { division.is_of(records, min_size) }
+  claim are_divisions_of(result, records, min_size)
 
   var labels = Set<Text>()
-  for record in records {
-    for label, _ in record.labels { labels.add(label) }
+  for at, record in records {
+    invariant every done in records[..at] {
+      every label, _ in done.labels { labels.has(label) }
+    }
+
+    spec before = labels
+    for label, _ in record.labels {
+      invariant every known in before { labels.has(known) }
+      invariant every known, _ in record.labels { _rest.has(known) or labels.has(known) }
+
+      labels.add(label)
+    }
   }
 
   labels.keys().sorted().map(label => divide_by(label, records, min_size))
 }
 
 fn divide_by(label: Str, records: [Record], min_size: CohortSize) -> Division {
-  claim result.is_of(records, min_size)
+  claim result.label == label and result.is_of(records, min_size)
 
   var cohorts = Map<Text, List<Size>>()
   for at, record in records {
@@ -52,7 +62,13 @@ fn divide_by(label: Str, records: [Record], min_size: CohortSize) -> Division {
   }
 
   cohorts.retain((_, members) => members.size >= min_size)
-  Division { label, cohorts: Map.of_pairs(cohorts.into_list().sorted()) }
+  Division { label, cohorts: in_order(cohorts) }
+}
+
+fn in_order(take cohorts: Map<Text, List<Size>>) -> Map<Text, List<Size>> {
+  claim every value: Text { result.get(value) == (old cohorts).get(value) }
+
+  Map.of_pairs(cohorts.into_list().sorted())
 }
 
 // Returns the rule that accounts for the most copies, if any label explains the path. `values` has
@@ -98,9 +114,26 @@ fn Division.explain(self, values: [Value], majority: Majority) -> LabelRule? {
 // Returns the cohorts in which a majority departs from the baseline. `departs` says whether each
 // copy does.
 pub fn cohorts_apart(divisions: [Division], departs: [Bool], majority: Majority) -> List<Cohort> {
+  claim every cohort: Cohort {
+    result.has(cohort)
+      == any division in divisions { division.sets_apart(cohort, departs, majority) }
+  }
+
   var apart = List<Cohort>()
-  for division in divisions {
+  for done, division in divisions {
+    invariant every cohort: Cohort {
+      apart.has(cohort)
+        == any earlier in divisions[..done] { earlier.sets_apart(cohort, departs, majority) }
+    }
+
+    spec before = apart
     for value, members in division.cohorts {
+      invariant every cohort: Cohort {
+        apart.has(cohort)
+          == (before.has(cohort)
+            or (division.sets_apart(cohort, departs, majority) and not _rest.has(cohort.value)))
+      }
+
       if reaches(members.count(at => departs[at]), members.size, majority) {
         apart.push(Cohort { label: division.label, value })
       }
@@ -110,10 +143,30 @@ pub fn cohorts_apart(divisions: [Division], departs: [Bool], majority: Majority)
   apart
 }
 
-// Whether the cohorts are large enough, and each has exactly the records with its label's value.
+pub spec fn Division.sets_apart(self, cohort: Cohort, departs: [Bool], majority: Int) -> Bool {
+  cohort.label == @label
+    and @cohorts.get(cohort.value) is some(members)
+    and is_majority(members.count(at => departs.get(at) == true), members.size, majority)
+}
+
+// Whether there's a right division for every label that a record has.
+pub spec fn are_divisions_of(divisions: [Division], records: [Record], min_size: Int) -> Bool {
+  every division in divisions { division.is_of(records, min_size) } and every record in records {
+    every label, _ in record.labels {
+      any division in divisions { division.label == label }
+    }
+  }
+}
+
+// Whether the cohorts are all those that are large enough, and each has exactly the records with
+// its label's value.
 pub spec fn Division.is_of(self, records: [Record], min_size: Int) -> Bool {
-  every value, members in @cohorts {
-    members.size >= min_size and members == positions(records, @label, value)
+  every value: Text {
+    if @cohorts.get(value) is some(members) {
+      members.size >= min_size and members == positions(records, @label, value)
+    } else {
+      positions(records, @label, value).size < min_size
+    }
   }
 }
 
@@ -128,6 +181,7 @@ pub spec fn Division.backs(self, rule: LabelRule, values: [Value], majority: Int
 // The positions of the records whose label has this value.
 pub spec fn positions(records: [Record], label: Str, value: Str) -> [Int] {
   claim every at in result { 0 <= at < records.size }
+  claim result.size == 0 or any record in records { record.labels.get(label) == value }
 
   last = records.last() else return []
   earlier = positions(records[..records.size - 1], label, value)
@@ -143,20 +197,18 @@ pub spec fn cohort_of(records: [Record], label: Str, value: Str) -> [Record] {
 // A count over a cohort's positions is the same as a count over its records.
 pub proof fn count_by_position(
   records: [Record],
-  values: [Value],
   label: Str,
-  label_value: Str,
-  path: Str,
-  value: Value,
+  value: Str,
+  by_position: fn(Int) -> Bool,
+  by_record: fn(Record) -> Bool,
 ) {
-  require every at, record in records { values.get(at) == value_at(record.fields, path) }
+  require every at, record in records { by_position(at) == by_record(record) }
 
-  claim positions(records, label, label_value).size == cohort_of(records, label, label_value).size
-  claim positions(records, label, label_value).count(at => values.get(at) == value)
-    == cohort_of(records, label, label_value)
-      .count(record => value_at(record.fields, path) == value)
+  claim positions(records, label, value).size == cohort_of(records, label, value).size
+  claim positions(records, label, value).count(by_position)
+    == cohort_of(records, label, value).count(by_record)
 
   if records.size > 0 {
-    count_by_position(records[..records.size - 1], values, label, label_value, path, value)
+    count_by_position(records[..records.size - 1], label, value, by_position, by_record)
   }
 }
