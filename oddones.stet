@@ -13,6 +13,7 @@ import ./src/baselines {
 import ./src/cohorts { cohort_of }
 import ./src/comparisons { compare_with }
 import ./src/groups { group_by_deviations, is_grouping }
+import ./src/label_rules
 import ./src/patches { deviations_of, is_in_order }
 import ./src/records { is_ascending, value_at }
 import ./src/votes
@@ -29,7 +30,7 @@ pub type Baseline = baselines.Baseline
 pub type Finding = baselines.Finding
 pub type Norm = baselines.Norm
 pub type Cohort = cohorts.Cohort
-pub type LabelRule = cohorts.LabelRule
+pub type LabelRule = label_rules.LabelRule
 pub type Comparison = comparisons.Comparison
 pub type Difference = comparisons.Difference
 pub type Reason = comparisons.Reason

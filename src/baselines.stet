@@ -1,9 +1,10 @@
 // Works out what is usual at each path.
 
 import ./cohorts {
-  Cohort, CohortSize, Division, LabelRule, are_divisions_of, best_rule, cohort_of, cohorts_apart,
-  count_by_position, divide, positions,
+  Cohort, CohortSize, Division, are_divisions_of, cohort_of, cohorts_apart, count_by_position,
+  divide, positions,
 }
+import ./label_rules { LabelRule, best_rule }
 import ./records { Fields, Labels, Record, Value, is_ascending, set_value, value_at }
 import ./votes { Majority, Tally, is_majority, tally, usual_value }
 

@@ -1,7 +1,7 @@
-// Divides the copies by each label, and tests whether that explains their values at a path.
+// Divides the copies by each label, and finds the cohorts that depart from the baseline.
 
-import ./records { Labels, Record, Value, value_at }
-import ./votes { Majority, Tally, is_majority, reaches, tally, usual_value }
+import ./records { Labels, Record }
+import ./votes { Majority, is_majority, reaches }
 
 // The fewest copies that make a cohort. It's never 1, since a label that names each copy would then
 // explain every mistake.
@@ -13,15 +13,6 @@ pub data Division { label: Text, cohorts: Map<Text, List<Size>> }
 
 // The copies whose label has this value.
 pub data Cohort { label: Text, value: Text }
-
-// Says how the value at a path follows a label.
-pub data LabelRule {
-  label: Text,
-  // The usual value for each value of the label. A cohort with no majority has no entry.
-  usual: Map<Text, Value>,
-  // How many copies the rule doesn't account for. It's 0 if the label explains the path fully.
-  exceptions: Size,
-}
 
 // Returns a division for each label that any copy has, in the order of the labels.
 pub fn divide(records: [Record], min_size: CohortSize) -> List<Division> {
@@ -69,46 +60,6 @@ fn in_order(take cohorts: Map<Text, List<Size>>) -> Map<Text, List<Size>> {
   claim every value: Text { result.get(value) == (old cohorts).get(value) }
 
   Map.of_pairs(cohorts.into_list().sorted())
-}
-
-// Returns the rule that accounts for the most copies, if any label explains the path. `values` has
-// each copy's value there. A tie goes to the simpler rule, so that a region is preferred to the
-// zones inside it, and then to the first label.
-pub fn best_rule(divisions: [Division], values: [Value], majority: Majority) -> LabelRule? {
-  claim if result is some(rule) {
-    any division in divisions { division.backs(rule, values, majority) }
-  }
-
-  rules = divisions.filter_map(division => division.explain(values, majority))
-  rules.min_by(rule => (rule.exceptions, rule.usual.size))
-}
-
-fn Division.explain(self, values: [Value], majority: Majority) -> LabelRule? {
-  claim if result is some(rule) { @backs(rule, values, majority) }
-
-  var usual = Map<Text, Value>(), pooled = Tally(), covered = 0, matched = 0
-  for label_value, members in @cohorts {
-    counts = tally(members.map(at => values[at]))
-    if usual_value(counts, members.size, majority) is some(value) {
-      matched += counts[value]
-      usual[label_value] = value
-    }
-
-    covered += members.size
-    for value, count in counts { pooled.get_or_insert(value, 0) += count }
-  }
-
-  // A few copies' labels can't speak for the rest.
-  if not reaches(covered, values.size, majority) { return none }
-
-  // One value accounts for this many copies with no help. The label has to account for a majority
-  // of the others, or small cohorts that happen to agree would pass for an explanation.
-  commonest = try pooled.values().max()
-  if matched <= commonest or not reaches(matched - commonest, covered - commonest, majority) {
-    return none
-  }
-
-  LabelRule { label: @label, usual, exceptions: values.size - matched }
 }
 
 // Returns the cohorts in which a majority departs from the baseline. `departs` says whether each
@@ -167,14 +118,6 @@ pub spec fn Division.is_of(self, records: [Record], min_size: Int) -> Bool {
     } else {
       positions(records, @label, value).size < min_size
     }
-  }
-}
-
-// Whether each value that a rule calls usual reaches the majority of its cohort.
-pub spec fn Division.backs(self, rule: LabelRule, values: [Value], majority: Int) -> Bool {
-  rule.label == @label and every label_value, value in rule.usual {
-    @cohorts.get(label_value) is some(members)
-      and is_majority(members.count(at => values.get(at) == value), members.size, majority)
   }
 }
 
