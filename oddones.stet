@@ -8,7 +8,7 @@ pub module
 part proofs/oddones
 
 import ./src/baselines {
-  departs_from, derive_baseline, is_backed, is_counted, lists_apart, prevails,
+  departs_from, derive_baseline, is_backed, is_counted, heeds_labels, lists_apart,
 }
 import ./src/cohorts { cohort_of }
 import ./src/comparisons { compare_with }
@@ -16,7 +16,7 @@ import ./src/groups { group_by_deviations, is_grouping }
 import ./src/label_rules
 import ./src/patches { deviations_of, is_in_order }
 import ./src/records { is_ascending, value_at }
-import ./src/votes
+import ./src/votes { prevails }
 
 pub type Record = records.Record
 pub type Fields = records.Fields
@@ -88,6 +88,14 @@ pub fn compare(copies: [Record], options: Options = Options {}) -> Report fails 
   claim if succeeds {
     every path, finding in result.baseline.findings {
       is_backed(finding.norm, copies, path, options)
+    }
+  }
+
+  // A path follows a label exactly when one explains it, and then none has fewer exceptions. The
+  // rule lists every cohort's usual value.
+  claim if succeeds {
+    every path, finding in result.baseline.findings {
+      heeds_labels(finding.norm, copies, path, options)
     }
   }
 

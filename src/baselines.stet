@@ -4,9 +4,9 @@ import ./cohorts {
   Cohort, CohortSize, Division, are_divisions_of, cohort_of, cohorts_apart, count_by_position,
   divide, positions,
 }
-import ./label_rules { LabelRule, best_rule }
+import ./label_rules { Column, LabelRule, best_rule, two_shared_values }
 import ./records { Fields, Labels, Record, Value, is_ascending, set_value, value_at }
-import ./votes { Majority, Tally, is_majority, tally, usual_value }
+import ./votes { Majority, Tally, is_majority, prevails, tally, usual_value }
 
 pub data Options {
   // The percentage of copies that have to hold a value for it to be usual.
@@ -87,6 +87,10 @@ pub fn derive_baseline(records: [Record], options: Options) -> Baseline {
   }
 
   claim every path, finding in result.findings { is_backed(finding.norm, records, path, options) }
+  claim every path, finding in result.findings {
+    heeds_labels(finding.norm, records, path, options)
+  }
+
   claim every path, finding in result.findings { is_counted(finding, records, path) }
   claim every path, finding in result.findings { lists_apart(finding, records, path, options) }
   claim is_ascending(result.findings.keys())
@@ -132,6 +136,7 @@ fn examine(records: [Record], divisions: [Division], path: Str, options: Options
   proved require are_divisions_of(divisions, records, options.min_cohort_size)
 
   claim is_backed(result.norm, records, path, options)
+  claim heeds_labels(result.norm, records, path, options)
   claim is_counted(result, records, path)
   claim lists_apart(result, records, path, options)
 
@@ -146,21 +151,19 @@ fn examine(records: [Record], divisions: [Division], path: Str, options: Options
   // A label is tried first, or a large region's value would be forced on a small one. It takes two
   // shared values for cohorts to differ, which spares most paths the search.
   may_follow_label = counts.count((_, count) => count >= 2) >= 2
-  norm: Norm = if may_follow_label
-      and best_rule(divisions, values, options.majority) is some(rule) {
-    prove every label_value, value in rule.usual {
-      cohort = cohort_of(records, rule.label, label_value)
-      cohort.size >= options.min_cohort_size and prevails(value, cohort, path, options.majority)
-    } by {
-      count_by_position(
-        records,
-        rule.label,
-        label_value,
-        at => values.get(at) == value,
-        record => value_at(record.fields, path) == value,
-      )
-    }
+  prove every label: Text {
+    if column_at(records, path, options).follows(label) { may_follow_label }
+  } by {
+    two_shared_values(column_at(records, path, options), label, counts)
+  }
 
+  norm: Norm = if may_follow_label
+      and best_rule(
+        divisions,
+        values,
+        options.majority,
+        proof_only(column_at(records, path, options)),
+      ) is some(rule) {
     :by_label(rule)
   } else if usual_value(counts, records.size, options.majority) is some(value) {
     :usual(value)
@@ -239,6 +242,16 @@ pub spec fn is_backed(norm: Norm, records: [Record], path: Str, options: Options
   }
 }
 
+// Whether the path follows the label that explains it best, or no label explains it.
+pub spec fn heeds_labels(norm: Norm, records: [Record], path: Str, options: Options) -> Bool {
+  column = column_at(records, path, options)
+  if norm is :by_label(rule) { column.is_best(rule) } else { column.follows_no_label() }
+}
+
+pub spec fn column_at(records: [Record], path: Str, options: Options) -> Column {
+  Column { records, path, min_size: options.min_cohort_size, majority: options.majority }
+}
+
 // Whether every copy has the path, and no two have the same value there.
 pub spec fn is_unique(records: [Record], path: Str) -> Bool {
   every i, record in records {
@@ -279,9 +292,4 @@ pub spec fn is_apart(
 
 pub spec fn departs_from(norm: Norm, record: Record, path: Str) -> Bool {
   norm.usual_value(record.labels) is some(usual) and value_at(record.fields, path) != usual
-}
-
-pub spec fn prevails(value: Value, records: [Record], path: Str, majority: Int) -> Bool {
-  holders = records.count(record => value_at(record.fields, path) == value)
-  is_majority(holders, records.size, majority)
 }

@@ -1,8 +1,10 @@
 // Tests whether a label explains the copies' values at a path.
 
-import ./cohorts { Division }
-import ./records { Value }
-import ./votes { Majority, Tally, is_majority, reaches, tally, usual_value }
+part proofs/label_rules
+
+import ./cohorts { CohortSize, Division, are_divisions_of, cohort_of, count_by_position, positions }
+import ./records { Record, Value, value_at }
+import ./votes { Majority, Tally, is_majority, prevails, reaches, tally, usual_value }
 
 // Says how the value at a path follows a label.
 pub data LabelRule {
@@ -16,36 +18,92 @@ pub data LabelRule {
 // Returns the rule that accounts for the most copies, if any label explains the path. `values` has
 // each copy's value there. A tie goes to the simpler rule, so that a region is preferred to the
 // zones inside it, and then to the first label.
-pub fn best_rule(divisions: [Division], values: [Value], majority: Majority) -> LabelRule? {
-  claim if result is some(rule) {
-    any division in divisions { backs(division, rule, values, majority) }
+pub fn best_rule(
+  divisions: [Division],
+  values: [Value],
+  majority: Majority,
+  column: ProofOnly<Column>,
+) -> LabelRule? {
+  proved require column.is_given_as(values, majority)
+  proved require are_divisions_of(divisions, column.records, column.min_size)
+
+  claim if result is some(rule) { column.is_best(rule) } else { column.follows_no_label() }
+
+  rules = divisions.filter_map(division => explain(division, values, majority, column))
+  prove every label: Text {
+    if column.follows(label) {
+      any rule in rules { rule.label == label }
+    }
+  } by {
+    prove any record in column.records { column.covers(label, record) }
+    prove any division in divisions { division.label == label }
   }
 
-  rules = divisions.filter_map(division => explain(division, values, majority))
   rules.min_by(rule => (rule.exceptions, rule.usual.size))
 }
 
-fn explain(division: Division, values: [Value], majority: Majority) -> LabelRule? {
-  claim if result is some(rule) { backs(division, rule, values, majority) }
+fn explain(
+  division: Division,
+  values: [Value],
+  majority: Majority,
+  column: ProofOnly<Column>,
+) -> LabelRule? {
+  proved require column.is_given_as(values, majority)
+  proved require division.is_of(column.records, column.min_size)
+
+  claim (result is not none) == column.follows(division.label)
+  claim if result is some(rule) { rule.label == division.label and column.bears_out(rule) }
 
   var usual = Map<Text, Value>(), pooled = Tally(), covered = 0, matched = 0
+  spec var done = SpecSet<Text>()
   for label_value, members in division.cohorts {
+    invariant every known: Text {
+      done.has(known) == (division.cohorts.has(known) and not _rest.has(known))
+    }
+
+    invariant column.is_summed(division.label, done, usual, pooled, covered, matched)
+
     counts = tally(members.map(at => values[at]))
+    proof tally_of_cohort(column, division.label, label_value, values, counts)
+    proof count_one_more(column, division.label, done, label_value)
     if usual_value(counts, members.size, majority) is some(value) {
+      proof with_majority(column, division.label, label_value, value)
       matched += counts[value]
       usual[label_value] = value
+    } else {
+      proof without_majority(column, division.label, label_value)
     }
 
     covered += members.size
-    for value, count in counts { pooled.get_or_insert(value, 0) += count }
+    spec before = pooled
+    for value, count in counts {
+      invariant every held: Value {
+        (pooled.get(held) else 0)
+          == (before.get(held) else 0) + if _rest.has(held) { 0 } else { counts.get(held) else 0 }
+      }
+
+      pooled.get_or_insert(value, 0) += count
+    }
+
+    spec done = done.with_key(label_value)
   }
+
+  proof count_all(column, division, done)
 
   // A few copies' labels can't speak for the rest.
   if not reaches(covered, values.size, majority) { return none }
 
   // One value accounts for this many copies with no help. The label has to account for a majority
   // of the others, or small cohorts that happen to agree would pass for an explanation.
+  prove any record in column.records { column.covers(division.label, record) }
+  prove every record in column.records {
+    if column.covers(division.label, record) { pooled.has(value_at(record.fields, column.path)) }
+  } by {
+    prove column.holders(division.label, value_at(record.fields, column.path)) > 0
+  }
+
   commonest = try pooled.values().max()
+  proof commonest_decides(column, division.label, pooled, commonest)
   if matched <= commonest or not reaches(matched - commonest, covered - commonest, majority) {
     return none
   }
@@ -53,10 +111,68 @@ fn explain(division: Division, values: [Value], majority: Majority) -> LabelRule
   LabelRule { label: division.label, usual, exceptions: values.size - matched }
 }
 
-// Whether each value that a rule calls usual reaches the majority of its cohort.
-pub spec fn backs(division: Division, rule: LabelRule, values: [Value], majority: Int) -> Bool {
-  rule.label == division.label and every label_value, value in rule.usual {
-    division.cohorts.get(label_value) is some(members)
-      and is_majority(members.count(at => values.get(at) == value), members.size, majority)
+// The copies at one path. The claims count these afresh, with no tallies or positions.
+pub data Column { records: List<Record>, path: Text, min_size: CohortSize, majority: Majority }
+
+// Whether the rule is right, and no label that explains the path has fewer exceptions.
+pub spec fn Column.is_best(self, rule: LabelRule) -> Bool {
+  @follows(rule.label) and @bears_out(rule) and every label: Text {
+    if @follows(label) { @matched(label) <= @matched(rule.label) }
   }
+}
+
+pub spec fn Column.follows_no_label(self) -> Bool {
+  every label: Text { not @follows(label) }
+}
+
+// Whether a label's cohorts cover a majority of the copies, and whichever one value is taken as
+// given, their usual values account for a majority of the rest.
+pub spec fn Column.follows(self, label: Str) -> Bool {
+  is_majority(@covered(label), @records.size, @majority) and every value: Value {
+    holders = @holders(label, value)
+    is_majority(@matched(label) - holders, @covered(label) - holders, @majority)
+  }
+}
+
+// Whether the rule lists every cohort's usual value and no others, and counts its exceptions.
+pub spec fn Column.bears_out(self, rule: LabelRule) -> Bool {
+  rule.exceptions == @records.size - @matched(rule.label) and every label_value: Text {
+    every value: Value {
+      (rule.usual.get(label_value) == value) == @is_usual(rule.label, label_value, value)
+    }
+  }
+}
+
+pub spec fn Column.is_usual(self, label: Str, label_value: Str, value: Value) -> Bool {
+  cohort = cohort_of(@records, label, label_value)
+  cohort.size >= @min_size and prevails(value, cohort, @path, @majority)
+}
+
+// Whether the copy is in one of the label's cohorts.
+pub spec fn Column.covers(self, label: Str, record: Record) -> Bool {
+  record.labels.get(label) is some(own) and cohort_of(@records, label, own).size >= @min_size
+}
+
+// Whether the copy holds its cohort's usual value.
+pub spec fn Column.matches(self, label: Str, record: Record) -> Bool {
+  record.labels.get(label) is some(own) and @is_usual(label, own, value_at(record.fields, @path))
+}
+
+pub spec fn Column.covered(self, label: Str) -> Int {
+  @records.count(record => @covers(label, record))
+}
+
+pub spec fn Column.matched(self, label: Str) -> Int {
+  @records.count(record => @matches(label, record))
+}
+
+// How many of the copies that the label covers hold this value.
+pub spec fn Column.holders(self, label: Str, value: Value) -> Int {
+  @records.count(record => @covers(label, record) and value_at(record.fields, @path) == value)
+}
+
+spec fn Column.is_given_as(self, values: [Value], majority: Int) -> Bool {
+  @majority == majority
+    and values.size == @records.size
+    and every at, record in @records { values[at] == value_at(record.fields, @path) }
 }

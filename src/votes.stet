@@ -1,6 +1,6 @@
 // Counts the values that some copies hold at one path, and finds the one that has a majority.
 
-import ./records { Value }
+import ./records { Record, Value, value_at }
 
 // The percentage of copies that have to hold a value for it to be usual. It also takes more than
 // half of them, so 50 asks for a simple majority, and a tie never wins.
@@ -55,4 +55,9 @@ pub fn usual_value(counts: Tally, total: Size, majority: Majority) -> Value? {
   }
 
   none
+}
+
+pub spec fn prevails(value: Value, records: [Record], path: Str, majority: Int) -> Bool {
+  holders = records.count(record => value_at(record.fields, path) == value)
+  is_majority(holders, records.size, majority)
 }

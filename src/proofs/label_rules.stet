@@ -1,0 +1,265 @@
+// Shows that adding up a label's cohorts one by one gives the counts that the claims speak of.
+
+part of label_rules
+
+spec fn is_among(record: Record, label: Str, label_values: SpecSet<Text>) -> Bool {
+  record.labels.get(label) is some(own) and label_values.has(own)
+}
+
+spec fn Column.covered_in(self, label: Str, done: SpecSet<Text>) -> Int {
+  @records.count(record => is_among(record, label, done))
+}
+
+spec fn Column.matched_in(self, label: Str, done: SpecSet<Text>) -> Int {
+  @records.count(record => is_among(record, label, done) and @matches(label, record))
+}
+
+spec fn Column.holders_in(self, label: Str, done: SpecSet<Text>, value: Value) -> Int {
+  @records.count(
+    record => is_among(record, label, done) and value_at(record.fields, @path) == value
+  )
+}
+
+// What `explain` has worked out, once it has been through the cohorts in `done`.
+spec fn Column.is_summed(
+  self,
+  label: Str,
+  done: SpecSet<Text>,
+  usual: Map<Text, Value>,
+  pooled: Tally,
+  covered: Int,
+  matched: Int,
+) -> Bool {
+  covered == @covered_in(label, done)
+    and matched == @matched_in(label, done)
+    and every value: Value {
+      (pooled.get(value) else 0) == @holders_in(label, done, value)
+    }
+    and every label_value: Text {
+      every value: Value {
+        (usual.get(label_value) == value)
+          == (done.has(label_value) and @is_usual(label, label_value, value))
+      }
+    }
+}
+
+spec fn Column.cohort_holders(self, label: Str, label_value: Str, value: Value) -> Int {
+  cohort_of(@records, label, label_value).count(record => value_at(record.fields, @path) == value)
+}
+
+spec fn Column.cohort_matched(self, label: Str, label_value: Str) -> Int {
+  cohort_of(@records, label, label_value).count(record => @matches(label, record))
+}
+
+proof fn tally_of_cohort(
+  column: Column,
+  label: Str,
+  label_value: Str,
+  values: [Value],
+  counts: Tally,
+) {
+  require column.is_given_as(values, column.majority)
+  require every value: Value {
+    (counts.get(value) else 0)
+      == positions(column.records, label, label_value).count(at => values.get(at) == value)
+  }
+
+  claim positions(column.records, label, label_value).size
+      == cohort_of(column.records, label, label_value).size by {
+    count_by_position(column.records, label, label_value, _ => true, _ => true)
+  }
+
+  claim every value: Value {
+    (counts.get(value) else 0) == column.cohort_holders(label, label_value, value)
+  } by {
+    count_by_position(
+      column.records,
+      label,
+      label_value,
+      at => values.get(at) == value,
+      record => value_at(record.fields, column.path) == value,
+    )
+  }
+}
+
+proof fn count_one_more(column: Column, label: Str, done: SpecSet<Text>, next: Text) {
+  require not done.has(next)
+
+  claim column.covered_in(label, done.with_key(next))
+      == column.covered_in(label, done) + cohort_of(column.records, label, next).size by {
+    count_splits(column.records, label, done, next, _ => true)
+  }
+
+  claim column.matched_in(label, done.with_key(next))
+      == column.matched_in(label, done) + column.cohort_matched(label, next) by {
+    count_splits(column.records, label, done, next, record => column.matches(label, record))
+  }
+
+  claim every value: Value {
+    column.holders_in(label, done.with_key(next), value)
+      == column.holders_in(label, done, value) + column.cohort_holders(label, next, value)
+  } by {
+    count_splits(
+      column.records,
+      label,
+      done,
+      next,
+      record => value_at(record.fields, column.path) == value,
+    )
+  }
+}
+
+proof fn count_splits(
+  records: [Record],
+  label: Str,
+  done: SpecSet<Text>,
+  next: Text,
+  passes: fn(Record) -> Bool,
+) {
+  require not done.has(next)
+
+  claim records.count(record => is_among(record, label, done.with_key(next)) and passes(record))
+    == records.count(record => is_among(record, label, done) and passes(record))
+      + cohort_of(records, label, next).count(passes)
+
+  if records.size > 0 {
+    count_splits(records[..records.size - 1], label, done, next, passes)
+  }
+}
+
+// Two values can't both have a majority, so those who match are just this one's holders.
+proof fn with_majority(column: Column, label: Str, label_value: Str, value: Value) {
+  require column.is_usual(label, label_value, value)
+
+  claim every other: Value {
+    column.is_usual(label, label_value, other) == (other == value)
+  }
+
+  claim column.cohort_matched(label, label_value)
+    == column.cohort_holders(label, label_value, value)
+
+  cohort = cohort_of(column.records, label, label_value)
+  prove every other: Value {
+    column.is_usual(label, label_value, other) == (other == value)
+  } by {
+    counts_overlap(
+      cohort,
+      record => value_at(record.fields, column.path) == value,
+      record => value_at(record.fields, column.path) == other,
+    )
+  }
+
+  count_same(
+    cohort,
+    record => column.matches(label, record),
+    record => value_at(record.fields, column.path) == value,
+  )
+}
+
+proof fn without_majority(column: Column, label: Str, label_value: Str) {
+  require every value: Value { not column.is_usual(label, label_value, value) }
+
+  claim column.cohort_matched(label, label_value) == 0
+}
+
+proof fn count_all(column: Column, division: Division, done: SpecSet<Text>) {
+  require division.is_of(column.records, column.min_size)
+  require every known: Text { done.has(known) == division.cohorts.has(known) }
+
+  claim every known: Text {
+    done.has(known) == (cohort_of(column.records, division.label, known).size >= column.min_size)
+  }
+
+  claim column.covered_in(division.label, done) == column.covered(division.label)
+  claim column.matched_in(division.label, done) == column.matched(division.label)
+  claim every value: Value {
+    column.holders_in(division.label, done, value) == column.holders(division.label, value)
+  }
+
+  prove every known: Text {
+    done.has(known) == (cohort_of(column.records, division.label, known).size >= column.min_size)
+  } by {
+    count_by_position(column.records, division.label, known, _ => true, _ => true)
+  }
+
+  prove every record in column.records {
+    is_among(record, division.label, done) == column.covers(division.label, record)
+  }
+}
+
+// The commonest value leaves the label least to account for, so it's the only one to try.
+proof fn commonest_decides(column: Column, label: Str, pooled: Tally, commonest: Int) {
+  require every value: Value { (pooled.get(value) else 0) == column.holders(label, value) }
+  require every _, count in pooled { count <= commonest }
+  require any _, count in pooled { count == commonest }
+
+  claim column.matched(label) <= column.covered(label)
+  claim column.follows(label)
+    == (is_majority(column.covered(label), column.records.size, column.majority)
+      and is_majority(
+        column.matched(label) - commonest,
+        column.covered(label) - commonest,
+        column.majority,
+      ))
+
+  prove every value: Value { column.holders(label, value) <= commonest }
+  prove every value: Value {
+    (100 - column.majority) * column.holders(label, value) <= (100 - column.majority) * commonest
+  }
+}
+
+// A label only explains a path if two of its cohorts have different usual values, and each of those
+// has at least two holders.
+pub proof fn two_shared_values(column: Column, label: Str, counts: Tally) {
+  require column.follows(label)
+  require every value: Value {
+    (counts.get(value) else 0)
+      == column.records.count(record => value_at(record.fields, column.path) == value)
+  }
+
+  claim counts.entry_list().count(entry => entry.value >= 2) >= 2
+
+  prove every record in column.records {
+    if column.matches(label, record) {
+      (counts.get(value_at(record.fields, column.path)) else 0) >= 2
+    }
+  } by {
+    is_shared(column, label, record.labels[label], value_at(record.fields, column.path))
+  }
+
+  one = matched_value_besides(column, label, :missing)
+  other = matched_value_besides(column, label, one)
+  prove one != other and counts[one] >= 2 and counts[other] >= 2
+}
+
+proof fn is_shared(column: Column, label: Str, label_value: Str, value: Value) {
+  require column.is_usual(label, label_value, value)
+
+  claim column.records.count(record => value_at(record.fields, column.path) == value) >= 2
+
+  prove column.cohort_holders(label, label_value, value) >= 2
+
+  count_in_cohort(
+    column.records,
+    label,
+    label_value,
+    record => value_at(record.fields, column.path) == value,
+  )
+}
+
+proof fn count_in_cohort(records: [Record], label: Str, value: Str, passes: fn(Record) -> Bool) {
+  claim cohort_of(records, label, value).count(passes) <= records.count(passes)
+}
+
+spec fn matched_value_besides(column: Column, label: Str, given: Value) -> Value {
+  claim if column.follows(label) {
+    result != given and any each in column.records {
+      column.matches(label, each) and value_at(each.fields, column.path) == result
+    }
+  }
+
+  record = column.records.first_where(
+    each => column.matches(label, each) and value_at(each.fields, column.path) != given
+  ) else return given
+  value_at(record.fields, column.path)
+}
