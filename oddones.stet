@@ -8,12 +8,13 @@ pub module
 part proofs/oddones
 
 import ./src/baselines {
-  departs_from, derive_baseline, is_backed, is_counted, heeds_labels, lists_apart,
+  column_at, departs_from, derive_baseline, heeds_labels, is_backed, is_counted, is_unique,
+  lists_apart,
 }
 import ./src/cohorts { cohort_of }
 import ./src/comparisons { compare_with }
 import ./src/groups { group_by_deviations, is_grouping }
-import ./src/label_rules
+import ./src/label_rules { Column, is_shared }
 import ./src/patches { deviations_of, is_in_order }
 import ./src/records { is_ascending, value_at }
 import ./src/votes { prevails }
@@ -169,6 +170,16 @@ pub fn compare(copies: [Record], options: Options = Options {}) -> Report fails 
     }
   }
 
+  // Whatever the baseline says, nothing is patched at a path that a label fully explains, or where
+  // every copy has a value of its own.
+  claim if succeeds {
+    every group in result.groups {
+      every correction in group.patch.corrections {
+        not is_meant_to_differ(correction.path, copies, options)
+      }
+    }
+  }
+
   check_names(copies)
   baseline = derive_baseline(copies, options)
   comparisons = copies.map(record => compare_with(baseline, record))
@@ -178,6 +189,16 @@ pub fn compare(copies: [Record], options: Options = Options {}) -> Report fails 
     every path: Text { is_spared(cohort, path, copies, groups, options) }
   } by {
     cohort_is_spared(cohort, path, copies, groups, baseline, options)
+  }
+
+  prove every record in copies {
+    every correction: Correction {
+      if is_needed(correction, record, baseline) {
+        not is_meant_to_differ(correction.path, copies, options)
+      }
+    }
+  } by {
+    deviation_is_unexplained(correction, record, copies, baseline, options)
   }
 
   prove every record in copies {
@@ -264,5 +285,21 @@ pub spec fn is_patched(record: Record, path: Str, groups: [Group]) -> Bool {
   any group in groups {
     group.names.has(record.name)
       and any correction in group.patch.corrections { correction.path == path }
+  }
+}
+
+pub spec fn is_meant_to_differ(path: Str, copies: [Record], options: Options) -> Bool {
+  is_unique(copies, path)
+    or any label: Text { explains_fully(label, path, copies, options.min_cohort_size) }
+}
+
+// Whether every copy is in one of the label's cohorts, and agrees with all the rest of it.
+pub spec fn explains_fully(label: Str, path: Str, copies: [Record], min_size: Int) -> Bool {
+  every record in copies {
+    record.labels.get(label) is some(own)
+      and cohort_of(copies, label, own).size >= min_size
+      and every peer in cohort_of(copies, label, own) {
+        value_at(peer.fields, path) == value_at(record.fields, path)
+      }
   }
 }

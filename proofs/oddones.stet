@@ -116,3 +116,86 @@ proof fn cohort_is_spared(
     }
   }
 }
+
+proof fn deviation_is_unexplained(
+  correction: Correction,
+  record: Record,
+  copies: [Record],
+  baseline: Baseline,
+  options: Options,
+) {
+  require copies.has(record), is_needed(correction, record, baseline)
+  require every path, finding in baseline.findings {
+    is_backed(finding.norm, copies, path, options)
+      and heeds_labels(finding.norm, copies, path, options)
+  }
+
+  claim not is_meant_to_differ(correction.path, copies, options)
+
+  path = correction.path
+  norm = baseline.findings[path].norm
+  column = column_at(copies, path, options)
+  holders = copies.count(other => value_at(other.fields, path) == correction.usual)
+  prove holders < copies.size
+  if norm is :by_label(rule) {
+    own = record.labels[rule.label]
+    is_shared(column, rule.label, own, correction.usual)
+    prove not column.matches(rule.label, record)
+    count_misses(copies, record, other => column.matches(rule.label, other))
+    prove column.matched(rule.label) < copies.size
+  }
+
+  prove holders >= 2
+  prove not is_unique(copies, path) by { unique_has_one_holder(copies, path, correction.usual) }
+
+  // A label that explained the path fully would have no exceptions, and so would have been chosen.
+  prove every label: Text {
+    not explains_fully(label, path, copies, options.min_cohort_size)
+  } by {
+    if explains_fully(label, path, copies, options.min_cohort_size) {
+      prove any other in copies { value_at(other.fields, path) == correction.usual }
+      prove every value: Value {
+        any other in copies { value_at(other.fields, path) != value }
+      }
+
+      full_explanation_is_followed(column, label)
+    }
+  }
+}
+
+proof fn count_misses(copies: [Record], record: Record, passes: fn(Record) -> Bool) {
+  require copies.has(record), not passes(record)
+
+  claim copies.count(passes) < copies.size
+}
+
+proof fn unique_has_one_holder(copies: [Record], path: Str, value: Value) {
+  claim if is_unique(copies, path) {
+    copies.count(record => value_at(record.fields, path) == value) <= 1
+  }
+
+  if copies.size > 0 {
+    unique_has_one_holder(copies[..copies.size - 1], path, value)
+  }
+}
+
+proof fn full_explanation_is_followed(column: Column, label: Str) {
+  require explains_fully(label, column.path, column.records, column.min_size)
+  require every value: Value {
+    any record in column.records { value_at(record.fields, column.path) != value }
+  }
+
+  claim column.follows(label) and column.matched(label) == column.records.size
+
+  prove any record in column.records { value_at(record.fields, column.path) != :missing }
+  prove every record in column.records { column.matches(label, record) } by {
+    cohort = cohort_of(column.records, label, record.labels[label])
+    prove cohort.count(
+      peer => value_at(peer.fields, column.path) == value_at(record.fields, column.path)
+    ) == cohort.size
+  }
+
+  prove column.matched(label) == column.records.size
+  prove column.covered(label) == column.records.size
+  prove every value: Value { column.holders(label, value) < column.records.size }
+}

@@ -232,7 +232,7 @@ pub proof fn two_shared_values(column: Column, label: Str, counts: Tally) {
   prove one != other and counts[one] >= 2 and counts[other] >= 2
 }
 
-proof fn is_shared(column: Column, label: Str, label_value: Str, value: Value) {
+pub proof fn is_shared(column: Column, label: Str, label_value: Str, value: Value) {
   require column.is_usual(label, label_value, value)
 
   claim column.records.count(record => value_at(record.fields, column.path) == value) >= 2
