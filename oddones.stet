@@ -5,6 +5,11 @@
 
 pub module
 
+// A panic here would end the caller's program, so every index and sum has to be proved.
+must not panic
+must terminate
+must be proved
+
 part proofs/oddones
 
 import ./src/baselines {

@@ -124,6 +124,7 @@ proof fn deviation_is_unexplained(
   baseline: Baseline,
   options: Options,
 ) {
+  require copies.size <= Size.max_items()
   require copies.has(record), is_needed(correction, record, baseline)
   require every path, finding in baseline.findings {
     is_backed(finding.norm, copies, path, options)

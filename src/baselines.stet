@@ -186,6 +186,7 @@ fn set_apart(
   options: Options,
 ) -> List<Cohort> {
   proved require are_divisions_of(divisions, records, options.min_cohort_size)
+  require values.size == records.size
   proved require values == records.map(record => value_at(record.fields, path))
 
   claim every cohort: Cohort {

@@ -64,7 +64,17 @@ fn in_order(take cohorts: Map<Text, List<Size>>) -> Map<Text, List<Size>> {
 
 // Returns the cohorts in which a majority departs from the baseline. `departs` says whether each
 // copy does.
-pub fn cohorts_apart(divisions: [Division], departs: [Bool], majority: Majority) -> List<Cohort> {
+internal fn cohorts_apart(
+  divisions: [Division],
+  departs: [Bool],
+  majority: Majority,
+) -> List<Cohort> {
+  proved require every division in divisions {
+    every _, members in division.cohorts {
+      every at in members { at < departs.size }
+    }
+  }
+
   claim every cohort: Cohort {
     result.has(cohort)
       == any division in divisions { division.sets_apart(cohort, departs, majority) }

@@ -68,13 +68,12 @@ pub spec fn is_reason(reason: Reason, labels: Labels, finding: Finding) -> Bool 
 }
 
 pub fn compare_with(baseline: Baseline, record: Record) -> Comparison {
-  proved require every path, _ in record.fields { baseline.findings.has(path) }
-
-  claim every path: Text {
-    result.recorded_value(baseline, path) == value_at(record.fields, path)
+  claim if every path, _ in record.fields { baseline.findings.has(path) } {
+    result.describes(record, baseline) and every path: Text {
+      result.recorded_value(baseline, path) == value_at(record.fields, path)
+    }
   }
 
-  claim result.describes(record, baseline)
   claim if is_ascending(baseline.findings.keys()) { is_ascending(result.differences.keys()) }
 
   var differences = Map<Text, Difference>()

@@ -10,15 +10,17 @@ pub data Group { names: List<Text>, patch: Patch }
 
 // Returns the largest group first, and breaks ties by name. A copy that doesn't deviate is in none.
 pub fn group_by_deviations(comparisons: [Comparison]) -> List<Group> {
-  proved require comparisons.all_distinct(comparison => comparison.name)
-  proved require every comparison in comparisons { is_ascending(comparison.differences.keys()) }
+  spec is_valid = comparisons.all_distinct(comparison => comparison.name)
+    and every comparison in comparisons { is_ascending(comparison.differences.keys()) }
 
-  claim is_grouping(result, comparisons)
+  claim if is_valid { is_grouping(result, comparisons) }
 
   var names_by_patch = Map<Patch, List<Text>>()
   for at, comparison in comparisons {
-    invariant every known, names in names_by_patch {
-      names.all_distinct(name => name) and is_gathered(names, known, comparisons[..at])
+    invariant if is_valid {
+      every known, names in names_by_patch {
+        names.all_distinct(name => name) and is_gathered(names, known, comparisons[..at])
+      }
     }
 
     invariant every done in comparisons[..at] {

@@ -18,7 +18,7 @@ pub data LabelRule {
 // Returns the rule that accounts for the most copies, if any label explains the path. `values` has
 // each copy's value there. A tie goes to the simpler rule, so that a region is preferred to the
 // zones inside it, and then to the first label.
-pub fn best_rule(
+internal fn best_rule(
   divisions: [Division],
   values: [Value],
   majority: Majority,

@@ -34,10 +34,13 @@ pub fn tally(values: [Value]) -> Tally {
     }
 
     invariant every _, count in counts { count > 0 }
+    invariant counts.all((_, count) => count <= at)
     invariant counts.size <= at
     invariant (counts.size == at) == values[..at].all_distinct(value => value)
 
-    counts.get_or_insert(held, 0) += 1
+    // Written as `+= 1`, this is proved just the same, but `stet add` warns that it could panic.
+    edit holders = counts.get_or_insert(held, 0)
+    holders = 1 + holders
   }
 
   counts

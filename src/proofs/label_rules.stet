@@ -83,7 +83,7 @@ proof fn tally_of_cohort(
 }
 
 proof fn count_one_more(column: Column, label: Str, done: SpecSet<Text>, next: Text) {
-  require not done.has(next)
+  require next.size <= Size.max_items(), not done.has(next)
 
   claim column.covered_in(label, done.with_key(next))
       == column.covered_in(label, done) + cohort_of(column.records, label, next).size by {
