@@ -55,12 +55,6 @@ proof fn groups_are_exact(
     }
   }
 
-  prove every at, record in copies {
-    every correction: Correction {
-      deviations_of(comparisons[at]).has(correction) == is_needed(correction, record, baseline)
-    }
-  }
-
   prove every group in groups {
     every at, record in copies {
       if is_patch_for(group.patch, record, baseline) {
@@ -68,8 +62,6 @@ proof fn groups_are_exact(
       }
     }
   } by {
-    prove deviations_of(comparisons[at]).has(group.patch.corrections[0])
-    prove is_in_order(deviations_of(comparisons[at]))
     same_corrections(group.patch.corrections, deviations_of(comparisons[at]))
   }
 }
@@ -79,8 +71,6 @@ proof fn same_corrections(a: [Correction], b: [Correction]) {
   require every correction: Correction { a.has(correction) == b.has(correction) }
 
   claim a == b
-
-  same_members_sorted(a, b, (x, y) => x.path < y.path)
 }
 
 // If all of a cohort were patched, all of it would depart from the baseline, and so be set apart.
@@ -109,11 +99,7 @@ proof fn cohort_is_spared(
         and not finding.apart.has(cohort)
     }
 
-    prove members.has(members[0])
-    if baseline.findings.get(path) is some(finding) {
-      prove members.count(record => departs_from(finding.norm, record, path)) == members.size
-      prove finding.apart.has(cohort)
-    }
+    if baseline.findings.get(path) is some(finding) { prove finding.apart.has(cohort) }
   }
 }
 
@@ -141,7 +127,6 @@ proof fn deviation_is_unexplained(
   if norm is :by_label(rule) {
     own = record.labels[rule.label]
     is_shared(column, rule.label, own, correction.usual)
-    prove not column.matches(rule.label, record)
     count_misses(copies, record, other => column.matches(rule.label, other))
     prove column.matched(rule.label) < copies.size
   }
@@ -154,11 +139,6 @@ proof fn deviation_is_unexplained(
     not explains_fully(label, path, copies, options.min_cohort_size)
   } by {
     if explains_fully(label, path, copies, options.min_cohort_size) {
-      prove any other in copies { value_at(other.fields, path) == correction.usual }
-      prove every value: Value {
-        any other in copies { value_at(other.fields, path) != value }
-      }
-
       full_explanation_is_followed(column, label)
     }
   }
@@ -197,6 +177,5 @@ proof fn full_explanation_is_followed(column: Column, label: Str) {
   }
 
   prove column.matched(label) == column.records.size
-  prove column.covered(label) == column.records.size
   prove every value: Value { column.holders(label, value) < column.records.size }
 }

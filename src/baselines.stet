@@ -2,10 +2,10 @@
 
 import ./cohorts {
   Cohort, CohortSize, Division, are_divisions_of, cohort_of, cohorts_apart, count_by_position,
-  divide, positions,
+  divide,
 }
 import ./label_rules { Column, LabelRule, best_rule, two_shared_values }
-import ./records { Fields, Labels, Record, Value, is_ascending, set_value, value_at }
+import ./records { Fields, Labels, Record, Value, is_ascending, value_at }
 import ./votes { Majority, Tally, is_majority, prevails, tally, usual_value }
 
 pub data Options {
@@ -209,8 +209,6 @@ fn set_apart(
       record => departs_from(norm, record, path),
     )
 
-    spec members = positions(records, cohort.label, cohort.value)
-    prove members.size == 0 or any division in divisions { division.label == cohort.label }
     prove every division in divisions {
       if division.label == cohort.label {
         division.sets_apart(cohort, departs, options.majority)

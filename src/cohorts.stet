@@ -81,12 +81,7 @@ internal fn cohorts_apart(
   }
 
   var apart = List<Cohort>()
-  for done, division in divisions {
-    invariant every cohort: Cohort {
-      apart.has(cohort)
-        == any earlier in divisions[..done] { earlier.sets_apart(cohort, departs, majority) }
-    }
-
+  for division in divisions {
     spec before = apart
     for value, members in division.cohorts {
       invariant every cohort: Cohort {

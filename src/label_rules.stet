@@ -36,7 +36,6 @@ internal fn best_rule(
     }
   } by {
     prove any record in column.records { column.covers(label, record) }
-    prove any division in divisions { division.label == label }
   }
 
   rules.min_by(rule => (rule.exceptions, rule.usual.size))

@@ -86,9 +86,7 @@ proof fn count_one_more(column: Column, label: Str, done: SpecSet<Text>, next: T
   require next.size <= Size.max_items(), not done.has(next)
 
   claim column.covered_in(label, done.with_key(next))
-      == column.covered_in(label, done) + cohort_of(column.records, label, next).size by {
-    count_splits(column.records, label, done, next, _ => true)
-  }
+    == column.covered_in(label, done) + cohort_of(column.records, label, next).size
 
   claim column.matched_in(label, done.with_key(next))
       == column.matched_in(label, done) + column.cohort_matched(label, next) by {
@@ -137,23 +135,6 @@ proof fn with_majority(column: Column, label: Str, label_value: Str, value: Valu
 
   claim column.cohort_matched(label, label_value)
     == column.cohort_holders(label, label_value, value)
-
-  cohort = cohort_of(column.records, label, label_value)
-  prove every other: Value {
-    column.is_usual(label, label_value, other) == (other == value)
-  } by {
-    counts_overlap(
-      cohort,
-      record => value_at(record.fields, column.path) == value,
-      record => value_at(record.fields, column.path) == other,
-    )
-  }
-
-  count_same(
-    cohort,
-    record => column.matches(label, record),
-    record => value_at(record.fields, column.path) == value,
-  )
 }
 
 proof fn without_majority(column: Column, label: Str, label_value: Str) {
@@ -180,10 +161,6 @@ proof fn count_all(column: Column, division: Division, done: SpecSet<Text>) {
     done.has(known) == (cohort_of(column.records, division.label, known).size >= column.min_size)
   } by {
     count_by_position(column.records, division.label, known, _ => true, _ => true)
-  }
-
-  prove every record in column.records {
-    is_among(record, division.label, done) == column.covers(division.label, record)
   }
 }
 
@@ -236,19 +213,6 @@ pub proof fn is_shared(column: Column, label: Str, label_value: Str, value: Valu
   require column.is_usual(label, label_value, value)
 
   claim column.records.count(record => value_at(record.fields, column.path) == value) >= 2
-
-  prove column.cohort_holders(label, label_value, value) >= 2
-
-  count_in_cohort(
-    column.records,
-    label,
-    label_value,
-    record => value_at(record.fields, column.path) == value,
-  )
-}
-
-proof fn count_in_cohort(records: [Record], label: Str, value: Str, passes: fn(Record) -> Bool) {
-  claim cohort_of(records, label, value).count(passes) <= records.count(passes)
 }
 
 spec fn matched_value_besides(column: Column, label: Str, given: Value) -> Value {
