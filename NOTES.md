@@ -22,4 +22,5 @@
 - A path that few copies have is usually missing, so their patches remove it, unless their cohort is set apart. That includes a path whose name is particular to one machine.
 - A single copy is its own baseline, and no copies give an empty report.
 - Paths, labels and a group's names are listed in byte order, and groups of the same size by their names. Comparisons are in the order that the copies were given. A rebuilt copy's fields may be in another order than the original's.
+- The cohorts that are set apart are listed by label and then by value, in byte order. A copy that's in several has the first one's label as its reason.
 - A patch can be applied twice.

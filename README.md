@@ -70,17 +70,41 @@ If a majority of any cohort would be corrected at a path, its label is taken to 
 
 ## What's proved
 
-- The baseline plus a copy's differences gives back exactly that copy's paths and values, with missing fields missing and empty ones empty.
-- A value is only called usual if it reaches the majority, of all the copies or of a cohort. A path is only called unique or contested if no value has a majority of all the copies.
-- A group's patch only replaces what each of its copies really holds, and only by the value that's usual for that copy. It never writes a value that lacks a majority, either of all the copies or of those that share a label with that one.
-- Applying a patch either sets all of its paths and touches no others, or fails and changes nothing. It fails exactly when there's a conflict.
-- `compare` refuses its input exactly when two copies have the same name.
+These hold for any copies and options. The claims are on `compare` in [oddones.stet](oddones.stet), on `Patch.apply`, and in [proved.stet](proved.stet).
 
-The proofs cover calls that return. A few indexes and sums are checked at run time.
+**Rebuilding**
+- The baseline plus a copy's differences gives back exactly that copy's paths and values, with missing fields missing and empty ones empty.
+- A difference is recorded just where the copy isn't as the baseline gives it, and its reason is true of that copy. `:set_apart_by` names the label of a cohort that the copy is in, and that is set apart at that path.
+
+**The baseline**
+- A value is only called usual if it reaches the majority, of all the copies or of a cohort.
+- Each path gets the first norm in the table above that fits it. If it follows a label, no label that explains it has fewer exceptions, and the rule has every cohort's usual value and the right number of exceptions.
+- The counts are right, and a cohort is set apart exactly when a majority of it lacks its usual value.
+
+**Groups and patches**
+- Every copy that deviates is in one group, and no other copy is in any. Copies share a group exactly when they have the same deviations, and its patch lists those and nothing else.
+- A group's patch applies to each of its copies, as they were compared, with no conflict. It gives each deviation its usual value and changes nothing else, and applying it again changes nothing.
+- No patch writes a value that lacks a majority, either of all the copies or of those that share a label with that one.
+- No path is patched on the whole of a cohort. Nor is one where every copy has a value of its own, or where every copy is in one of a label's cohorts and agrees with the rest of it.
+- Applying a patch either sets all of its paths and touches no others, or fails and changes nothing. It fails exactly when there's a conflict.
+
+**Calls**
+- `compare` refuses its input exactly when two copies have the same name.
+- The paths of the findings, the differences and the patches are in byte order, and so are a group's names.
+- Every call ends, and none panics, unless memory runs out. Making an `Options` whose numbers are out of range does panic, in your code, so test a number from outside with `Majority.of` or `CohortSize.of`.
+
+A few indexes and sums are still tested at run time, though they're proved never to fail. `stet add` proves that again, which can take a minute. If your own code says `must not panic`, Stet doesn't accept that proof for a call of `compare`, but it does prove `claim never panics` on the function that makes the call.
 
 ## What's only tested
 
-- Which label explains a path, which cohorts are set apart, which paths are unique, and the counts.
-- That every deviation gets a correction, and that copies with the same deviations share one group. These and the above are compared with a plain model, on drawn fleets.
-- That no path is patched on a whole cohort, and that the order of the input doesn't change what's found.
+The whole report is compared with a plain model, on drawn fleets of up to 450 copies and 24 paths, whose text includes Unicode and near misses. That and the examples are the only checks of these:
+
+- Ties. That's which label wins among those with equally few exceptions, and which label a reason names if the copy is in several cohorts that are set apart.
+- The order of the groups, the counts, a rule's usual values and the cohorts that are set apart, and that no cohort is listed twice.
+- That there's no finding for a path that no copy has.
+
+These have tests of their own:
+
+- That the order of the input doesn't change what's found.
+- How values, corrections and failures are printed, and which name or path a failure gives.
 - Size. Comparing 400 machines with 5,000 settings each, and 20,000 stray paths among them, takes about 1.5 seconds. The time grows with the number of copies times the number of paths.

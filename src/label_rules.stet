@@ -92,8 +92,6 @@ fn explain(
   // A few copies' labels can't speak for the rest.
   if not reaches(covered, values.size, majority) { return none }
 
-  // One value accounts for this many copies with no help. The label has to account for a majority
-  // of the others, or small cohorts that happen to agree would pass for an explanation.
   prove any record in column.records { column.covers(division.label, record) }
   prove every record in column.records {
     if column.covers(division.label, record) { pooled.has(value_at(record.fields, column.path)) }
@@ -101,6 +99,8 @@ fn explain(
     prove column.holders(division.label, value_at(record.fields, column.path)) > 0
   }
 
+  // One value accounts for this many copies with no help. The label has to account for a majority
+  // of the others, or small cohorts that happen to agree would pass for an explanation.
   commonest = try pooled.values().max()
   proof commonest_decides(column, division.label, pooled, commonest)
   if matched <= commonest or not reaches(matched - commonest, covered - commonest, majority) {
