@@ -114,6 +114,23 @@ test "a cohort keeps its own value on a path that follows another label" {
   expect report.groups.is_empty()
 }
 
+test "a role keeps its own value, even if some of its copies have no usual one" {
+  // The last three databases have no region, a region of their own, or one with no majority.
+  report = compare(fleet([
+    (40, "role=web region=us", "pool=100"),
+    (40, "role=web region=eu", "pool=200"),
+    (1, "role=web region=ap", "pool=300"),
+    (5, "role=db region=us", "pool=500"),
+    (1, "role=db", "pool=500"),
+    (1, "role=db region=sa", "pool=500"),
+    (1, "role=db region=ap", "pool=500"),
+  ]))
+
+  expect report.baseline.findings["pool"].norm is :by_label(LabelRule { label: "region", .. })
+  expect groups_of(report) == []
+  expect report.baseline.findings["pool"].apart == [Cohort { label: "role", value: "db" }]
+}
+
 test "where several cohorts are set apart, each copy is given the first of its own" {
   report = compare(fleet([
     (1, "region=eu role=db", "x=1"),
