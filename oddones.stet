@@ -175,6 +175,13 @@ pub fn compare(copies: [Record], options: Options = Options {}) -> Report fails 
     }
   }
 
+  // If none of a cohort holds its usual value, too few of it are patched to make a cohort.
+  claim if succeeds {
+    every cohort: Cohort {
+      every path: Text { has_precedent(cohort, path, copies, result, options) }
+    }
+  }
+
   // Whatever the baseline says, nothing is patched at a path that a label fully explains, or where
   // every copy has a value of its own.
   claim if succeeds {
@@ -284,6 +291,22 @@ pub spec fn is_spared(
   members = cohort_of(copies, cohort.label, cohort.value)
   members.size < options.min_cohort_size
     or any record in members { not is_patched(record, path, groups) }
+}
+
+// Whether one of the copies that share this label's value already holds its usual value at a path,
+// if enough of them to be a cohort are patched there.
+pub spec fn has_precedent(
+  cohort: Cohort,
+  path: Str,
+  copies: [Record],
+  report: Report,
+  options: Options,
+) -> Bool {
+  members = cohort_of(copies, cohort.label, cohort.value)
+  members.count(record => is_patched(record, path, report.groups)) < options.min_cohort_size
+    or any record in members {
+      report.baseline.usual_value(path, record.labels) == value_at(record.fields, path)
+    }
 }
 
 pub spec fn is_patched(record: Record, path: Str, groups: [Group]) -> Bool {
