@@ -17,6 +17,7 @@
 ## Other rules
 - A copy that lacks a label is in no cohort for it, and an empty label is a value like any other. To use a flag as a label, give it to every copy, as "yes" or "no".
 - Where a path follows a label, a copy has no usual value there if it's in no cohort, or if its cohort has no majority. Its value is recorded, and isn't corrected.
+- Such a copy has no say in whether its other cohorts are set apart. That takes a majority of the rest of the cohort, and if fewer than `min_cohort_size` are left, a majority of that number.
 - A path follows one label at most. The one with the fewest exceptions wins, then the one with the fewest usual values to list, then the first by name. For a value that depends on two labels, the caller can add a label that combines them.
 - Differences that aren't corrected don't split a group.
 - A path that few copies have is usually missing, so their patches remove it, unless their cohort is set apart. That includes a path whose name is particular to one machine.

@@ -66,7 +66,7 @@ Paths and values are text, compared byte for byte. A `Value` is `:missing` or `:
 | `:unique_everywhere` | Every copy has the path, and no two values are the same. | Nothing |
 | `:contested` | Otherwise. | Nothing |
 
-If a majority of any cohort would be corrected at a path, its label is taken to account for that. The cohort is then listed as `apart`, and isn't corrected there. So the databases keep a replica id that no other machine has. It also means that a mistake which a whole cohort shares gets no patch, so give only labels that may rightly affect the settings, and read the findings as well as the groups.
+If a majority of any cohort would be corrected at a path, leaving out its copies that have no usual value there, its label is taken to account for that. The cohort is then listed as `apart`, and isn't corrected there. So the databases keep a replica id that no other machine has. It also means that a mistake which a whole cohort shares gets no patch, so give only labels that may rightly affect the settings, and read the findings as well as the groups.
 
 ## What's proved
 
@@ -79,13 +79,14 @@ These hold for any copies and options. The claims are on `compare` in [oddones.s
 **The baseline**
 - A value is only called usual if it reaches the majority, of all the copies or of a cohort.
 - Each path gets the first norm in the table above that fits it. If it follows a label, no label that explains it has fewer exceptions, and the rule has every cohort's usual value and the right number of exceptions.
-- The counts are right, and a cohort is set apart exactly when a majority of it lacks its usual value.
+- The counts are right, and a cohort is set apart exactly when a majority of it lacks its usual value. Copies that have no usual value aren't counted, but the majority is never of fewer than `min_cohort_size`.
 
 **Groups and patches**
 - Every copy that deviates is in one group, and no other copy is in any. Copies share a group exactly when they have the same deviations, and its patch lists those and nothing else.
 - A group's patch applies to each of its copies, as they were compared, with no conflict. It gives each deviation its usual value and changes nothing else, and applying it again changes nothing.
 - No patch writes a value that lacks a majority, either of all the copies or of those that share a label with that one.
 - No path is patched on the whole of a cohort. Nor is one where every copy has a value of its own, or where every copy is in one of a label's cohorts and agrees with the rest of it.
+- If no copy in a cohort holds its usual value at a path, fewer than `min_cohort_size` of them are patched there.
 - Applying a patch either sets all of its paths and touches no others, or fails and changes nothing. It fails exactly when there's a conflict.
 
 **Calls**

@@ -105,7 +105,7 @@ pub fn compare(copies: [Record], options: Options = Options {}) -> Report fails 
     }
   }
 
-  // A cohort is set apart exactly when a majority of it lacks its usual value.
+  // A cohort is set apart exactly when a majority of those in it that have a usual value lack it.
   claim if succeeds {
     every path, finding in result.baseline.findings { lists_apart(finding, copies, path, options) }
   }
@@ -178,7 +178,9 @@ pub fn compare(copies: [Record], options: Options = Options {}) -> Report fails 
   // If none of a cohort holds its usual value, too few of it are patched to make a cohort.
   claim if succeeds {
     every cohort: Cohort {
-      every path: Text { has_precedent(cohort, path, copies, result, options) }
+      every path: Text {
+        has_precedent(cohort, path, copies, result.baseline, result.groups, options)
+      }
     }
   }
 
@@ -201,6 +203,14 @@ pub fn compare(copies: [Record], options: Options = Options {}) -> Report fails 
     every path: Text { is_spared(cohort, path, copies, groups, options) }
   } by {
     cohort_is_spared(cohort, path, copies, groups, baseline, options)
+  }
+
+  prove every cohort: Cohort {
+    every path: Text {
+      has_precedent(cohort, path, copies, baseline, groups, options)
+    }
+  } by {
+    cohort_has_precedent(cohort, path, copies, groups, baseline, options)
   }
 
   prove every record in copies {
@@ -299,13 +309,14 @@ pub spec fn has_precedent(
   cohort: Cohort,
   path: Str,
   copies: [Record],
-  report: Report,
+  baseline: Baseline,
+  groups: [Group],
   options: Options,
 ) -> Bool {
   members = cohort_of(copies, cohort.label, cohort.value)
-  members.count(record => is_patched(record, path, report.groups)) < options.min_cohort_size
+  members.count(record => is_patched(record, path, groups)) < options.min_cohort_size
     or any record in members {
-      report.baseline.usual_value(path, record.labels) == value_at(record.fields, path)
+      baseline.usual_value(path, record.labels) == value_at(record.fields, path)
     }
 }
 

@@ -131,6 +131,16 @@ test "a role keeps its own value, even if some of its copies have no usual one" 
   expect report.baseline.findings["pool"].apart == [Cohort { label: "role", value: "db" }]
 }
 
+test "a stray is still corrected if the rest of its cohort has no usual value" {
+  regions = [(20, "region=us", "ntp=us"), (20, "region=eu", "ntp=eu"), (3, "rack=1", "ntp=us")]
+  one = fleet(regions + [(1, "rack=1 region=us", "ntp=old")])
+  expect groups_of(compare(one)) == [`m43 | ntp: "old" -> "us"`]
+
+  two = fleet(regions + [(2, "rack=1 region=us", "ntp=old")])
+  expect groups_of(compare(two)) == []
+  expect groups_of(compare(two, Options { min_cohort_size: 3 })) == [`m43 m44 | ntp: "old" -> "us"`]
+}
+
 test "where several cohorts are set apart, each copy is given the first of its own" {
   report = compare(fleet([
     (1, "region=eu role=db", "x=1"),

@@ -103,6 +103,46 @@ proof fn cohort_is_spared(
   }
 }
 
+// If none of a cohort conformed, all of it that has a usual value would depart from that. Those
+// include the patched ones, so there would be enough to set it apart.
+proof fn cohort_has_precedent(
+  cohort: Cohort,
+  path: Str,
+  copies: [Record],
+  groups: [Group],
+  baseline: Baseline,
+  options: Options,
+) {
+  require every known, finding in baseline.findings { lists_apart(finding, copies, known, options) }
+  require every group in groups {
+    every record in copies {
+      group.names.has(record.name) == is_patch_for(group.patch, record, baseline)
+    }
+  }
+
+  claim has_precedent(cohort, path, copies, baseline, groups, options)
+
+  members = cohort_of(copies, cohort.label, cohort.value)
+  if not has_precedent(cohort, path, copies, baseline, groups, options) {
+    prove every record in members {
+      if is_patched(record, path, groups) {
+        baseline.findings.get(path) is some(finding)
+          and departs_from(finding.norm, record, path)
+          and not finding.apart.has(cohort)
+      }
+    }
+
+    prove any record in members { is_patched(record, path, groups) }
+    if baseline.findings.get(path) is some(finding) {
+      departing = members.count(record => departs_from(finding.norm, record, path))
+      prove departing >= members.count(record => is_patched(record, path, groups))
+      prove departing
+        == members.count(record => finding.norm.usual_value(record.labels) is not none)
+      prove finding.apart.has(cohort)
+    }
+  }
+}
+
 proof fn deviation_is_unexplained(
   correction: Correction,
   record: Record,

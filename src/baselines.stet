@@ -1,8 +1,8 @@
 // Works out what is usual at each path.
 
 import ./cohorts {
-  Cohort, CohortSize, Division, are_divisions_of, cohort_of, cohorts_apart, count_by_position,
-  divide,
+  Cohort, CohortSize, Division, Standing, are_divisions_of, cohort_of, cohorts_apart,
+  count_by_position, divide,
 }
 import ./label_rules { Column, LabelRule, best_rule, two_shared_values }
 import ./records { Fields, Labels, Record, Value, is_ascending, value_at }
@@ -31,8 +31,8 @@ pub data Finding {
   norm: Norm,
   // How many copies hold each value, with the commonest first.
   counts: Tally,
-  // The cohorts in which a majority of the copies don't hold their usual value, as when only the
-  // databases have a replica id. Their label accounts for that, so they aren't corrected here.
+  // The cohorts in which a majority of the copies that have a usual value don't hold it, as when
+  // only the databases have a replica id. Their label accounts for that, so they aren't corrected.
   apart: List<Cohort>,
 }
 
@@ -193,11 +193,12 @@ fn set_apart(
     result.has(cohort) == is_apart(cohort, norm, records, path, options)
   }
 
-  departs = List.filled_by(records.size, at => {
-    norm.usual_value(records[at].labels) is some(usual) and values[at] != usual
+  standings = List.filled_by(records.size, at => {
+    usual = norm.usual_value(records[at].labels) else return Standing.unjudged
+    if values[at] == usual { :conforms } else { :departs }
   })
 
-  apart = cohorts_apart(divisions, departs, options.majority)
+  apart = cohorts_apart(divisions, standings, options.min_cohort_size, options.majority)
   prove every cohort: Cohort {
     apart.has(cohort) == is_apart(cohort, norm, records, path, options)
   } by {
@@ -205,13 +206,21 @@ fn set_apart(
       records,
       cohort.label,
       cohort.value,
-      at => departs.get(at) == true,
+      at => standings.get(at) == :departs,
       record => departs_from(norm, record, path),
+    )
+
+    count_by_position(
+      records,
+      cohort.label,
+      cohort.value,
+      at => standings.get(at) != :unjudged,
+      record => norm.usual_value(record.labels) is not none,
     )
 
     prove every division in divisions {
       if division.label == cohort.label {
-        division.sets_apart(cohort, departs, options.majority)
+        division.sets_apart(cohort, standings, options.min_cohort_size, options.majority)
           == is_apart(cohort, norm, records, path, options)
       }
     }
@@ -286,7 +295,9 @@ pub spec fn is_apart(
 ) -> Bool {
   members = cohort_of(records, cohort.label, cohort.value)
   departing = members.count(record => departs_from(norm, record, path))
-  members.size >= options.min_cohort_size and is_majority(departing, members.size, options.majority)
+  judged = members.count(record => norm.usual_value(record.labels) is not none)
+  members.size >= options.min_cohort_size
+    and is_majority(departing, max(judged, options.min_cohort_size), options.majority)
 }
 
 pub spec fn departs_from(norm: Norm, record: Record, path: Str) -> Bool {

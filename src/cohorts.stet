@@ -14,6 +14,9 @@ pub data Division { label: Text, cohorts: Map<Text, List<Size>> }
 // The copies whose label has this value.
 pub data Cohort { label: Text, value: Text }
 
+// Whether a copy holds its usual value at a path, if it has one there.
+pub type Standing = conforms | departs | unjudged
+
 // Returns a division for each label that any copy has, in the order of the labels.
 pub fn divide(records: [Record], min_size: CohortSize) -> List<Division> {
   claim are_divisions_of(result, records, min_size)
@@ -62,22 +65,24 @@ fn in_order(take cohorts: Map<Text, List<Size>>) -> Map<Text, List<Size>> {
   Map.of_pairs(cohorts.into_list().sorted())
 }
 
-// Returns the cohorts in which a majority departs from the baseline. `departs` says whether each
-// copy does.
+// Returns the cohorts in which a majority departs from the baseline, given each copy's standing.
+// A copy with no usual value has no say. So that a stray among those can't speak for its cohort,
+// the majority is never of fewer than `min_size`.
 internal fn cohorts_apart(
   divisions: [Division],
-  departs: [Bool],
+  standings: [Standing],
+  min_size: CohortSize,
   majority: Majority,
 ) -> List<Cohort> {
   proved require every division in divisions {
     every _, members in division.cohorts {
-      every at in members { at < departs.size }
+      members.size >= min_size and every at in members { at < standings.size }
     }
   }
 
   claim every cohort: Cohort {
     result.has(cohort)
-      == any division in divisions { division.sets_apart(cohort, departs, majority) }
+      == any division in divisions { division.sets_apart(cohort, standings, min_size, majority) }
   }
 
   var apart = List<Cohort>()
@@ -87,10 +92,13 @@ internal fn cohorts_apart(
       invariant every cohort: Cohort {
         apart.has(cohort)
           == (before.has(cohort)
-            or (division.sets_apart(cohort, departs, majority) and not _rest.has(cohort.value)))
+            or (division.sets_apart(cohort, standings, min_size, majority)
+              and not _rest.has(cohort.value)))
       }
 
-      if reaches(members.count(at => departs[at]), members.size, majority) {
+      departing = members.count(at => standings[at] == :departs)
+      judged = members.count(at => standings[at] != :unjudged)
+      if reaches(departing, max(judged, min_size), majority) {
         apart.push(Cohort { label: division.label, value })
       }
     }
@@ -99,10 +107,17 @@ internal fn cohorts_apart(
   apart
 }
 
-pub spec fn Division.sets_apart(self, cohort: Cohort, departs: [Bool], majority: Int) -> Bool {
-  cohort.label == @label
-    and @cohorts.get(cohort.value) is some(members)
-    and is_majority(members.count(at => departs.get(at) == true), members.size, majority)
+pub spec fn Division.sets_apart(
+  self,
+  cohort: Cohort,
+  standings: [Standing],
+  min_size: Int,
+  majority: Int,
+) -> Bool {
+  members = @cohorts.get(cohort.value) else return false
+  departing = members.count(at => standings.get(at) == :departs)
+  judged = members.count(at => standings.get(at) != :unjudged)
+  cohort.label == @label and is_majority(departing, max(judged, min_size), majority)
 }
 
 // Whether there's a right division for every label that a record has.

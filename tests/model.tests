@@ -80,12 +80,9 @@ fn expected(norm: Norm, record: Record) -> Value? {
 
 fn Model.apart(self, norm: Norm, path: Str) -> List<Cohort> {
   @labels().flat_map(label => @cohorts(label)).filter(cohort => {
-    members = @members(cohort)
-    departing = members.count(record => {
-      expected(norm, record) is some(usual) and usual != held(record, path)
-    })
-
-    @is_enough(departing, members.size)
+    judged = @members(cohort).filter(record => expected(norm, record) is not none)
+    departing = judged.count(record => expected(norm, record) != held(record, path))
+    @is_enough(departing, judged.size) and @is_enough(departing, @options.min_cohort_size)
   })
 }
 
