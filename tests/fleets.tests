@@ -51,6 +51,7 @@ pub fn draw_fleet(edit rng: Rng) -> List<Record> {
     draw_path(edit copies, path, labels[rng.below(labels.size)], edit rng)
   }
 
+  if rng.chance(0.5) { draw_special_role(edit copies, labels, paths, edit rng) }
   for _ in 0..rng.below(4) { draw_shared_mistake(edit copies, paths, edit rng) }
 
   copies
@@ -93,6 +94,21 @@ fn draw_path(edit copies: [Record], path: Str, label: Str, edit rng: Rng) {
 
     if rng.below(100) < noise_percent { value = choices[rng.below(choices.size)] }
     if value is some(text) { record.fields[path] = text }
+  }
+}
+
+// Gives a few copies a label of their own, and their own value at some paths, whatever label those
+// follow. Some of them lose their other labels, and so may have no usual value.
+fn draw_special_role(edit copies: [Record], labels: [Text], paths: [Text], edit rng: Rng) {
+  special = rng.sample(paths, rng.between(1, paths.size))
+  for edit record in copies {
+    if rng.below(20) != 0 { continue }
+    for label in labels {
+      if rng.chance(0.5) { record.labels.swap_remove(label) }
+    }
+
+    record.labels["role"] = "special"
+    for path in special { record.fields[path] = "special" }
   }
 }
 
@@ -139,6 +155,12 @@ test "the drawn fleets reach the rarer cases" {
       if Set.of(finding.apart.map(cohort => cohort.label)).size > 1 {
         reached.add("two labels set cohorts apart")
       }
+
+      for cohort in finding.apart {
+        members = copies.filter(record => record.labels.get(cohort.label) == cohort.value)
+        unjudged = members.count(record => finding.norm.usual_value(record.labels) is none)
+        if unjudged * 2 >= members.size { reached.add("apart, though half has no usual value") }
+      }
     }
 
     for group in report.groups {
@@ -150,6 +172,7 @@ test "the drawn fleets reach the rarer cases" {
   expect reached.keys().sorted() == [
     "a large group",
     "a path that isn't ASCII",
+    "apart, though half has no usual value",
     "by label",
     "by label, mostly",
     "contested",
