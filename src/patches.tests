@@ -16,6 +16,12 @@ test "a patch removes, changes and adds fields, and can be applied again" {
   }
 }
 
+test "a patch leaves the fields in their order, and adds new ones last" {
+  var fields = pairs("debug=1 allow=admins ntp=old deny=all")
+  sample.apply(edit fields)
+  expect fields.keys() == ["allow", "ntp", "deny", "proxy"]
+}
+
 test "a patch changes nothing if a field has been edited since" {
   var fields = pairs("debug=1 ntp=old proxy=squid")
   expect sample.apply(edit fields) fails Conflict { path: "proxy" }
