@@ -76,6 +76,9 @@ pub fn Patch.apply(self, edit fields: Fields) fails Conflict {
     every path: Text { is_patched_at(path, @corrections, old fields, fields) }
   }
 
+  // The fields that stay are in the order that they were in, ahead of any new ones.
+  claim keeps_order(old fields, fields)
+
   if @corrections.first_where(correction => not correction.fits(fields)) is some(misfit) {
     fail Conflict { path: misfit.path }
   }
@@ -96,6 +99,16 @@ pub spec fn is_patched_at(path: Str, made: [Correction], before: Fields, after: 
   } else {
     any correction in made {
       correction.path == path and correction.usual == value_at(after, path)
+    }
+  }
+}
+
+pub spec fn keeps_order(before: Fields, after: Fields) -> Bool {
+  every i in 0..after.size {
+    every j in 0..i {
+      if before.position(after.key_at(i)) is some(later) {
+        before.position(after.key_at(j)) is some(earlier) and earlier < later
+      }
     }
   }
 }
