@@ -87,7 +87,7 @@ These hold for any copies and options. The claims are on `compare` in [oddones.s
 - No patch writes a value that lacks a majority, either of all the copies or of those that share a label with that one.
 - No path is patched on the whole of a cohort. Nor is one where every copy has a value of its own, or where every copy is in one of a label's cohorts and agrees with the rest of it.
 - If no copy in a cohort holds its usual value at a path, fewer than `min_cohort_size` of them are patched there.
-- Applying a patch either sets all of its paths and touches no others, or fails and changes nothing. It fails exactly when there's a conflict.
+- Applying a patch either sets all of its paths and touches no others, or fails and changes nothing. It fails exactly when there's a conflict. The fields that stay keep their order, and new ones go last.
 
 **Calls**
 - `compare` refuses its input exactly when two copies have the same name.

@@ -1,7 +1,7 @@
 // Turns a copy's deviations into a patch, and applies one.
 
 import ./comparisons { Comparison }
-import ./records { Fields, Value, is_ascending, set_value, value_at }
+import ./records { Fields, Value, is_ascending, value_at }
 
 // Replaces the value that was found with the usual one. If that's `:missing`, it removes the field.
 pub data Correction { path: Text, found: Value, usual: Value }
@@ -73,7 +73,9 @@ pub fn Patch.apply(self, edit fields: Fields) fails Conflict {
 
   // A field is either left alone, or has the usual value that a correction gives for it.
   claim if succeeds {
-    every path: Text { is_patched_at(path, @corrections, old fields, fields) }
+    every path: Text {
+      is_patched_to(path, @corrections, old fields, value_at(fields, path))
+    }
   }
 
   // The fields that stay are in the order that they were in, ahead of any new ones.
@@ -83,7 +85,41 @@ pub fn Patch.apply(self, edit fields: Fields) fails Conflict {
     fail Conflict { path: misfit.path }
   }
 
-  for correction in @corrections { set_value(edit fields, correction.path, correction.usual) }
+  // Removing fields one by one would move the last one into each gap.
+  var removed = Set<Text>()
+  for at, correction in @corrections {
+    invariant every path: Text {
+      is_patched_to(
+        path,
+        @corrections[..at],
+        old fields,
+        if removed.has(path) { :missing } else { value_at(fields, path) },
+      )
+    }
+
+    invariant (old fields).size <= fields.size
+    invariant every i in 0..(old fields).size { fields.key_at(i) == (old fields).key_at(i) }
+
+    match correction.usual {
+      :missing => _ = removed.add(correction.path)
+      :present(text) => {
+        fields[correction.path] = text
+        _ = removed.swap_remove(correction.path)
+      }
+    }
+  }
+
+  remove_all(edit fields, removed)
+}
+
+fn remove_all(edit fields: Fields, paths: Set<Text>) {
+  claim every path: Text {
+    value_at(fields, path) == if paths.has(path) { :missing } else { value_at(old fields, path) }
+  }
+
+  claim keeps_order(old fields, fields)
+
+  fields.retain((path, _) => not paths.has(path))
 }
 
 fn Correction.fits(self, fields: Fields) -> Bool {
@@ -93,13 +129,11 @@ fn Correction.fits(self, fields: Fields) -> Bool {
   value == @found or value == @usual
 }
 
-pub spec fn is_patched_at(path: Str, made: [Correction], before: Fields, after: Fields) -> Bool {
+pub spec fn is_patched_to(path: Str, made: [Correction], before: Fields, after: Value) -> Bool {
   if made.all(correction => correction.path != path) {
-    value_at(after, path) == value_at(before, path)
+    after == value_at(before, path)
   } else {
-    any correction in made {
-      correction.path == path and correction.usual == value_at(after, path)
-    }
+    any correction in made { correction.path == path and correction.usual == after }
   }
 }
 
