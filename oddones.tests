@@ -194,3 +194,7 @@ test "a name that's used twice is refused" {
   expect compare(copies + [copies[1]]) fails DuplicateName { name: "m01" }
   expect "{DuplicateName { name: "m01" }}" == `more than one copy is named "m01"`
 }
+
+test "a refused name is shown on one line" {
+  expect "{DuplicateName { name: "a\nb" }}" == `more than one copy is named "a\nb"`
+}

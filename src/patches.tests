@@ -34,3 +34,12 @@ test "corrections and conflicts can be printed" {
 
   expect "{Conflict { path: "ntp" }}" == `"ntp" doesn't hold the value that the patch was made for`
 }
+
+test "a path can't pass for another line of a report" {
+  path = "motd\nssh.root_login"
+  expect "{Correction { path, found: :present("no"), usual: :missing }}"
+    == `"motd\nssh.root_login": "no" -> missing`
+
+  expect "{Conflict { path }}"
+    == `"motd\nssh.root_login" doesn't hold the value that the patch was made for`
+}

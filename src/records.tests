@@ -14,3 +14,7 @@ test "a missing field and an empty one are read, written and shown differently" 
 test "a value is shown on one line" {
   expect "{Value.present("say \"hi\"\nmissing")}" == `"say \"hi\"\nmissing"`
 }
+
+test "a value can't break a line or turn it around with characters that aren't ASCII" {
+  expect "{Value.present("a\u{85}b\u{2028}c\u{202e}é")}" == `"a\u0085b\u2028c\u202eé"`
+}
