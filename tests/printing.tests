@@ -1,0 +1,73 @@
+// Paths, values and names come from the machines, so none of them may change how a report reads.
+
+import json
+import oddones { Conflict, Correction, DuplicateName, Value }
+
+// Text that looks like a part of a report, or that a terminal would act on.
+const tricky: List<Text> = [
+  " ",
+  ": ",
+  " -> ",
+  "missing",
+  "\"",
+  "\\",
+  "\\u2028",
+  "\n",
+  "\r",
+  "\u{1b}[2K",
+  "\u{7f}",
+  "\u{85}",
+  "\u{9b}",
+  "\u{2028}",
+  "\u{202e}",
+  "\u{10ffff}",
+]
+
+type Piece = tricky(u8) | other(Char)
+
+fn text_of(pieces: [Piece]) -> Text {
+  var text = ""
+  for piece in pieces {
+    match piece {
+      :tricky(at) => text.add(tricky[Int(at) % tricky.size])
+      :other(char) => text.push_char(char)
+    }
+  }
+
+  text
+}
+
+// Expects the line to be safe to print, and returns what's between its fixed words.
+fn shown_in(line: Str, before: Str, after: Str) -> Text {
+  expect not line.chars.any(char => char.is_unsafe_to_print())
+  expect line.starts_with(before) and line.ends_with(after)
+  line[before.size..line.size - after.size]
+}
+
+test "any value, failed path or refused name is shown safely, and can be read back" (
+  pieces: List<Piece>,
+) {
+  text = text_of(pieces)
+  for shown in [
+    shown_in("{Value.present(text)}", "", ""),
+    shown_in("{DuplicateName { name: text }}", "more than one copy is named ", ""),
+    shown_in(
+      "{Conflict { path: text }}",
+      "",
+      " doesn't hold the value that the patch was made for",
+    ),
+  ] {
+    expect json.try_decode<Text>(shown) == text
+  }
+}
+
+test "any correction's path is shown safely, as one word or else in quotes" (pieces: List<Piece>) {
+  path = text_of(pieces)
+  correction = Correction { path, found: :missing, usual: :present("") }
+  shown = shown_in("{correction}", "", `: missing -> ""`)
+  if shown.starts_with("\"") {
+    expect json.try_decode<Text>(shown) == path
+  } else {
+    expect shown == path and not path.is_empty() and not path.chars.any(char => char.is_space())
+  }
+}
