@@ -25,3 +25,4 @@
 - Paths, labels and a group's names are listed in byte order, and groups of the same size by their names. Comparisons are in the order that the copies were given. A rebuilt copy's fields may be in another order than the original's.
 - The cohorts that are set apart are listed by label and then by value, in byte order. A copy that's in several has the first one's label as its reason.
 - A patch can be applied twice.
+- When a value, a correction or a failure is printed, its text is quoted as in JSON, with line breaks, control characters and direction marks escaped. A correction's path has no quotes if it's one word with nothing to escape.

@@ -21,6 +21,7 @@ import ./src/comparisons { compare_with }
 import ./src/groups { group_by_deviations, is_grouping }
 import ./src/label_rules { Column, is_shared }
 import ./src/patches { deviations_of, is_in_order }
+import ./src/quoting { quoted }
 import ./src/records { is_ascending, value_at }
 import ./src/votes { prevails }
 
@@ -57,7 +58,7 @@ pub data Report {
 pub data DuplicateName { name: Text }
 
 DuplicateName is Shown {
-  fn text(self) -> Text { "more than one copy is named \"{@name}\"" }
+  fn text(self) -> Text { "more than one copy is named {quoted(@name)}" }
 }
 
 // Derives the baseline, and compares each copy with it. Its time grows with the number of copies

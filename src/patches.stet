@@ -1,13 +1,14 @@
 // Turns a copy's deviations into a patch, and applies one.
 
 import ./comparisons { Comparison }
+import ./quoting { quoted, quoted_unless_plain }
 import ./records { Fields, Value, is_ascending, value_at }
 
 // Replaces the value that was found with the usual one. If that's `:missing`, it removes the field.
 pub data Correction { path: Text, found: Value, usual: Value }
 
 pub Correction is Shown {
-  fn text(self) -> Text { "{@path}: {@found} -> {@usual}" }
+  fn text(self) -> Text { "{quoted_unless_plain(@path)}: {@found} -> {@usual}" }
 }
 
 // The corrections for a copy, in the order of their paths.
@@ -20,7 +21,7 @@ pub data Conflict { path: Text }
 
 pub Conflict is Shown {
   fn text(self) -> Text {
-    "\"{@path}\" doesn't hold the value that the patch was made for"
+    "{quoted(@path)} doesn't hold the value that the patch was made for"
   }
 }
 

@@ -1,6 +1,6 @@
 // The records that are compared, and what one of them holds at a path.
 
-import json
+import ./quoting { quoted }
 
 // A record's values, by path. Both are compared byte for byte, and a path has no structure.
 pub type Fields = Map<Text, Text>
@@ -20,7 +20,7 @@ pub Value is Shown {
   fn text(self) -> Text {
     match self {
       :missing => "missing"
-      :present(text) => json.quote(text)
+      :present(text) => quoted(text)
     }
   }
 }
