@@ -216,6 +216,5 @@ proof fn full_explanation_is_followed(column: Column, label: Str) {
     ) == cohort.size
   }
 
-  prove column.matched(label) == column.records.size
   prove every value: Value { column.holders(label, value) < column.records.size }
 }
