@@ -1,8 +1,13 @@
 # Notes
 
 ## Open questions
-- **What if a label explains a path, but for a few copies?** SPEC.md only speaks of differences that a label "fully explains". Taken strictly, one European machine with the American time server would stop `region` from explaining the path, and the 99 that are right would be patched to the American value. So a label still counts when it accounts for the chosen majority of the differences. The baseline then says how many exceptions there are, and 0 means that the label explains the path fully. The cost is that if 8 of a rack's 10 machines have the same mistake, and `rack` is a label, the mistake can be taken for that rack's usual value.
+- **What if a label explains a path, but for a few copies?** SPEC.md only speaks of differences that a label "fully explains". Taken strictly, one European machine with the American time server would stop `region` from explaining the path, and the 99 that are right would be patched to the American value. So a label still counts when it accounts for the chosen majority of the differences. The baseline then says how many exceptions there are, and 0 means that the label explains the path fully. The cost is that if 8 of a rack's 10 machines have the same mistake, and `rack` is a label, the mistake can be taken for that rack's usual value, and **the patch then spreads it** to the other two, even if all 390 machines elsewhere agree with those two. The alternative is never to correct a copy that holds the whole fleet's majority value. That would also leave the European machine alone, if most of the fleet is American.
 - **Is it drift when a whole cohort differs?** The data can't say, so the package proposes no correction where a majority of a cohort departs from the baseline, even if those copies differ from each other too. With the default cohort size, that's so for two machines that are alone in sharing a label's value.
+- **How much of a role does it take to keep its settings?** It has to be a cohort, and a majority of it has to depart, so these are patched to the web servers' value today. The alternative is to propose nothing for them, and so to miss more real drift.
+  - The only database among 399 web servers.
+  - 14 of 16 databases that share a value, if `majority` is 90. At 75 they keep it, so a stricter majority can propose more.
+  - Databases that all share a value, at a path that follows the region, if enough of them are in a region where that value is the usual one. Those in the other regions are patched.
+- **Will machines have thousands of paths of their own,** such as the settings of each container's network interface? Today each is patched away, and a comparison can take a minute (see README.md). The alternative is to set them aside as unique, and to count them without visiting every copy.
 - **A majority of which copies?** Of all of them, or for a path that follows a label, of those with the same value of that label. Copies that lack the path are counted, so it can be usual for a path to be missing.
 
 ## Rules that must always hold
@@ -10,7 +15,7 @@
 2. A value is called usual only if it reaches the chosen majority.
 3. A patch only changes a field to its usual value. Where there is none, no correction is proposed.
 4. A missing field is never taken for an empty one, nor an empty one for a missing one.
-5. What sets my region or my role apart isn't "corrected", and nor is my host name.
+5. What sets my region or my role apart isn't "corrected", if it's a cohort and a majority of it departs from the baseline. Nor is my host name.
 6. Copies are in the same group exactly when they have the same deviations, and the group's patch corrects each of them.
 7. The order in which I list copies, fields or labels doesn't change what is found.
 
@@ -21,7 +26,7 @@
 - A path follows one label at most. The one with the fewest exceptions wins, then the one with the fewest usual values to list, then the first by name. For a value that depends on two labels, the caller can add a label that combines them.
 - Differences that aren't corrected don't split a group.
 - A path that few copies have is usually missing, so their patches remove it, unless their cohort is set apart. That includes a path whose name is particular to one machine.
-- A single copy is its own baseline, and no copies give an empty report.
+- A single copy is its own baseline, and no copies give an empty report, in which every path is usually missing.
 - Paths, labels and a group's names are listed in byte order, and groups of the same size by their names. Comparisons are in the order that the copies were given. A rebuilt copy's fields may be in another order than the original's.
 - The cohorts that are set apart are listed by label and then by value, in byte order. A copy that's in several has the first one's label as its reason.
 - A patch can be applied twice.

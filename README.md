@@ -68,6 +68,10 @@ Paths and values are text, compared byte for byte. A `Value` is `:missing` or `:
 
 If a majority of any cohort would be corrected at a path, leaving out its copies that have no usual value there, its label is taken to account for that. The cohort is then listed as `apart`, and isn't corrected there. So the databases keep a replica id that no other machine has. It also means that a mistake which a whole cohort shares gets no patch, so give only labels that may rightly affect the settings, and read the findings as well as the groups.
 
+**Read a patch before you apply it,** since the copies alone can't show what was meant:
+- It can spread a mistake. If `rack` is a label, and 8 of a rack's 10 machines have the same wrong value, the other two can be patched to it, whatever the rest of the fleet holds.
+- It can remove what's meant to differ. The only database is in no cohort for its role, so it's patched to match the web servers. So are several databases, if too few of them differ to make a majority of their role. Raising `majority` makes that likelier.
+
 ## What's proved
 
 These hold for any copies and options. The claims are on `compare` in [oddones.stet](oddones.stet), on `Patch.apply`, and in [proved.stet](proved.stet).
@@ -107,5 +111,5 @@ The whole report is compared with a plain model, on drawn fleets of up to 450 co
 These have tests of their own:
 
 - That the order of the input doesn't change what's found.
-- How values, corrections and failures are printed, and which name or path a failure gives.
-- Size. Comparing 400 machines with 5,000 settings each, and 20,000 stray paths among them, takes about 1.5 seconds. The time grows with the number of copies times the number of paths.
+- How values, corrections and failures are printed, including that no text can break a line or pass for another, and which name or path a failure gives.
+- Size. Comparing 400 machines with 5,000 settings each, and 20,000 stray paths among them, takes about 1.5 seconds. The time grows with the number of copies times the number of different paths among them. So if each of the 400 has 3,000 paths that no other has, it takes about a minute, and it's best to leave such paths out.
