@@ -161,6 +161,12 @@ test "where several cohorts are set apart, each copy is given the first of its o
   ]
 }
 
+test "the largest cohort size sets nothing apart" {
+  copies = fleet([(9, "role=web", "x=1"), (2, "role=db", "x=2")])
+  report = compare(copies, Options { min_cohort_size: Int.max_value() })
+  expect groups_of(report) == [`m09 m10 | x: "2" -> "1"`]
+}
+
 test "a minority of a cohort is corrected" {
   report = compare(fleet([(2, "rack=1", "x=bad"), (1, "rack=1", "x=ok"), (9, "rack=2", "x=ok")]))
   expect groups_of(report) == [`m00 m01 | x: "bad" -> "ok"`]

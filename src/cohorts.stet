@@ -76,7 +76,7 @@ internal fn cohorts_apart(
 ) -> List<Cohort> {
   proved require every division in divisions {
     every _, members in division.cohorts {
-      members.size >= min_size and every at in members { at < standings.size }
+      every at in members { at < standings.size }
     }
   }
 
@@ -85,6 +85,7 @@ internal fn cohorts_apart(
       == any division in divisions { division.sets_apart(cohort, standings, min_size, majority) }
   }
 
+  fewest = Size.of(min_size) else return []  // No cohort is that large.
   var apart = List<Cohort>()
   for division in divisions {
     spec before = apart
@@ -96,9 +97,10 @@ internal fn cohorts_apart(
               and not _rest.has(cohort.value)))
       }
 
-      departing = members.count(at => standings[at] == :departs)
-      judged = members.count(at => standings[at] != :unjudged)
-      if reaches(departing, max(judged, min_size), majority) {
+      own = members.map(at => standings[at])
+      departing = own.count(standing => standing == :departs)
+      judged = own.count(standing => standing != :unjudged)
+      if reaches(departing, max(judged, fewest), majority) {
         apart.push(Cohort { label: division.label, value })
       }
     }
