@@ -75,6 +75,18 @@ test "a stray copy is corrected to its own region's value, and not to the common
   expect report.baseline.fields().is_empty()
 }
 
+// 40 racks of 10. The first `mistaken` machines of rack 0 allow root login, and no others do.
+fn racks(mistaken: Int) -> List<Record> {
+  var copies = fleet([(mistaken, "", "root=yes"), (400 - mistaken, "", "root=no")])
+  for at, edit record in copies { record.labels["rack"] = "{at / 10}" }
+
+  copies
+}
+
+test "a rack's mistake isn't spread to its healthy machines" {
+  expect groups_of(compare(racks(8))) == []
+}
+
 test "where a path follows a label, a copy that's in no cohort isn't corrected" {
   report = compare(fleet([
     (8, "region=us", "ntp=us"),
