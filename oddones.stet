@@ -169,6 +169,15 @@ pub fn compare(copies: [Record], options: Options = Options {}) -> Report fails 
     }
   }
 
+  // Whatever the baseline says, no patch changes a value that has the majority of all the copies.
+  claim if succeeds {
+    every group in result.groups {
+      every correction in group.patch.corrections {
+        not prevails(correction.found, copies, correction.path, options.majority)
+      }
+    }
+  }
+
   // Whatever the baseline says, no path is patched on the whole of a cohort.
   claim if succeeds {
     every cohort: Cohort {

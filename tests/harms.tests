@@ -32,6 +32,21 @@ test "patches never change a path on all of the copies that share a label" (seed
   }
 }
 
+test "patches never change a value that the majority of all the copies hold" (seed: u64) {
+  var rng = random.new(seed)
+  copies = draw_fleet(edit rng)
+  options = draw_options(edit rng)
+  after = patched(copies, oddones.compare(copies, options))
+  for path in paths_of(copies) {
+    for at, record in copies {
+      value = record.fields.get(path)
+      if after[at].fields.get(path) == value { continue }
+      holders = copies.count(other => other.fields.get(path) == value)
+      expect holders * 100 < copies.size * options.majority or holders * 2 <= copies.size
+    }
+  }
+}
+
 test "a patched field has a value that at least two copies had, and no deviation is left" (
   seed: u64,
 ) {
