@@ -1,7 +1,6 @@
 # Notes
 
 ## Open questions
-- **What if a label explains a path, but for a few copies?** SPEC.md only speaks of differences that a label "fully explains". Taken strictly, one European machine with the American time server would stop `region` from explaining the path, and the 99 that are right would be patched to the American value. So a label still counts when it accounts for the chosen majority of the differences. The baseline then says how many exceptions there are, and 0 means that the label explains the path fully. The cost is that if 8 of a rack's 10 machines have the same mistake, and `rack` is a label, the mistake can be taken for that rack's usual value, and **the patch then spreads it** to the other two, even if all 390 machines elsewhere agree with those two. The alternative is never to correct a copy that holds the whole fleet's majority value. That would also leave the European machine alone, if most of the fleet is American.
 - **Is it drift when a whole cohort differs?** The data can't say, so the package proposes no correction where a majority of a cohort departs from the baseline, even if those copies differ from each other too. With the default cohort size, that's so for two machines that are alone in sharing a label's value.
 - **How much of a role does it take to keep its settings?** It has to be a cohort, and a majority of it has to depart, so these are patched to the web servers' value today. The alternative is to propose nothing for them, and so to miss more real drift.
   - The only database among 399 web servers.
@@ -11,18 +10,20 @@
 - **A majority of which copies?** Of all of them, or for a path that follows a label, of those with the same value of that label. Copies that lack the path are counted, so it can be usual for a path to be missing.
 
 ## Rules that must always hold
-1. The baseline plus a copy's recorded differences rebuilds that copy exactly.
+1. The baseline plus a copy's recorded differences rebuilds that copy exactly. So a difference that gets no patch is still recorded.
 2. A value is called usual only if it reaches the chosen majority.
 3. A patch only changes a field to its usual value. Where there is none, no correction is proposed.
 4. A missing field is never taken for an empty one, nor an empty one for a missing one.
 5. What sets my region or my role apart isn't "corrected", if it's a cohort and a majority of it departs from the baseline. Nor is my host name.
 6. Copies are in the same group exactly when they have the same deviations, and the group's patch corrects each of them.
 7. The order in which I list copies, fields or labels doesn't change what is found.
+8. No patch changes a value that the chosen majority of all my machines hold. That value may be missing.
 
 ## Other rules
 - A copy that lacks a label is in no cohort for it, and an empty label is a value like any other. To use a flag as a label, give it to every copy, as "yes" or "no".
-- Where a path follows a label, a copy has no usual value there if it's in no cohort, or if its cohort has no majority. Its value is recorded, and isn't corrected.
+- Where a path follows a label, a copy has no usual value there if it's in no cohort, or if its cohort has no majority. Its value is recorded, and isn't corrected. The reason is `:no_majority`, even if it holds the majority value of all the copies.
 - Such a copy has no say in whether its other cohorts are set apart. That takes a majority of the rest of the cohort, and if fewer than `min_cohort_size` are left, a majority of that number.
+- A copy that holds the majority value of all the copies, and not its cohort's usual value, is one of the rule's exceptions, and counts as departing when cohorts are set apart. If it's in a cohort that's set apart there, that's its reason.
 - A path follows one label at most. The one with the fewest exceptions wins, then the one with the fewest usual values to list, then the first by name. For a value that depends on two labels, the caller can add a label that combines them.
 - Differences that aren't corrected don't split a group.
 - A path that few copies have is usually missing, so their patches remove it, unless their cohort is set apart. That includes a path whose name is particular to one machine.

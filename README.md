@@ -46,7 +46,7 @@ This prints `d | log: "debug" -> "info"`. The region explains `ntp`, and `host` 
 | Name | What it is |
 |-|-|
 | `compare(copies, options)` | Returns a report. It fails with `DuplicateName` if two copies have the same name. |
-| `report.baseline.findings[path]` | The path's `norm` (see below), the `counts` of its values, and the cohorts that are set `apart`. |
+| `report.baseline.findings[path]` | The path's `norm` (see below), the `counts` of its values, the `majority_value` of all the copies if there is one, and the cohorts that are set `apart`. |
 | `report.baseline.fields(labels)` | The usual fields for a copy with these labels. `usual_value(path, labels)` looks up one. |
 | `report.comparisons[i].differences` | Where the i-th copy differs from the baseline, with its value and the reason. |
 | `report.comparisons[i].rebuild(report.baseline)` | That copy's fields. |
@@ -61,15 +61,17 @@ Paths and values are text, compared byte for byte. A `Value` is `:missing` or `:
 
 | Norm | When | What's corrected |
 |-|-|-|
-| `:by_label(rule)` | A label's cohorts cover a majority of the copies, and their usual values account for a majority of the differences among those. `rule.exceptions` is 0 if the label explains the path fully. | A copy that lacks its own cohort's usual value |
+| `:by_label(rule)` | A label's cohorts cover a majority of the copies, and their usual values account for a majority of the differences among those. `rule.exceptions` is 0 if the label explains the path fully. | A copy that lacks its own cohort's usual value, unless it holds the majority value of all the copies |
 | `:usual(value)` | One value, which may be `:missing`, has a majority of all the copies. | A copy that lacks it |
 | `:unique_everywhere` | Every copy has the path, and no two values are the same. | Nothing |
 | `:contested` | Otherwise. | Nothing |
 
+A copy is never corrected where it holds the value that has the majority of all the copies, which may be `:missing`. If its cohort's usual value is another, the difference is recorded as `:holds_majority_value(label, usual)`, with the label that the path follows and the cohort's usual value.
+
 If a majority of any cohort would be corrected at a path, leaving out its copies that have no usual value there, its label is taken to account for that. The cohort is then listed as `apart`, and isn't corrected there. So the databases keep a replica id that no other machine has. It also means that a mistake which a whole cohort shares gets no patch, so give only labels that may rightly affect the settings, and read the findings as well as the groups.
 
 **Read a patch before you apply it,** since the copies alone can't show what was meant:
-- It can spread a mistake. If `rack` is a label, and 8 of a rack's 10 machines have the same wrong value, the other two can be patched to it, whatever the rest of the fleet holds.
+- It can spread a mistake. If `rack` is a label, and 8 of a rack's 10 machines have the same wrong value, the other two can be patched to it where their own value lacks the majority of all the copies.
 - It can remove what's meant to differ. The only database is in no cohort for its role, so it's patched to match the web servers. So are several databases, if too few of them differ to make a majority of their role. Raising `majority` makes that likelier.
 
 ## What's proved
@@ -78,10 +80,10 @@ These hold for any copies and options. The claims are on `compare` in [oddones.s
 
 **Rebuilding**
 - The baseline plus a copy's differences gives back exactly that copy's paths and values, with missing fields missing and empty ones empty.
-- A difference is recorded just where the copy isn't as the baseline gives it, and its reason is true of that copy. `:set_apart_by` names the label of a cohort that the copy is in, and that is set apart at that path.
+- A difference is recorded just where the copy isn't as the baseline gives it, and its reason is true of that copy. `:set_apart_by` names the label of a cohort that the copy is in, and that is set apart at that path. `:holds_majority_value` is given just where the copy holds the majority value and not its cohort's usual one, and is in no cohort that's set apart.
 
 **The baseline**
-- A value is only called usual if it reaches the majority, of all the copies or of a cohort.
+- A value is only called usual if it reaches the majority, of all the copies or of a cohort. A finding has a `majority_value` exactly when a value reaches the majority of all the copies, and it's that value.
 - Each path gets the first norm in the table above that fits it. If it follows a label, no label that explains it has fewer exceptions, and the rule has every cohort's usual value and the right number of exceptions.
 - The counts are right, and a cohort is set apart exactly when a majority of it lacks its usual value. Copies that have no usual value aren't counted, but the majority is never of fewer than `min_cohort_size`.
 
@@ -89,6 +91,7 @@ These hold for any copies and options. The claims are on `compare` in [oddones.s
 - Every copy that deviates is in one group, and no other copy is in any. Copies share a group exactly when they have the same deviations, and its patch lists those and nothing else.
 - A group's patch applies to each of its copies, as they were compared, with no conflict. It gives each deviation its usual value and changes nothing else, and applying it again changes nothing.
 - No patch writes a value that lacks a majority, either of all the copies or of those that share a label with that one.
+- No patch changes a value that has the majority of all the copies, whether it's present or missing.
 - No path is patched on the whole of a cohort. Nor is one where every copy has a value of its own, or where every copy is in one of a label's cohorts and agrees with the rest of it.
 - If no copy in a cohort holds its usual value at a path, fewer than `min_cohort_size` of them are patched there.
 - Applying a patch either sets all of its paths and touches no others, or fails and changes nothing. It fails exactly when there's a conflict. The fields that stay keep their order, and new ones go last.

@@ -14,7 +14,7 @@ part proofs/oddones
 
 import ./src/baselines {
   column_at, departs_from, derive_baseline, heeds_labels, is_backed, is_counted, is_unique,
-  lists_apart,
+  lists_apart, names_majority,
 }
 import ./src/cohorts { cohort_of }
 import ./src/comparisons { compare_with }
@@ -88,6 +88,13 @@ pub fn compare(copies: [Record], options: Options = Options {}) -> Report fails 
   // The counts are right.
   claim if succeeds {
     every path, finding in result.baseline.findings { is_counted(finding, copies, path) }
+  }
+
+  // A finding gives the value that has the majority of all the copies, exactly when there is one.
+  claim if succeeds {
+    every path, finding in result.baseline.findings {
+      names_majority(finding, copies, path, options)
+    }
   }
 
   // A value is only called usual if it reaches the majority. Where none does, a path is called
@@ -223,6 +230,7 @@ pub fn compare(copies: [Record], options: Options = Options {}) -> Report fails 
     cohort_has_precedent(cohort, path, copies, groups, baseline, options)
   }
 
+  proof majority_is_kept(copies, groups, baseline, options)
   prove every record in copies {
     every correction: Correction {
       if is_needed(correction, record, baseline) {
@@ -275,14 +283,15 @@ pub spec fn is_patch_for(patch: Patch, record: Record, baseline: Baseline) -> Bo
   }
 }
 
-// Whether this is one of the copy's deviations: it lacks the value that's usual for it, and none
-// of its cohorts is set apart at that path.
+// Whether this is one of the copy's deviations: it lacks the value that's usual for it, none of
+// its cohorts is set apart at that path, and a label isn't overruling the majority of all copies.
 pub spec fn is_needed(correction: Correction, record: Record, baseline: Baseline) -> Bool {
   correction.found == value_at(record.fields, correction.path)
     and correction.found != correction.usual
     and baseline.findings.get(correction.path) is some(finding)
     and finding.norm.usual_value(record.labels) == correction.usual
     and every cohort in finding.apart { not cohort.includes(record.labels) }
+    and not (finding.norm is :by_label(_) and finding.majority_value == correction.found)
 }
 
 // Whether the new value has the majority of all the copies, or of those that share a label with

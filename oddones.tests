@@ -64,15 +64,30 @@ test "a patch corrects the deviations, and leaves a copy's other differences alo
   expect compare(copies).groups.is_empty()
 }
 
-test "a stray copy is corrected to its own region's value, and not to the commonest one" {
-  copies =
-    fleet([(20, "region=us", "ntp=us"), (4, "region=eu", "ntp=eu"), (1, "region=eu", "ntp=us")])
+// The copy's differences, in the order of their paths.
+fn differences_of(report: Report, at: Int) -> List<(Text, Difference)> {
+  report.comparisons[at].differences.into_list()
+}
+
+test "a stray copy is corrected to its own region's value, unless its own has the majority" {
+  copies = fleet([
+    (1, "region=eu", "ntp=time.us"),
+    (99, "region=eu", "ntp=time.eu"),
+    (100, "region=ap", "ntp=time.ap"),
+    (200, "region=us", "ntp=time.us"),
+  ])
 
   report = compare(copies)
-  expect groups_of(report) == [`m24 | ntp: "us" -> "eu"`]
-  expect report.comparisons[20].differences.is_empty()
-  expect report.baseline.fields(pairs("region=eu")) == pairs("ntp=eu")
+  expect groups_of(report) == [`m00 | ntp: "time.us" -> "time.eu"`]
+  expect report.comparisons[1].differences.is_empty()
+  expect report.baseline.fields(pairs("region=eu")) == pairs("ntp=time.eu")
   expect report.baseline.fields().is_empty()
+
+  simple = compare(copies, Options { majority: 50 })
+  reason = Reason.holds_majority_value(label: "region", usual: :present("time.eu"))
+  expect groups_of(simple) == []
+  expect differences_of(simple, 0) == [("ntp", Difference { value: :present("time.us"), reason })]
+  expect simple.baseline.fields().is_empty()
 }
 
 // 40 racks of 10. The first `mistaken` machines of rack 0 allow root login, and no others do.
@@ -84,7 +99,76 @@ fn racks(mistaken: Int) -> List<Record> {
 }
 
 test "a rack's mistake isn't spread to its healthy machines" {
-  expect groups_of(compare(racks(8))) == []
+  report = compare(racks(8))
+  expect groups_of(report) == []
+  expect report.baseline.findings["root"].norm
+    is :by_label(LabelRule { label: "rack", exceptions: 2, .. })
+
+  expect report.baseline.usual_value("root", pairs("rack=0")) == :present("yes")
+  reason = Reason.holds_majority_value(label: "rack", usual: :present("yes"))
+  expect differences_of(report, each(8, 9))
+    == [("root", Difference { value: :present("no"), reason })]
+}
+
+test "a database that holds the web servers' value is recorded, and another stray is corrected" {
+  report = compare(fleet([
+    (1, "role=db", "pool=5"),
+    (1, "role=db", "pool=100"),
+    (14, "role=db", "pool=500"),
+    (384, "role=web", "pool=100"),
+  ]))
+
+  expect report.baseline.findings["pool"].norm
+    is :by_label(LabelRule { label: "role", exceptions: 2, .. })
+
+  expect groups_of(report) == [`m00 | pool: "5" -> "500"`]
+  reason = Reason.holds_majority_value(label: "role", usual: :present("500"))
+  expect differences_of(report, 1) == [("pool", Difference { value: :present("100"), reason })]
+}
+
+test "a field that most copies lack isn't added, but an empty one is corrected" {
+  report = compare(fleet([
+    (1, "role=db", "backup="),
+    (1, "role=db", ""),
+    (14, "role=db", "backup=on"),
+    (384, "role=web", ""),
+  ]))
+
+  expect groups_of(report) == [`m00 | backup: "" -> "on"`]
+  reason = Reason.holds_majority_value(label: "role", usual: :present("on"))
+  expect differences_of(report, 1) == [("backup", Difference { value: :missing, reason })]
+  expect report.comparisons[1].rebuild(report.baseline).is_empty()
+}
+
+test "holding the majority value splits no group" {
+  report = compare(fleet([
+    (1, "role=db", "log=debug pool=100"),
+    (1, "role=db", "log=debug pool=500"),
+    (14, "role=db", "log=info pool=500"),
+    (84, "role=web", "log=info pool=100"),
+  ]))
+
+  expect groups_of(report) == [`m00 m01 | log: "debug" -> "info"`]
+}
+
+test "copies that hold the majority value still set their cohort apart, and that's their reason" {
+  report = compare(fleet([
+    (2, "role=db rack=1", "pool=100"),
+    (1, "role=db rack=1", "pool=5"),
+    (13, "role=db", "pool=500"),
+    (84, "role=web", "pool=100"),
+  ]))
+
+  expect report.baseline.findings["pool"].apart == [Cohort { label: "rack", value: "1" }]
+  expect report.comparisons[..3].all(
+    each => each.differences["pool"].reason == :set_apart_by("rack")
+  )
+  expect groups_of(report) == []
+}
+
+test "the only database is corrected like any other copy" {
+  report = compare(fleet([(1, "role=db", "pool=500"), (399, "role=web", "pool=100")]))
+  expect groups_of(report) == [`m00 | pool: "500" -> "100"`]
 }
 
 test "where a path follows a label, a copy that's in no cohort isn't corrected" {

@@ -49,6 +49,12 @@ proof fn groups_are_exact(
     }
   }
 
+  claim every group in groups {
+    every name in group.names {
+      any record in copies { record.name == name and suits(group.patch, record, baseline) }
+    }
+  }
+
   claim every at, group in groups {
     every earlier in groups[..at] {
       every name in group.names { not earlier.names.has(name) }
@@ -71,6 +77,24 @@ proof fn same_corrections(a: [Correction], b: [Correction]) {
   require every correction: Correction { a.has(correction) == b.has(correction) }
 
   claim a == b
+}
+
+// Unless a path follows a label, its majority value is the usual one, so no copy deviates by it.
+proof fn majority_is_kept(copies: [Record], groups: [Group], baseline: Baseline, options: Options) {
+  require every path, finding in baseline.findings {
+    is_backed(finding.norm, copies, path, options)
+      and names_majority(finding, copies, path, options)
+  }
+
+  require every group in groups {
+    any record in copies { is_patch_for(group.patch, record, baseline) }
+  }
+
+  claim every group in groups {
+    every correction in group.patch.corrections {
+      not prevails(correction.found, copies, correction.path, options.majority)
+    }
+  }
 }
 
 // If all of a cohort were patched, all of it would depart from the baseline, and so be set apart.

@@ -31,6 +31,9 @@ pub data Finding {
   norm: Norm,
   // How many copies hold each value, with the commonest first.
   counts: Tally,
+  // The value that reaches the majority of all the copies, if one does, even where the path follows
+  // a label. A copy that holds it is never corrected.
+  majority_value: Value?,
   // The cohorts in which a majority of the copies that have a usual value don't hold it, as when
   // only the databases have a replica id. Their label accounts for that, so they aren't corrected.
   apart: List<Cohort>,
@@ -92,6 +95,7 @@ pub fn derive_baseline(records: [Record], options: Options) -> Baseline {
   }
 
   claim every path, finding in result.findings { is_counted(finding, records, path) }
+  claim every path, finding in result.findings { names_majority(finding, records, path, options) }
   claim every path, finding in result.findings { lists_apart(finding, records, path, options) }
   claim is_ascending(result.findings.keys())
 
@@ -138,10 +142,12 @@ fn examine(records: [Record], divisions: [Division], path: Str, options: Options
   claim is_backed(result.norm, records, path, options)
   claim heeds_labels(result.norm, records, path, options)
   claim is_counted(result, records, path)
+  claim names_majority(result, records, path, options)
   claim lists_apart(result, records, path, options)
 
   values = records.map(record => value_at(record.fields, path))
   counts = tally(values)
+  majority_value = usual_value(counts, records.size, options.majority)
 
   prove (counts.size == records.size and not counts.has(:missing)) == is_unique(records, path) by {
     prove every at, record in records { values[at] == value_at(record.fields, path) }
@@ -165,7 +171,7 @@ fn examine(records: [Record], divisions: [Division], path: Str, options: Options
         proof_only(column_at(records, path, options)),
       ) is some(rule) {
     :by_label(rule)
-  } else if usual_value(counts, records.size, options.majority) is some(value) {
+  } else if majority_value is some(value) {
     :usual(value)
   } else if counts.size == records.size and not counts.has(:missing) {
     :unique_everywhere
@@ -174,7 +180,7 @@ fn examine(records: [Record], divisions: [Division], path: Str, options: Options
   }
 
   apart = set_apart(records, divisions, values, norm, path, options)
-  Finding { norm, counts: commonest_first(counts), apart }
+  Finding { norm, counts: commonest_first(counts), majority_value, apart }
 }
 
 fn set_apart(
@@ -277,6 +283,17 @@ pub spec fn is_counted(finding: Finding, records: [Record], path: Str) -> Bool {
     } else {
       holders == 0
     }
+  }
+}
+
+pub spec fn names_majority(
+  finding: Finding,
+  records: [Record],
+  path: Str,
+  options: Options,
+) -> Bool {
+  every value: Value {
+    (finding.majority_value == value) == prevails(value, records, path, options.majority)
   }
 }
 

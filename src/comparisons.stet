@@ -9,6 +9,9 @@ pub type Reason =
   | deviates_from(Value)
   // Another value is usual, but most copies that share this one's value of this label lack it too.
   | set_apart_by(Text)
+  // The path follows this label, and this other value is usual in the copy's cohort. But a majority
+  // of all the copies hold what this one does, so it may be the rest of the cohort that's wrong.
+  | holds_majority_value(label: Text, usual: Value)
   // Every copy has a value of its own here.
   | unique_everywhere
   // No value is usual for this copy here.
@@ -45,22 +48,32 @@ pub spec fn Comparison.describes(self, record: Record, baseline: Baseline) -> Bo
       differs
         and difference.value == value
         and baseline.findings.get(path) is some(finding)
-        and is_reason(difference.reason, record.labels, finding)
+        and is_reason(difference.reason, value, record.labels, finding)
     } else {
       not differs
     }
   }
 }
 
-pub spec fn is_reason(reason: Reason, labels: Labels, finding: Finding) -> Bool {
+pub spec fn is_reason(reason: Reason, held: Value, labels: Labels, finding: Finding) -> Bool {
   usual = finding.norm.usual_value(labels)
+  is_apart = any cohort in finding.apart { cohort.includes(labels) }
   match reason {
     :deviates_from(value) => {
-      usual == value and every cohort in finding.apart { not cohort.includes(labels) }
+      usual == value
+        and not is_apart
+        and not (finding.norm is :by_label(_) and finding.majority_value == held)
     }
     :set_apart_by(label) => {
       usual is not none
         and any cohort in finding.apart { cohort.label == label and cohort.includes(labels) }
+    }
+    :holds_majority_value(label, value) => {
+      usual == value
+        and not is_apart
+        and finding.majority_value == held
+        and finding.norm is :by_label(rule)
+        and rule.label == label
     }
     :unique_everywhere => finding.norm is :unique_everywhere
     :no_majority => usual is none and finding.norm is not :unique_everywhere
@@ -82,7 +95,7 @@ pub fn compare_with(baseline: Baseline, record: Record) -> Comparison {
       baseline.findings.get(known) is some(found)
         and difference.value == value_at(record.fields, known)
         and difference.value != (found.norm.usual_value(record.labels) else :missing)
-        and is_reason(difference.reason, record.labels, found)
+        and is_reason(difference.reason, difference.value, record.labels, found)
     }
 
     invariant every known, found in baseline.findings {
@@ -109,12 +122,17 @@ pub fn compare_with(baseline: Baseline, record: Record) -> Comparison {
 // Returns none if the baseline gives the copy this value, so that there's nothing to record.
 fn reason_for(value: Value, labels: Labels, finding: Finding) -> Reason? {
   claim (result is none) == (value == (finding.norm.usual_value(labels) else :missing))
-  claim if result is some(reason) { is_reason(reason, labels, finding) }
+  claim if result is some(reason) { is_reason(reason, value, labels, finding) }
 
   if finding.norm.usual_value(labels) is some(usual) {
     if value == usual { return none }
     apart = finding.apart.first_where(cohort => labels.get(cohort.label) == cohort.value)
-    return if apart is some(cohort) { :set_apart_by(cohort.label) } else { :deviates_from(usual) }
+    if apart is some(cohort) { return :set_apart_by(cohort.label) }
+    if finding.norm is :by_label(rule) and finding.majority_value == value {
+      return :holds_majority_value(label: rule.label, usual)
+    }
+
+    return :deviates_from(usual)
   }
 
   // The baseline leaves out a path that has no usual value.

@@ -163,6 +163,20 @@ test "the drawn fleets reach the rarer cases" {
       }
     }
 
+    for comparison in report.comparisons {
+      for _, difference in comparison.differences {
+        if difference.reason is :holds_majority_value(_, _) {
+          reached.add(
+            if difference.value is :missing {
+              "lacks what most lack"
+            } else {
+              "holds what most hold"
+            }
+          )
+        }
+      }
+    }
+
     for group in report.groups {
       patch_sizes.add(group.patch.corrections.size)
       if group.names.size > 2 and group.patch.corrections.size > 2 { reached.add("a large group") }
@@ -176,7 +190,9 @@ test "the drawn fleets reach the rarer cases" {
     "by label",
     "by label, mostly",
     "contested",
+    "holds what most hold",
     "hundreds of copies",
+    "lacks what most lack",
     "two labels set cohorts apart",
     "unique",
     "usual",

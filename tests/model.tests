@@ -86,13 +86,17 @@ fn Model.apart(self, norm: Norm, path: Str) -> List<Cohort> {
   })
 }
 
-// Why this copy's value has to be recorded, if it does.
-fn reason(record: Record, path: Str, norm: Norm, apart: [Cohort]) -> Reason? {
+// Why this copy's value has to be recorded, if it does. `overall` has the majority of all the
+// copies.
+fn reason(record: Record, path: Str, norm: Norm, apart: [Cohort], overall: Value?) -> Reason? {
   if held(record, path) == (expected(norm, record) else :missing) { return none }
   if norm is :unique_everywhere { return :unique_everywhere }
   usual = expected(norm, record) else return :no_majority
   own = apart.filter(cohort => is_in(record, cohort)).map(cohort => cohort.label)
-  if own.min() is some(label) { :set_apart_by(label) } else { :deviates_from(usual) }
+  if own.min() is some(label) { return :set_apart_by(label) }
+  if overall != held(record, path) { return :deviates_from(usual) }
+  :by_label(rule) = norm else panic("only a label can make another value usual")
+  :holds_majority_value(label: rule.label, usual)
 }
 
 // A copy's differences, in the order of their paths.
@@ -103,8 +107,9 @@ fn Model.differences(self) -> List<Differences> {
   for path in @paths() {
     norm = @norm(path)
     apart = @apart(norm, path)
+    overall = @prevailing(@copies, path)
     for at, record in @copies {
-      if reason(record, path, norm, apart) is some(why) {
+      if reason(record, path, norm, apart, overall) is some(why) {
         differences[at].push((path, Difference { value: held(record, path), reason: why }))
       }
     }
@@ -146,6 +151,7 @@ fn expect_agreement(copies: [Record], options: Options) {
     norm = model.norm(path)
     expect finding.norm == norm
     if finding.norm is :by_label(rule) { expect rule.usual.keys().is_sorted() }
+    expect finding.majority_value == model.prevailing(model.copies, path)
     expect finding.apart == model.apart(norm, path)
     expect finding.counts.size == counts(model.copies, path).size
     for value, count in counts(model.copies, path) { expect finding.counts.get(value) == count }
