@@ -198,6 +198,20 @@ test "a field that only one role has isn't removed, even if its values all diffe
   expect report.comparisons[0].differences["replica"].reason == :set_apart_by("role")
 }
 
+test "most of a role keeps its value, however high the majority is" {
+  copies = fleet([
+    (1, "role=web", "pool=7"),
+    (383, "role=web", "pool=100"),
+    (14, "role=db", "pool=500"),
+    (2, "role=db", "pool=100"),
+  ])
+
+  report = compare(copies, Options { majority: 90 })
+  expect groups_of(report) == [`m00 | pool: "7" -> "100"`]
+  expect report.baseline.findings["pool"].norm == :usual(:present("100"))
+  expect report.baseline.findings["pool"].apart == [Cohort { label: "role", value: "db" }]
+}
+
 test "a cohort keeps its own value on a path that follows another label" {
   report = compare(fleet([
     (20, "role=web region=us", "pool=100"),
