@@ -185,7 +185,7 @@ pub fn compare(copies: [Record], options: Options = Options {}) -> Report fails 
     }
   }
 
-  // Whatever the baseline says, no path is patched on the whole of a cohort.
+  // Whatever the baseline says, no path is patched on more than half of a cohort.
   claim if succeeds {
     every cohort: Cohort {
       every path: Text { is_spared(cohort, path, copies, result.groups, options) }
@@ -308,8 +308,8 @@ pub spec fn has_support(
     }
 }
 
-// Whether one of the copies that share this label's value is left alone at a path, if there are
-// enough of them to be a cohort.
+// Whether at least half of the copies that share this label's value are left alone at a path, if
+// there are enough of them to be a cohort.
 pub spec fn is_spared(
   cohort: Cohort,
   path: Str,
@@ -319,7 +319,7 @@ pub spec fn is_spared(
 ) -> Bool {
   members = cohort_of(copies, cohort.label, cohort.value)
   members.size < options.min_cohort_size
-    or any record in members { not is_patched(record, path, groups) }
+    or members.count(record => is_patched(record, path, groups)) * 2 <= members.size
 }
 
 // Whether one of the copies that share this label's value already holds its usual value at a path,

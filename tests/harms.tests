@@ -16,7 +16,7 @@ fn patched(copies: [Record], report: Report) -> List<Record> {
   after
 }
 
-test "patches never change a path on all of the copies that share a label" (seed: u64) {
+test "patches never change a path on more than half of a cohort" (seed: u64) {
   var rng = random.new(seed)
   copies = draw_fleet(edit rng)
   options = draw_options(edit rng)
@@ -27,7 +27,8 @@ test "patches never change a path on all of the copies that share a label" (seed
       List.filled_by(copies.size, at => at).filter(at => copies[at].labels.get(label) == value)
     if peers.size < options.min_cohort_size { continue }
     for path in paths {
-      expect peers.any(at => after[at].fields.get(path) == copies[at].fields.get(path))
+      changed = peers.count(at => after[at].fields.get(path) != copies[at].fields.get(path))
+      expect changed <= peers.size - changed
     }
   }
 }
