@@ -1,11 +1,7 @@
 # Notes
 
 ## Open questions
-- **Is it drift when a whole cohort differs?** The data can't say, so the package proposes no correction where a majority of a cohort departs from the baseline, even if those copies differ from each other too. With the default cohort size, that's so for two machines that are alone in sharing a label's value.
-- **How much of a role does it take to keep its settings?** It has to be a cohort, and a majority of it has to depart, so these are patched to the web servers' value today. The alternative is to propose nothing for them, and so to miss more real drift.
-  - The only database among 399 web servers.
-  - 14 of 16 databases that share a value, if `majority` is 90. At 75 they keep it, so a stricter majority can propose more.
-  - Databases that all share a value, at a path that follows the region, if enough of them are in a region where that value is the usual one. Those in the other regions are patched.
+- **Is it drift when a whole cohort differs?** The data can't say, so the package proposes no correction where more than half of a cohort departs from the baseline, even if those copies differ from each other too. With the default cohort size, that's so for two machines that are alone in sharing a label's value.
 - **Will machines have thousands of paths of their own,** such as the settings of each container's network interface? Today each is patched away, and a comparison can take a minute (see README.md). The alternative is to set them aside as unique, and to count them without visiting every copy.
 - **A majority of which copies?** Of all of them, or for a path that follows a label, of those with the same value of that label. Copies that lack the path are counted, so it can be usual for a path to be missing.
 
@@ -14,15 +10,16 @@
 2. A value is called usual only if it reaches the chosen majority.
 3. A patch only changes a field to its usual value. Where there is none, no correction is proposed.
 4. A missing field is never taken for an empty one, nor an empty one for a missing one.
-5. What sets my region or my role apart isn't "corrected", if it's a cohort and a majority of it departs from the baseline. Nor is my host name.
+5. What sets my region or my role apart isn't "corrected", if it's a cohort and more than half of it departs from the baseline. Nor is my host name.
 6. Copies are in the same group exactly when they have the same deviations, and the group's patch corrects each of them.
 7. The order in which I list copies, fields or labels doesn't change what is found.
 8. No patch changes a value that the chosen majority of all my machines hold. That value may be missing.
+9. No path is patched on more than half of a cohort, whatever `majority` is.
 
 ## Other rules
 - A copy that lacks a label is in no cohort for it, and an empty label is a value like any other. To use a flag as a label, give it to every copy, as "yes" or "no".
 - Where a path follows a label, a copy has no usual value there if it's in no cohort, or if its cohort has no majority. Its value is recorded, and isn't corrected. The reason is `:no_majority`, even if it holds the majority value of all the copies.
-- Such a copy has no say in whether its other cohorts are set apart. That takes a majority of the rest of the cohort, and if fewer than `min_cohort_size` are left, a majority of that number.
+- Such a copy has no say in whether its other cohorts are set apart. That takes more than half of the rest of the cohort, and if fewer than `min_cohort_size` are left, more than half of that number.
 - A copy that holds the majority value of all the copies, and not its cohort's usual value, is one of the rule's exceptions, and counts as departing when cohorts are set apart. If it's in a cohort that's set apart there, that's its reason.
 - A path follows one label at most. The one with the fewest exceptions wins, then the one with the fewest usual values to list, then the first by name. For a value that depends on two labels, the caller can add a label that combines them.
 - Differences that aren't corrected don't split a group.

@@ -68,11 +68,11 @@ Paths and values are text, compared byte for byte. A `Value` is `:missing` or `:
 
 A copy is never corrected where it holds the value that has the majority of all the copies, which may be `:missing`. If its cohort's usual value is another, the difference is recorded as `:holds_majority_value(label, usual)`, with the label that the path follows and the cohort's usual value.
 
-If a majority of any cohort would be corrected at a path, leaving out its copies that have no usual value there, its label is taken to account for that. The cohort is then listed as `apart`, and isn't corrected there. So the databases keep a replica id that no other machine has. It also means that a mistake which a whole cohort shares gets no patch, so give only labels that may rightly affect the settings, and read the findings as well as the groups.
+If more than half of any cohort lacks its usual value at a path, leaving out its copies that have none there, its label is taken to account for that, whatever `majority` is. The cohort is then listed as `apart`, and isn't corrected there. So the databases keep a replica id that no other machine has. It also means that a mistake which a whole cohort shares gets no patch, so give only labels that may rightly affect the settings, and read the findings as well as the groups.
 
 **Read a patch before you apply it,** since the copies alone can't show what was meant:
 - It can spread a mistake. If `rack` is a label, and 8 of a rack's 10 machines have the same wrong value, the other two can be patched to it where their own value lacks the majority of all the copies.
-- It can remove what's meant to differ. The only database is in no cohort for its role, so it's patched to match the web servers. So are several databases, if too few of them differ to make a majority of their role. Raising `majority` makes that likelier.
+- It can remove what's meant to differ. The only database is in no cohort for its role, so it's patched to match the web servers. So are several databases, if no more than half of their role differs.
 
 ## What's proved
 
@@ -85,14 +85,15 @@ These hold for any copies and options. The claims are on `compare` in [oddones.s
 **The baseline**
 - A value is only called usual if it reaches the majority, of all the copies or of a cohort. A finding has a `majority_value` exactly when a value reaches the majority of all the copies, and it's that value.
 - Each path gets the first norm in the table above that fits it. If it follows a label, no label that explains it has fewer exceptions, and the rule has every cohort's usual value and the right number of exceptions.
-- The counts are right, and a cohort is set apart exactly when a majority of it lacks its usual value. Copies that have no usual value aren't counted, but the majority is never of fewer than `min_cohort_size`.
+- The counts are right, and a cohort is set apart exactly when more than half of it lacks its usual value. Copies that have no usual value aren't counted, but it always takes more than half of `min_cohort_size`.
 
 **Groups and patches**
 - Every copy that deviates is in one group, and no other copy is in any. Copies share a group exactly when they have the same deviations, and its patch lists those and nothing else.
 - A group's patch applies to each of its copies, as they were compared, with no conflict. It gives each deviation its usual value and changes nothing else, and applying it again changes nothing.
 - No patch writes a value that lacks a majority, either of all the copies or of those that share a label with that one.
 - No patch changes a value that has the majority of all the copies, whether it's present or missing.
-- No path is patched on the whole of a cohort. Nor is one where every copy has a value of its own, or where every copy is in one of a label's cohorts and agrees with the rest of it.
+- No path is patched on more than half of a cohort.
+- No path is patched where every copy has a value of its own, or where every copy is in one of a label's cohorts and agrees with the rest of it.
 - If no copy in a cohort holds its usual value at a path, fewer than `min_cohort_size` of them are patched there.
 - Applying a patch either sets all of its paths and touches no others, or fails and changes nothing. It fails exactly when there's a conflict. The fields that stay keep their order, and new ones go last.
 

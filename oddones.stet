@@ -113,7 +113,7 @@ pub fn compare(copies: [Record], options: Options = Options {}) -> Report fails 
     }
   }
 
-  // A cohort is set apart exactly when a majority of those in it that have a usual value lack it.
+  // A cohort is set apart exactly when over half of those in it that have a usual value lack it.
   claim if succeeds {
     every path, finding in result.baseline.findings { lists_apart(finding, copies, path, options) }
   }

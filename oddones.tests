@@ -212,6 +212,30 @@ test "most of a role keeps its value, however high the majority is" {
   expect report.baseline.findings["pool"].apart == [Cohort { label: "role", value: "db" }]
 }
 
+test "more than half of a cohort sets it apart, and exactly half doesn't" {
+  web = (384, "role=web", "pool=100")
+  nine = compare(fleet([(9, "role=db", "pool=500"), (7, "role=db", "pool=100"), web]))
+  expect nine.baseline.findings["pool"].apart == [Cohort { label: "role", value: "db" }]
+  expect groups_of(nine) == []
+
+  eight = compare(fleet([(8, "role=db", "pool=500"), (8, "role=db", "pool=100"), web]))
+  expect eight.baseline.findings["pool"].apart == []
+  expect groups_of(eight) == [`m00 m01 m02 m03 m04 m05 m06 m07 | pool: "500" -> "100"`]
+}
+
+test "most of a region keeps its value, though that's too few to make it usual there" {
+  report = compare(fleet([
+    (70, "region=eu", "ntp=time.eu"),
+    (30, "region=eu", "ntp=time.us"),
+    (100, "region=ap", "ntp=time.us"),
+    (200, "region=us", "ntp=time.us"),
+  ]))
+
+  expect report.baseline.findings["ntp"].norm == :usual(:present("time.us"))
+  expect report.baseline.findings["ntp"].apart == [Cohort { label: "region", value: "eu" }]
+  expect groups_of(report) == []
+}
+
 test "a cohort keeps its own value on a path that follows another label" {
   report = compare(fleet([
     (20, "role=web region=us", "pool=100"),
@@ -248,7 +272,8 @@ test "a stray is still corrected if the rest of its cohort has no usual value" {
 
   two = fleet(regions + [(2, "rack=1 region=us", "ntp=old")])
   expect groups_of(compare(two)) == []
-  expect groups_of(compare(two, Options { min_cohort_size: 3 })) == [`m43 m44 | ntp: "old" -> "us"`]
+  expect groups_of(compare(two, Options { min_cohort_size: 3 })) == []
+  expect groups_of(compare(two, Options { min_cohort_size: 4 })) == [`m43 m44 | ntp: "old" -> "us"`]
 }
 
 test "where several cohorts are set apart, each copy is given the first of its own" {
@@ -277,9 +302,12 @@ test "the largest cohort size sets nothing apart" {
   expect groups_of(report) == [`m09 m10 | x: "2" -> "1"`]
 }
 
-test "a minority of a cohort is corrected" {
-  report = compare(fleet([(2, "rack=1", "x=bad"), (1, "rack=1", "x=ok"), (9, "rack=2", "x=ok")]))
+test "a minority of a cohort is corrected, and most of one isn't" {
+  report = compare(fleet([(2, "rack=1", "x=bad"), (3, "rack=1", "x=ok"), (9, "rack=2", "x=ok")]))
   expect groups_of(report) == [`m00 m01 | x: "bad" -> "ok"`]
+
+  most = compare(fleet([(2, "rack=1", "x=bad"), (1, "rack=1", "x=ok"), (9, "rack=2", "x=ok")]))
+  expect groups_of(most) == []
 }
 
 test "text that only looks the same is different, and paths are listed in byte order" {

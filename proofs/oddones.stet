@@ -97,7 +97,7 @@ proof fn majority_is_kept(copies: [Record], groups: [Group], baseline: Baseline,
   }
 }
 
-// If all of a cohort were patched, all of it would depart from the baseline, and so be set apart.
+// If over half of a cohort were patched, as many would depart from the baseline, and set it apart.
 proof fn cohort_is_spared(
   cohort: Cohort,
   path: Str,
@@ -118,12 +118,19 @@ proof fn cohort_is_spared(
   members = cohort_of(copies, cohort.label, cohort.value)
   if not is_spared(cohort, path, copies, groups, options) {
     prove every record in members {
-      baseline.findings.get(path) is some(finding)
-        and departs_from(finding.norm, record, path)
-        and not finding.apart.has(cohort)
+      if is_patched(record, path, groups) {
+        baseline.findings.get(path) is some(finding)
+          and departs_from(finding.norm, record, path)
+          and not finding.apart.has(cohort)
+      }
     }
 
-    if baseline.findings.get(path) is some(finding) { prove finding.apart.has(cohort) }
+    prove any record in members { is_patched(record, path, groups) }
+    if baseline.findings.get(path) is some(finding) {
+      departing = members.count(record => departs_from(finding.norm, record, path))
+      prove departing >= members.count(record => is_patched(record, path, groups))
+      prove finding.apart.has(cohort)
+    }
   }
 }
 

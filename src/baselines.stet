@@ -6,7 +6,7 @@ import ./cohorts {
 }
 import ./label_rules { Column, LabelRule, best_rule, two_shared_values }
 import ./records { Fields, Labels, Record, Value, is_ascending, value_at }
-import ./votes { Majority, Tally, is_majority, prevails, tally, usual_value }
+import ./votes { Majority, Tally, prevails, tally, usual_value }
 
 pub data Options {
   // The percentage of copies that have to hold a value for it to be usual.
@@ -34,8 +34,9 @@ pub data Finding {
   // The value that reaches the majority of all the copies, if one does, even where the path follows
   // a label. A copy that holds it is never corrected.
   majority_value: Value?,
-  // The cohorts in which a majority of the copies that have a usual value don't hold it, as when
-  // only the databases have a replica id. Their label accounts for that, so they aren't corrected.
+  // The cohorts in which more than half of the copies that have a usual value don't hold it, as
+  // when only the databases have a replica id. Their label accounts for that, so they aren't
+  // corrected.
   apart: List<Cohort>,
 }
 
@@ -204,7 +205,7 @@ fn set_apart(
     if values[at] == usual { :conforms } else { :departs }
   })
 
-  apart = cohorts_apart(divisions, standings, options.min_cohort_size, options.majority)
+  apart = cohorts_apart(divisions, standings, options.min_cohort_size)
   prove every cohort: Cohort {
     apart.has(cohort) == is_apart(cohort, norm, records, path, options)
   } by {
@@ -226,8 +227,16 @@ fn set_apart(
 
     prove every division in divisions {
       if division.label == cohort.label {
-        division.sets_apart(cohort, standings, options.min_cohort_size, options.majority)
+        division.sets_apart(cohort, standings, options.min_cohort_size)
           == is_apart(cohort, norm, records, path, options)
+      }
+    } by {
+      if division.label == cohort.label and division.cohorts.get(cohort.value) is some(members) {
+        own = cohort_of(records, cohort.label, cohort.value)
+        prove members.count(at => standings.get(at) == :departs)
+          == own.count(record => departs_from(norm, record, path))
+        prove members.count(at => standings.get(at) != :unjudged)
+          == own.count(record => norm.usual_value(record.labels) is not none)
       }
     }
   }
@@ -313,8 +322,7 @@ pub spec fn is_apart(
   members = cohort_of(records, cohort.label, cohort.value)
   departing = members.count(record => departs_from(norm, record, path))
   judged = members.count(record => norm.usual_value(record.labels) is not none)
-  members.size >= options.min_cohort_size
-    and is_majority(departing, max(judged, options.min_cohort_size), options.majority)
+  members.size >= options.min_cohort_size and departing * 2 > max(judged, options.min_cohort_size)
 }
 
 pub spec fn departs_from(norm: Norm, record: Record, path: Str) -> Bool {

@@ -1,7 +1,6 @@
 // Divides the copies by each label, and finds the cohorts that depart from the baseline.
 
 import ./records { Labels, Record }
-import ./votes { Majority, is_majority, reaches }
 
 // The fewest copies that make a cohort. It's never 1, since a label that names each copy would then
 // explain every mistake.
@@ -65,14 +64,14 @@ fn in_order(take cohorts: Map<Text, List<Size>>) -> Map<Text, List<Size>> {
   Map.of_pairs(cohorts.into_list().sorted())
 }
 
-// Returns the cohorts in which a majority departs from the baseline, given each copy's standing.
-// A copy with no usual value has no say. So that a stray among those can't speak for its cohort,
-// the majority is never of fewer than `min_size`.
+// Returns the cohorts in which more than half depart from the baseline, given each copy's standing.
+// It doesn't take the chosen majority, or raising that would patch more of a cohort. A copy with no
+// usual value has no say. So that a stray among those can't speak for its cohort, it always takes
+// more than half of `min_size`.
 internal fn cohorts_apart(
   divisions: [Division],
   standings: [Standing],
   min_size: CohortSize,
-  majority: Majority,
 ) -> List<Cohort> {
   proved require every division in divisions {
     every _, members in division.cohorts {
@@ -82,10 +81,9 @@ internal fn cohorts_apart(
 
   claim every cohort: Cohort {
     result.has(cohort)
-      == any division in divisions { division.sets_apart(cohort, standings, min_size, majority) }
+      == any division in divisions { division.sets_apart(cohort, standings, min_size) }
   }
 
-  fewest = Size.of(min_size) else return []  // No cohort is that large.
   var apart = List<Cohort>()
   for division in divisions {
     spec before = apart
@@ -93,14 +91,13 @@ internal fn cohorts_apart(
       invariant every cohort: Cohort {
         apart.has(cohort)
           == (before.has(cohort)
-            or (division.sets_apart(cohort, standings, min_size, majority)
-              and not _rest.has(cohort.value)))
+            or (division.sets_apart(cohort, standings, min_size) and not _rest.has(cohort.value)))
       }
 
       own = members.map(at => standings[at])
       departing = own.count(standing => standing == :departs)
       judged = own.count(standing => standing != :unjudged)
-      if reaches(departing, max(judged, fewest), majority) {
+      if departing * 2 > max(judged, min_size) {
         apart.push(Cohort { label: division.label, value })
       }
     }
@@ -114,12 +111,11 @@ pub spec fn Division.sets_apart(
   cohort: Cohort,
   standings: [Standing],
   min_size: Int,
-  majority: Int,
 ) -> Bool {
   members = @cohorts.get(cohort.value) else return false
   departing = members.count(at => standings.get(at) == :departs)
   judged = members.count(at => standings.get(at) != :unjudged)
-  cohort.label == @label and is_majority(departing, max(judged, min_size), majority)
+  cohort.label == @label and departing * 2 > max(judged, min_size)
 }
 
 // Whether there's a right division for every label that a record has.

@@ -82,7 +82,7 @@ fn Model.apart(self, norm: Norm, path: Str) -> List<Cohort> {
   @labels().flat_map(label => @cohorts(label)).filter(cohort => {
     judged = @members(cohort).filter(record => expected(norm, record) is not none)
     departing = judged.count(record => expected(norm, record) != held(record, path))
-    @is_enough(departing, judged.size) and @is_enough(departing, @options.min_cohort_size)
+    departing > judged.size / 2 and departing > @options.min_cohort_size / 2
   })
 }
 
