@@ -1,9 +1,7 @@
 # Notes
 
 ## Open questions
-- **Is it drift when a whole cohort differs?** The data can't say, so the package proposes no correction where more than half of a cohort departs from the baseline, even if those copies differ from each other too. With the default cohort size, that's so for two machines that are alone in sharing a label's value.
-- **Will machines have thousands of paths of their own,** such as the settings of each container's network interface? Today each is patched away, and a comparison can take a minute (see README.md). The alternative is to set them aside as unique, and to count them without visiting every copy.
-- **A majority of which copies?** Of all of them, or for a path that follows a label, of those with the same value of that label. Copies that lack the path are counted, so it can be usual for a path to be missing.
+None.
 
 ## Rules that must always hold
 1. The baseline plus a copy's recorded differences rebuilds that copy exactly. So a difference that gets no patch is still recorded.
@@ -18,7 +16,7 @@
 
 ## Other rules
 - A copy that lacks a label is in no cohort for it, and an empty label is a value like any other. To use a flag as a label, give it to every copy, as "yes" or "no".
-- Where a path follows a label, a copy has no usual value there if it's in no cohort, or if its cohort has no majority. Its value is recorded, and isn't corrected. The reason is `:no_majority`, even if it holds the majority value of all the copies.
+- Where a path follows a label, a copy has no usual value there if it's in no cohort, or if its cohort has no majority. Its value is recorded, and isn't corrected. If it has the path, the reason is `:no_majority`, even if it holds the majority value of all the copies.
 - Such a copy has no say in whether its other cohorts are set apart. That takes more than half of the rest of the cohort, and if fewer than `min_cohort_size` are left, more than half of that number.
 - A copy that holds the majority value of all the copies, and not its cohort's usual value, is one of the rule's exceptions, and counts as departing when cohorts are set apart. If it's in a cohort that's set apart there, that's its reason.
 - A path follows one label at most. The one with the fewest exceptions wins, then the one with the fewest usual values to list, then the first by name. For a value that depends on two labels, the caller can add a label that combines them.

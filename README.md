@@ -57,7 +57,7 @@ Paths and values are text, compared byte for byte. A `Value` is `:missing` or `:
 
 ## How a path is judged
 
-`majority` is a percentage from 50 to 100, and is 75 by default. A majority is also always more than half. A *cohort* is the copies that have the same value for a label, if there are at least `min_cohort_size` of them, which is 2 by default. A path's norm is the first of these that fits:
+`majority` is a percentage from 50 to 100, and is 75 by default. A majority is also always more than half. It's of all the copies, or of the cohort where the path follows a label, and copies that lack the path are counted. A *cohort* is the copies that have the same value for a label, if there are at least `min_cohort_size` of them, which is 2 by default. A path's norm is the first of these that fits:
 
 | Norm | When | What's corrected |
 |-|-|-|
@@ -68,11 +68,73 @@ Paths and values are text, compared byte for byte. A `Value` is `:missing` or `:
 
 A copy is never corrected where it holds the value that has the majority of all the copies, which may be `:missing`. If its cohort's usual value is another, the difference is recorded as `:holds_majority_value(label, usual)`, with the label that the path follows and the cohort's usual value.
 
-If more than half of any cohort lacks its usual value at a path, leaving out its copies that have none there, its label is taken to account for that, whatever `majority` is. The cohort is then listed as `apart`, and isn't corrected there. So the databases keep a replica id that no other machine has. It also means that a mistake which a whole cohort shares gets no patch, so give only labels that may rightly affect the settings, and read the findings as well as the groups.
+If more than half of any cohort lacks its usual value at a path, leaving out its copies that have none there, its label is taken to account for that, whatever `majority` is. The cohort is then listed as `apart`, and isn't corrected there. So the databases keep a replica id that no other machine has.
 
-**Read a patch before you apply it,** since the copies alone can't show what was meant:
-- It can spread a mistake. If `rack` is a label, and 8 of a rack's 10 machines have the same wrong value, the other two can be patched to it where their own value lacks the majority of all the copies.
-- It can remove what's meant to differ. The only database is in no cohort for its role, so it's patched to match the web servers. So are several databases, if no more than half of their role differs.
+## Limits
+
+The copies alone can't show what was meant. Give only labels that may rightly affect the settings, and read the findings as well as the groups.
+
+**Some mistakes get no patch.**
+- A mistake that a whole cohort shares gets none, even in a cohort of two. It may become that cohort's usual value, and then it shows only in the findings.
+- A mistake on 6 of a rack's 10 machines may get none, since that sets the rack apart if `rack` is a label.
+- A database that holds the web servers' value may get none, since that value can have the majority of all the copies. It looks just like a healthy machine in a rack where most are wrong.
+
+**Some patches are wrong, so read one before you apply it.**
+- The only machine of a role is in no cohort for it, so it's patched like any other. So are several, if no more than half of their role differs.
+- A path follows one label. So databases that share a value at a path that follows the region can still be patched, if at least half of them are in a region where that value is the usual one.
+- A path that only one machine has is a deviation, and its patch removes it.
+- A label may explain a path with exceptions, and those are patched to their cohort's usual value. If 8 of a rack's 10 machines share a mistake, that spreads it to the other two, unless their own value has the majority of all the copies. So raising `majority` can add such a patch.
+
+## List the copies that were left alone
+
+A copy that's set apart, or that holds the majority value, gets no patch at that path, so you have to judge it yourself. Its difference says why:
+
+```stet
+import local/oddones { Fields, Labels, Record, Report, Value }
+
+fn print_left_alone(report: Report) {
+  for comparison in report.comparisons {
+    for path, difference in comparison.differences {
+      why = match difference.reason {
+        :holds_majority_value(label, usual) => "most copies agree, but its {label} has {usual}"
+        :set_apart_by(label) => "its {label} is set apart"
+        :deviates_from(_) | :unique_everywhere | :no_majority => continue
+      }
+
+      // A Value is printed in quotes, so that a machine's own path can't forge a line.
+      Console.print("{comparison.name} | {Value.present(path)} is {difference.value}: {why}")
+    }
+  }
+}
+
+fn main() {
+  machines = List.filled_by(400, n => Record {
+    name: "m{n}",
+    labels: Labels.of_pairs([("rack", "{n / 10}")]),
+    fields: Fields.of_pairs([
+      ("log", if 10 <= n < 16 { "debug" } else { "info" }),
+      ("root", if n < 8 { "yes" } else { "no" }),
+    ]),
+  })
+
+  print_left_alone(oddones.compare(machines))
+}
+```
+
+This prints:
+
+```text
+m8 | "root" is "no": most copies agree, but its rack has "yes"
+m9 | "root" is "no": most copies agree, but its rack has "yes"
+m10 | "log" is "debug": its rack is set apart
+m11 | "log" is "debug": its rack is set apart
+m12 | "log" is "debug": its rack is set apart
+m13 | "log" is "debug": its rack is set apart
+m14 | "log" is "debug": its rack is set apart
+m15 | "log" is "debug": its rack is set apart
+```
+
+Look at the rest of a listed copy's cohort too. Here m8 and m9 are the healthy ones. The eight that allow root login aren't listed, since they hold their rack's usual value.
 
 ## What's proved
 

@@ -223,6 +223,13 @@ test "more than half of a cohort sets it apart, and exactly half doesn't" {
   expect groups_of(eight) == [`m00 m01 m02 m03 m04 m05 m06 m07 | pool: "500" -> "100"`]
 }
 
+test "a mistake on most of a rack is recorded, and gets no patch" {
+  report = compare(racks(6))
+  expect groups_of(report) == []
+  expect differences_of(report, each(0..6))
+    == [("root", Difference { value: :present("yes"), reason: :set_apart_by("rack") })]
+}
+
 test "most of a region keeps its value, though that's too few to make it usual there" {
   report = compare(fleet([
     (70, "region=eu", "ntp=time.eu"),

@@ -1,6 +1,6 @@
 #!/bin/sh
 # Adds the package to a new project, as a user would. It has to come with no warning about guards,
-# and the README's example has to run, and pass `stet prove` there.
+# and the README's examples have to run, and pass `stet prove` there.
 set -eu
 
 package=$(cd "$(dirname "$0")/.." && pwd)
@@ -12,7 +12,21 @@ stet new . tool empty > /dev/null
 stet add "$package" local/oddones > added.txt 2>&1 || { cat added.txt; exit 1; }
 if grep -i 'unproved\|not proved' added.txt; then exit 1; fi
 
+# Prints the README's nth block of code in a language.
+block() {
+  awk -v opening='```'"$1" -v nth="$2" '
+    $0 == "```" { inside = 0 }
+    inside { print }
+    $0 == opening { inside = ++seen == nth }
+  ' "$package/README.md"
+}
+
 rm -f src/main.tests
-sed -n '/^```stet$/,/^```$/p' "$package/README.md" | grep -v '^```' > src/main.stet
+block stet 1 > src/main.stet
 test "$(stet run src/main.stet)" = 'd | log: "debug" -> "info"'
+stet prove
+
+block stet 2 > src/main.stet
+stet run src/main.stet > listed.txt
+block text 1 | diff - listed.txt
 stet prove
