@@ -125,10 +125,15 @@ proof fn cohort_is_spared(
       }
     }
 
+    // One patched copy shows that the path has a finding, and that the cohort isn't apart there.
     prove any record in members { is_patched(record, path, groups) }
     if baseline.findings.get(path) is some(finding) {
       departing = members.count(record => departs_from(finding.norm, record, path))
+
+      // Each patched copy departs, so over half of the cohort does.
       prove departing >= members.count(record => is_patched(record, path, groups))
+
+      // That contradicts the above.
       prove finding.apart.has(cohort)
     }
   }

@@ -150,6 +150,14 @@ fn examine(records: [Record], divisions: [Division], path: Str, options: Options
   counts = tally(values)
   majority_value = usual_value(counts, records.size, options.majority)
 
+  // Two values can't both have a majority.
+  prove every value: Value {
+    (majority_value == value) == prevails(value, records, path, options.majority)
+  } by {
+    prove (counts.get(value) else 0)
+      == records.count(record => value_at(record.fields, path) == value)
+  }
+
   prove (counts.size == records.size and not counts.has(:missing)) == is_unique(records, path) by {
     prove every at, record in records { values[at] == value_at(record.fields, path) }
     prove counts.has(:missing) == values.has(:missing)
