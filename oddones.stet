@@ -18,6 +18,7 @@ import ./src/baselines {
 }
 import ./src/cohorts { cohort_of }
 import ./src/comparisons { compare_with }
+import ./src/declarations as declared
 import ./src/groups { group_by_deviations, is_grouping }
 import ./src/label_rules { Column, is_shared }
 import ./src/patches { deviations_of, is_in_order }
@@ -32,6 +33,8 @@ pub type Value = records.Value
 pub type Options = baselines.Options
 pub type Majority = votes.Majority
 pub type CohortSize = cohorts.CohortSize
+pub type Declaration = declared.Declaration
+pub type Kind = declared.Kind
 
 pub type Baseline = baselines.Baseline
 pub type Finding = baselines.Finding
@@ -62,8 +65,13 @@ DuplicateName is Shown {
 }
 
 // Derives the baseline, and compares each copy with it. Its time grows with the number of copies
-// times the number of paths.
-pub fn compare(copies: [Record], options: Options = Options {}) -> Report fails DuplicateName {
+// times the number of paths that aren't ignored. A path goes by the first declaration that matches
+// it, if any does.
+pub fn compare(
+  copies: [Record],
+  options: Options = Options {},
+  declarations: [Declaration] = [],
+) -> Report fails DuplicateName {
   claim succeeds == has_distinct_names(copies)
 
   // The baseline plus a copy's differences rebuilds that copy.
@@ -212,7 +220,7 @@ pub fn compare(copies: [Record], options: Options = Options {}) -> Report fails 
   }
 
   check_names(copies)
-  baseline = derive_baseline(copies, options)
+  baseline = derive_baseline(copies, options, declarations)
   comparisons = copies.map(record => compare_with(baseline, record))
   groups = group_by_deviations(comparisons)
   proof groups_are_exact(groups, comparisons, copies, baseline)

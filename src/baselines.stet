@@ -4,6 +4,7 @@ import ./cohorts {
   Cohort, CohortSize, Division, Standing, are_divisions_of, cohort_of, cohorts_apart,
   count_by_position, divide,
 }
+import ./declarations { Declaration, find_declaration, kind_of }
 import ./label_rules { Column, LabelRule, best_rule, two_shared_values }
 import ./records { Fields, Labels, Record, Value, is_ascending, value_at }
 import ./votes { Majority, Tally, prevails, tally, usual_value }
@@ -40,8 +41,12 @@ pub data Finding {
   apart: List<Cohort>,
 }
 
-// Has a finding for each path that any copy has, in the order of the paths.
-pub data Baseline { findings: Map<Text, Finding> }
+pub data Baseline {
+  // A finding for each path that any copy has, unless it's ignored, in the order of the paths.
+  findings: Map<Text, Finding>,
+  // These say what's usual at a path that has no finding.
+  declarations: List<Declaration> = [],
+}
 
 pub fn Norm.usual_value(self, labels: Labels) -> Value? {
   // The other claims are worded by this function, so a slip here would change them too.
@@ -62,12 +67,17 @@ pub fn Norm.usual_value(self, labels: Labels) -> Value? {
 pub fn Baseline.usual_value(self, path: Str, labels: Labels = Map()) -> Value? {
   claim if @findings.has(path) {
     result == @findings[path].norm.usual_value(labels)
-  } else {
+  } else if kind_of(@declarations, path) is none {
     result == :missing
+  } else {
+    result is none
   }
 
-  finding = @findings.get(path) else return :missing
-  finding.norm.usual_value(labels)
+  if @findings.get(path) is some(finding) { return finding.norm.usual_value(labels) }
+  at = find_declaration(@declarations, path) else return :missing
+  match @declarations[at].kind {
+    :ignore => none
+  }
 }
 
 // Returns the fields that are usual for a copy with these labels. With no labels, those are the
@@ -85,9 +95,15 @@ pub fn Baseline.fields(self, labels: Labels = Map()) -> Fields {
   fields
 }
 
-pub fn derive_baseline(records: [Record], options: Options) -> Baseline {
+pub fn derive_baseline(
+  records: [Record],
+  options: Options,
+  declarations: [Declaration] = [],
+) -> Baseline {
   claim every record in records {
-    every path, _ in record.fields { result.findings.has(path) }
+    every path, _ in record.fields {
+      result.findings.has(path) or kind_of(declarations, path) == :ignore
+    }
   }
 
   claim every path, finding in result.findings { is_backed(finding.norm, records, path, options) }
@@ -103,13 +119,17 @@ pub fn derive_baseline(records: [Record], options: Options) -> Baseline {
   divisions = divide(records, options.min_cohort_size)
   var findings = Map<Text, Finding>()
   paths = all_paths(records)
-  for at, path in paths {
-    invariant findings.keys() == paths[..at]
-
-    findings[path] = examine(records, divisions, path, options)
+  for path in paths {
+    findings[path] = if find_declaration(declarations, path) is some(at) {
+      match declarations[at].kind {
+        :ignore => continue
+      }
+    } else {
+      examine(records, divisions, path, options)
+    }
   }
 
-  Baseline { findings }
+  Baseline { findings, declarations }
 }
 
 fn all_paths(records: [Record]) -> List<Text> {

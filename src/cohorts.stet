@@ -1,6 +1,6 @@
 // Divides the copies by each label, and finds the cohorts that depart from the baseline.
 
-import ./records { Labels, Record }
+import ./records { Labels, Record, in_order }
 
 // The fewest copies that make a cohort. It's never 1, since a label that names each copy would then
 // explain every mistake.
@@ -56,12 +56,6 @@ fn divide_by(label: Str, records: [Record], min_size: CohortSize) -> Division {
 
   cohorts.retain((_, members) => members.size >= min_size)
   Division { label, cohorts: in_order(cohorts) }
-}
-
-fn in_order(take cohorts: Map<Text, List<Size>>) -> Map<Text, List<Size>> {
-  claim every value: Text { result.get(value) == (old cohorts).get(value) }
-
-  Map.of_pairs(cohorts.into_list().sorted())
 }
 
 // Returns the cohorts in which more than half depart from the baseline, given each copy's standing.

@@ -1,7 +1,7 @@
 // Records how one copy differs from the baseline, and rebuilds the copy from that.
 
 import ./baselines { Baseline, Finding }
-import ./records { Fields, Labels, Record, Value, is_ascending, set_value, value_at }
+import ./records { Fields, Labels, Record, Value, in_order, is_ascending, set_value, value_at }
 
 // Why a copy differs from the baseline. Only a deviation is corrected.
 pub type Reason =
@@ -16,6 +16,8 @@ pub type Reason =
   | unique_everywhere
   // No value is usual for this copy here.
   | no_majority
+  // The path is declared to be ignored.
+  | ignored
 
 // `value` is what the copy holds.
 pub data Difference { value: Value, reason: Reason }
@@ -47,8 +49,11 @@ pub spec fn Comparison.describes(self, record: Record, baseline: Baseline) -> Bo
     if @differences.get(path) is some(difference) {
       differs
         and difference.value == value
-        and baseline.findings.get(path) is some(finding)
-        and is_reason(difference.reason, value, record.labels, finding)
+        and if baseline.findings.get(path) is some(finding) {
+          is_reason(difference.reason, value, record.labels, finding)
+        } else {
+          difference.reason is :ignored
+        }
     } else {
       not differs
     }
@@ -77,6 +82,7 @@ pub spec fn is_reason(reason: Reason, held: Value, labels: Labels, finding: Find
     }
     :unique_everywhere => finding.norm is :unique_everywhere
     :no_majority => usual is none and finding.norm is not :unique_everywhere
+    :ignored => false
   }
 }
 
@@ -116,7 +122,27 @@ pub fn compare_with(baseline: Baseline, record: Record) -> Comparison {
     }
   }
 
+  if baseline.declarations.any(declaration => declaration.kind is :ignore) {
+    differences = with_ignored(differences, record.fields, baseline)
+  }
+
   Comparison { name: record.name, labels: record.labels, differences }
+}
+
+// Adds the fields that have no finding, which are the ignored ones. It goes through the copy's own
+// fields, so that the paths which only other copies have cost nothing here.
+fn with_ignored(
+  take differences: Map<Text, Difference>,
+  fields: Fields,
+  baseline: Baseline,
+) -> Map<Text, Difference> {
+  for path, text in fields {
+    if not baseline.findings.has(path) {
+      differences[path] = Difference { value: :present(text), reason: :ignored }
+    }
+  }
+
+  in_order(differences)
 }
 
 // Returns none if the baseline gives the copy this value, so that there's nothing to record.

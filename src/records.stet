@@ -45,6 +45,15 @@ pub fn set_value(edit fields: Fields, path: Str, value: Value) {
   }
 }
 
+// Returns the same entries, in the order of their keys.
+pub fn in_order<K: Key + Ordered, V: Equal>(take map: Map<K, V>) -> Map<K, V> {
+  claim every key: K { result.get(key) == (old map).get(key) }
+
+  var entries = map.into_list()
+  entries.sort_with((a, b) => a.0 < b.0)
+  Map.of_pairs(entries)
+}
+
 // Whether these are in byte order, with none repeated.
 pub spec fn is_ascending(texts: [Text]) -> Bool {
   every j in 0..texts.size {

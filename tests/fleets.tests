@@ -1,12 +1,12 @@
 // Draws fleets. Wholly random ones would seldom have a majority or follow a label, so each path is
 // given a pattern, and then some noise.
 
-import oddones { Options, Record }
+import oddones { Declaration, Kind, Options, Record }
 import random { Rng }
 
 // Names, labels, paths and values all come from these. They're alike in ways that a comparison
 // might overlook: case, spaces, composed and decomposed accents, a NUL, or a long common start.
-const texts: List<Text> = [
+pub const texts: List<Text> = [
   "",
   " ",
   "1",
@@ -128,6 +128,26 @@ pub fn draw_options(edit rng: Rng) -> Options {
     majority: [50, 66, 75, 75, 90, 100, rng.between(50, 100)][rng.below(7)],
     min_cohort_size: [2, 2, 3, 3, rng.between(2, 30)][rng.below(5)],
   }
+}
+
+pub fn draw_declarations(edit rng: Rng) -> List<Declaration> {
+  List.filled_by(rng.between(1, 6), _ => Declaration {
+    pattern: draw_pattern(edit rng),
+    kind: Kind.ignore,
+  })
+}
+
+// One of the texts, with stars in place of some characters or beside them.
+fn draw_pattern(edit rng: Rng) -> Text {
+  var pattern = ""
+  for char in texts[rng.below(texts.size)].chars {
+    roll = rng.below(8)
+    if roll < 2 { pattern.push('*') }
+    if roll > 0 { pattern.push_char(char) }
+  }
+
+  if rng.chance(0.3) { pattern.push('*') }
+  pattern
 }
 
 // Every path that one of the copies has, in byte order.

@@ -1,13 +1,14 @@
 // Checks the package against a slow, plain model of its rules, which calls none of its code.
 
 import oddones {
-  Cohort, Correction, Difference, Group, LabelRule, Norm, Options, Patch, Reason, Record, Value,
+  Cohort, Correction, Declaration, Difference, Group, Kind, LabelRule, Norm, Options, Patch, Reason,
+  Record, Value,
 }
 import random
-import ./fleets { draw_fleet, draw_options }
+import ./fleets { draw_declarations, draw_fleet, draw_options, texts }
 
 // The copies are frozen so that lists of them are cheap to make.
-data Model { copies: List<Frozen<Record>>, options: Options }
+data Model { copies: List<Frozen<Record>>, options: Options, declarations: List<Declaration> }
 
 fn held(record: Record, path: Str) -> Value {
   if record.fields.has(path) { :present(record.fields[path]) } else { :missing }
@@ -20,10 +21,23 @@ fn counts(among: [Frozen<Record>], path: Str) -> Map<Value, Int> {
   counted
 }
 
-fn in_order(texts: [Text]) -> List<Text> { Set.of(texts).keys().sorted() }
+fn in_order(items: [Text]) -> List<Text> { Set.of(items).keys().sorted() }
 
 fn Model.paths(self) -> List<Text> { in_order(@copies.flat_map(record => record.fields.keys())) }
 fn Model.labels(self) -> List<Text> { in_order(@copies.flat_map(record => record.labels.keys())) }
+
+fn fits(pattern: [u8], path: [u8]) -> Bool {
+  if pattern.is_empty() { return path.is_empty() }
+  if pattern[0] != '*' {
+    return path.first() == pattern[0] and fits(pattern[1..], path[1..])
+  }
+
+  fits(pattern[1..], path) or (not path.is_empty() and fits(pattern, path[1..]))
+}
+
+fn Model.kind(self, path: Str) -> Kind? {
+  @declarations.first_where(declaration => fits(declaration.pattern, path))?.kind
+}
 
 fn Model.is_enough(self, count: Int, total: Int) -> Bool {
   count >= max((total * @options.majority).ceil_div(100), total / 2 + 1)
@@ -105,6 +119,17 @@ type Differences = List<(Text, Difference)>
 fn Model.differences(self) -> List<Differences> {
   var differences = List.filled(@copies.size, Differences())
   for path in @paths() {
+    if @kind(path) == :ignore {
+      for at, record in @copies {
+        value = held(record, path)
+        if value != :missing {
+          differences[at].push((path, Difference { value, reason: :ignored }))
+        }
+      }
+
+      continue
+    }
+
     norm = @norm(path)
     apart = @apart(norm, path)
     overall = @prevailing(@copies, path)
@@ -142,11 +167,12 @@ fn Model.groups(self, differences: [Differences]) -> List<Group> {
 }
 
 // Compares every part of the report. `==` ignores a map's order, so maps are compared as lists.
-fn expect_agreement(copies: [Record], options: Options) {
-  model = Model { copies: copies.map(record => Frozen.of(record)), options }
-  report = oddones.compare(copies, options)
+fn expect_agreement(copies: [Record], options: Options, declarations: [Declaration] = []) {
+  model = Model { copies: copies.map(record => Frozen.of(record)), options, declarations }
+  report = oddones.compare(copies, options, declarations)
 
-  expect report.baseline.findings.keys() == model.paths()
+  expect report.baseline.findings.keys()
+    == model.paths().filter(path => model.kind(path) != :ignore)
   for path, finding in report.baseline.findings {
     norm = model.norm(path)
     expect finding.norm == norm
@@ -157,6 +183,14 @@ fn expect_agreement(copies: [Record], options: Options) {
     for value, count in counts(model.copies, path) { expect finding.counts.get(value) == count }
 
     expect finding.counts.values().reversed().is_sorted()
+  }
+
+  // These include paths that no copy has.
+  for path in texts {
+    norm = if model.kind(path) == :ignore { Norm.contested } else { model.norm(path) }
+    for record in copies {
+      expect report.baseline.usual_value(path, record.labels) == expected(norm, record)
+    }
   }
 
   differences = model.differences()
@@ -174,4 +208,11 @@ test "the whole report agrees with the model" (seed: u64) {
   var rng = random.new(seed)
   copies = draw_fleet(edit rng)
   expect_agreement(copies, draw_options(edit rng))
+}
+
+test "the whole report agrees with the model, given declarations" (seed: u64) {
+  set_time_limit(120s)
+  var rng = random.new(seed)
+  copies = draw_fleet(edit rng)
+  expect_agreement(copies, draw_options(edit rng), draw_declarations(edit rng))
 }

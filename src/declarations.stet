@@ -1,0 +1,20 @@
+// What the caller knows about some paths, which the copies can't show.
+
+import ./patterns { matches }
+
+pub type Kind =
+  // The path isn't compared. Each copy only records its value.
+  | ignore
+
+// The pattern has to match a whole path. `*` matches any run of characters, and there's no escape.
+pub data Declaration { pattern: Text, kind: Kind }
+
+// Returns the position of the declaration that the path goes by, which is the first to match it.
+pub fn find_declaration(declarations: [Declaration], path: Str) -> Int? {
+  declarations.find_where(declaration => matches(declaration.pattern, path))
+}
+
+// What the path is declared to be, if anything.
+pub spec fn kind_of(declarations: [Declaration], path: Str) -> Kind? {
+  declarations.first_where(declaration => matches(declaration.pattern, path))?.kind
+}
