@@ -18,12 +18,13 @@ import ./src/baselines {
 }
 import ./src/cohorts { cohort_of }
 import ./src/comparisons { compare_with }
-import ./src/declarations as declared
+import ./src/declarations as declared { kind_of }
 import ./src/groups { group_by_deviations, is_grouping }
 import ./src/label_rules { Column, is_shared }
 import ./src/patches { deviations_of, is_in_order }
 import ./src/quoting { quoted }
 import ./src/records { is_ascending, value_at }
+import ./src/sharing
 import ./src/votes { prevails }
 
 pub type Record = records.Record
@@ -41,6 +42,7 @@ pub type Finding = baselines.Finding
 pub type Norm = baselines.Norm
 pub type Cohort = cohorts.Cohort
 pub type LabelRule = label_rules.LabelRule
+pub type Sharing = sharing.Sharing
 pub type Comparison = comparisons.Comparison
 pub type Difference = comparisons.Difference
 pub type Reason = comparisons.Reason
@@ -105,19 +107,19 @@ pub fn compare(
     }
   }
 
-  // A value is only called usual if it reaches the majority. Where none does, a path is called
-  // unique exactly when every copy has a value of its own.
+  // At an undeclared path, a value is only called usual if it reaches the majority. Where none
+  // does, the path is called unique exactly when every copy has a value of its own.
   claim if succeeds {
     every path, finding in result.baseline.findings {
-      is_backed(finding.norm, copies, path, options)
+      if kind_of(declarations, path) is none { is_backed(finding.norm, copies, path, options) }
     }
   }
 
-  // A path follows a label exactly when one explains it, and then none has fewer exceptions. The
-  // rule lists every cohort's usual value.
+  // An undeclared path follows a label exactly when one explains it, and then none has fewer
+  // exceptions. The rule lists every cohort's usual value.
   claim if succeeds {
     every path, finding in result.baseline.findings {
-      heeds_labels(finding.norm, copies, path, options)
+      if kind_of(declarations, path) is none { heeds_labels(finding.norm, copies, path, options) }
     }
   }
 

@@ -7,6 +7,7 @@ import ./cohorts {
 import ./declarations { Declaration, find_declaration, kind_of }
 import ./label_rules { Column, LabelRule, best_rule, two_shared_values }
 import ./records { Fields, Labels, Record, Value, is_ascending, value_at }
+import ./sharing { Sharing, find_sharing }
 import ./votes { Majority, Tally, prevails, tally, usual_value }
 
 pub data Options {
@@ -26,6 +27,8 @@ pub type Norm =
   | unique_everywhere
   // No value reaches the majority, and no label explains that.
   | contested
+  // The path is declared unique, so no value is usual, however many hold it.
+  | declared_unique(Sharing)
 
 // What was found at one path.
 pub data Finding {
@@ -51,7 +54,7 @@ pub data Baseline {
 pub fn Norm.usual_value(self, labels: Labels) -> Value? {
   // The other claims are worded by this function, so a slip here would change them too.
   claim if self is :usual(value) { result == value }
-  claim if self is :unique_everywhere | :contested { result is none }
+  claim if self is :unique_everywhere | :contested | :declared_unique(_) { result is none }
   claim if self is :by_label(rule) {
     if labels.get(rule.label) is some(own) { result == rule.usual.get(own) } else { result is none }
   }
@@ -59,7 +62,7 @@ pub fn Norm.usual_value(self, labels: Labels) -> Value? {
   match self {
     :usual(value) => value
     :by_label(rule) => rule.usual.get(try labels.get(rule.label))
-    :unique_everywhere | :contested => none
+    :unique_everywhere | :contested | :declared_unique(_) => none
   }
 }
 
@@ -76,7 +79,7 @@ pub fn Baseline.usual_value(self, path: Str, labels: Labels = Map()) -> Value? {
   if @findings.get(path) is some(finding) { return finding.norm.usual_value(labels) }
   at = find_declaration(@declarations, path) else return :missing
   match @declarations[at].kind {
-    :ignore => none
+    :ignore | :unique => none
   }
 }
 
@@ -106,9 +109,12 @@ pub fn derive_baseline(
     }
   }
 
-  claim every path, finding in result.findings { is_backed(finding.norm, records, path, options) }
   claim every path, finding in result.findings {
-    heeds_labels(finding.norm, records, path, options)
+    if kind_of(declarations, path) is none { is_backed(finding.norm, records, path, options) }
+  }
+
+  claim every path, finding in result.findings {
+    if kind_of(declarations, path) is none { heeds_labels(finding.norm, records, path, options) }
   }
 
   claim every path, finding in result.findings { is_counted(finding, records, path) }
@@ -123,6 +129,8 @@ pub fn derive_baseline(
     findings[path] = if find_declaration(declarations, path) is some(at) {
       match declarations[at].kind {
         :ignore => continue
+        :unique =>
+          declared_finding(:declared_unique(find_sharing(records, path)), records, path, options)
       }
     } else {
       examine(records, divisions, path, options)
@@ -212,6 +220,13 @@ fn examine(records: [Record], divisions: [Division], path: Str, options: Options
   Finding { norm, counts: commonest_first(counts), majority_value, apart }
 }
 
+// No cohort is set apart at a declared path.
+fn declared_finding(take norm: Norm, records: [Record], path: Str, options: Options) -> Finding {
+  counts = tally(records.map(record => value_at(record.fields, path)))
+  majority_value = usual_value(counts, records.size, options.majority)
+  Finding { norm, counts: commonest_first(counts), majority_value, apart: [] }
+}
+
 fn set_apart(
   records: [Record],
   divisions: [Division],
@@ -278,7 +293,8 @@ fn commonest_first(take counts: Tally) -> Tally {
   Map.of_pairs(counts.into_list().sorted_by(((value, count)) => (-count, "{value}")))
 }
 
-// Whether the copies bear a norm out. It's counted afresh from the records, and not from a tally.
+// Whether the copies alone bear a norm out. It's counted afresh from the records, and not from a
+// tally.
 pub spec fn is_backed(norm: Norm, records: [Record], path: Str, options: Options) -> Bool {
   match norm {
     :usual(value) => prevails(value, records, path, options.majority)
@@ -290,6 +306,7 @@ pub spec fn is_backed(norm: Norm, records: [Record], path: Str, options: Options
       (norm is :unique_everywhere) == is_unique(records, path)
         and every value: Value { not prevails(value, records, path, options.majority) }
     }
+    :declared_unique(_) => false
   }
 }
 

@@ -18,6 +18,8 @@ pub type Reason =
   | no_majority
   // The path is declared to be ignored.
   | ignored
+  // The path is declared unique. Its finding says whether other copies share this value.
+  | declared_unique
 
 // `value` is what the copy holds.
 pub data Difference { value: Value, reason: Reason }
@@ -81,8 +83,9 @@ pub spec fn is_reason(reason: Reason, held: Value, labels: Labels, finding: Find
         and rule.label == label
     }
     :unique_everywhere => finding.norm is :unique_everywhere
-    :no_majority => usual is none and finding.norm is not :unique_everywhere
+    :no_majority => usual is none and finding.norm is not (:unique_everywhere | :declared_unique(_))
     :ignored => false
+    :declared_unique => finding.norm is :declared_unique(_)
   }
 }
 
@@ -163,5 +166,9 @@ fn reason_for(value: Value, labels: Labels, finding: Finding) -> Reason? {
 
   // The baseline leaves out a path that has no usual value.
   if value is :missing { return none }
-  if finding.norm is :unique_everywhere { :unique_everywhere } else { :no_majority }
+  match finding.norm {
+    :unique_everywhere => :unique_everywhere
+    :declared_unique(_) => :declared_unique
+    else => :no_majority
+  }
 }

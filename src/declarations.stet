@@ -5,6 +5,8 @@ import ./patterns { matches }
 pub type Kind =
   // The path isn't compared. Each copy only records its value.
   | ignore
+  // Each copy should have a value of its own.
+  | unique
 
 // The pattern has to match a whole path. `*` matches any run of characters, and there's no escape.
 pub data Declaration { pattern: Text, kind: Kind }

@@ -1,6 +1,6 @@
 // Examples of declared paths, each on 400 copies.
 
-import oddones { Declaration, Difference, Reason, Record, Report }
+import oddones { Declaration, Difference, Reason, Record, Report, Sharing }
 import /src/samples { pairs }
 
 fn name_of(n: Int) -> Text { "n{n.zero_pad(3)}" }
@@ -18,6 +18,7 @@ fn machines(labels: fn(Int) -> Text, fields: fn(Int) -> Text) -> List<Record> {
 fn no_labels(_n: Int) -> Text { "" }
 
 fn ignored(pattern: Str) -> Declaration { Declaration { pattern, kind: :ignore } }
+fn unique(pattern: Str) -> Declaration { Declaration { pattern, kind: :unique } }
 
 // Each group, as its names and then its corrections.
 fn groups_of(report: Report) -> List<Text> {
@@ -67,4 +68,38 @@ test "an ignored path has no usual value, whether every copy has it or none does
   expect report.baseline.usual_value("y") == :missing
   expect report.baseline.fields().is_empty()
   expect report.comparisons[0].rebuild(report.baseline) == pairs("x.all=")
+}
+
+fn sharing_at(path: Str, report: Report) -> Sharing {
+  :declared_unique(sharing) =
+    report.baseline.findings[path].norm else panic("it isn't declared unique")
+  sharing
+}
+
+test "a unique path lists the values that are shared, and the copies that lack it" {
+  copies = machines(no_labels, n => match n {
+    1 => "host=n000"
+    2 | 3 => "host="
+    4 | 5 => ""
+    else => "host={name_of(n)}"
+  })
+
+  report = oddones.compare(copies, declarations: [unique("host")])
+  expect groups_of(report) == []
+  expect sharing_at("host", report).shared.into_list() == [("", names(2, 4)), ("n000", names(0, 2))]
+  expect sharing_at("host", report).lacking == ["n004", "n005"]
+  expect recorded_as(:declared_unique, "host", report) == names(0, 4) + names(6, 400)
+  expect_rebuilt(copies, report)
+}
+
+test "no value is usual at a unique path, however many hold it" {
+  copies = machines(no_labels, n => if n == 0 { "host=n000" } else { "host=localhost" })
+  report = oddones.compare(copies, declarations: [unique("host"), unique("serial")])
+  expect groups_of(report) == []
+  expect sharing_at("host", report).shared.into_list() == [("localhost", names(1, 400))]
+  expect report.baseline.usual_value(each("host", "serial")) is none
+
+  finding = report.baseline.findings["host"]
+  expect finding.majority_value == :present("localhost")
+  expect finding.counts.into_list() == [(:present("localhost"), 399), (:present("n000"), 1)]
 }

@@ -133,8 +133,12 @@ pub fn draw_options(edit rng: Rng) -> Options {
 pub fn draw_declarations(edit rng: Rng) -> List<Declaration> {
   List.filled_by(rng.between(1, 6), _ => Declaration {
     pattern: draw_pattern(edit rng),
-    kind: Kind.ignore,
+    kind: draw_kind(edit rng),
   })
+}
+
+fn draw_kind(edit rng: Rng) -> Kind {
+  if rng.chance(0.5) { :ignore } else { :unique }
 }
 
 // One of the texts, with stars in place of some characters or beside them.
@@ -169,6 +173,7 @@ test "the drawn fleets reach the rarer cases" {
         :by_label(rule) => if rule.exceptions == 0 { "by label" } else { "by label, mostly" }
         :unique_everywhere => "unique"
         :contested => "contested"
+        :declared_unique(_) => panic("nothing was declared")
       })
 
       if not path.bytes.is_ascii() { reached.add("a path that isn't ASCII") }

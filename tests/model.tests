@@ -2,7 +2,7 @@
 
 import oddones {
   Cohort, Correction, Declaration, Difference, Group, Kind, LabelRule, Norm, Options, Patch, Reason,
-  Record, Value,
+  Record, Sharing, Value,
 }
 import random
 import ./fleets { draw_declarations, draw_fleet, draw_options, texts }
@@ -76,7 +76,22 @@ fn Model.rule(self, label: Str, path: Str) -> LabelRule? {
   LabelRule { label, usual, exceptions: @copies.size - matching }
 }
 
+fn Model.holders(self, value: Value, path: Str) -> List<Text> {
+  in_order(@copies.filter(record => held(record, path) == value).map(record => record.name))
+}
+
+fn Model.sharing(self, path: Str) -> Sharing {
+  counted = counts(@copies, path)
+  values = in_order(@copies.filter_map(record => record.fields.get(path)))
+  repeated = values.filter(text => counted[:present(text)] > 1)
+  Sharing {
+    shared: Map.of(repeated, text => (text, @holders(:present(text), path))),
+    lacking: @holders(:missing, path),
+  }
+}
+
 fn Model.norm(self, path: Str) -> Norm {
+  if @kind(path) == :unique { return :declared_unique(@sharing(path)) }
   rules = @labels().filter_map(label => @rule(label, path))
   ranked = rules.sorted_by(rule => (rule.exceptions, rule.usual.size, rule.label[..]))
   if ranked.first() is some(best) { return :by_label(best) }
@@ -105,6 +120,7 @@ fn Model.apart(self, norm: Norm, path: Str) -> List<Cohort> {
 fn reason(record: Record, path: Str, norm: Norm, apart: [Cohort], overall: Value?) -> Reason? {
   if held(record, path) == (expected(norm, record) else :missing) { return none }
   if norm is :unique_everywhere { return :unique_everywhere }
+  if norm is :declared_unique(_) { return :declared_unique }
   usual = expected(norm, record) else return :no_majority
   own = apart.filter(cohort => is_in(record, cohort)).map(cohort => cohort.label)
   if own.min() is some(label) { return :set_apart_by(label) }
@@ -177,6 +193,7 @@ fn expect_agreement(copies: [Record], options: Options, declarations: [Declarati
     norm = model.norm(path)
     expect finding.norm == norm
     if finding.norm is :by_label(rule) { expect rule.usual.keys().is_sorted() }
+    if finding.norm is :declared_unique(sharing) { expect sharing.shared.keys().is_sorted() }
     expect finding.majority_value == model.prevailing(model.copies, path)
     expect finding.apart == model.apart(norm, path)
     expect finding.counts.size == counts(model.copies, path).size
