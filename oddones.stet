@@ -22,6 +22,7 @@ import ./src/declarations as declared { kind_of }
 import ./src/groups { group_by_deviations, is_grouping }
 import ./src/label_rules { Column, is_shared }
 import ./src/patches { deviations_of, is_in_order }
+import ./src/peers
 import ./src/quoting { quoted }
 import ./src/records { is_ascending, value_at }
 import ./src/sharing
@@ -42,6 +43,7 @@ pub type Finding = baselines.Finding
 pub type Norm = baselines.Norm
 pub type Cohort = cohorts.Cohort
 pub type LabelRule = label_rules.LabelRule
+pub type PeerRule = peers.PeerRule
 pub type Sharing = sharing.Sharing
 pub type Comparison = comparisons.Comparison
 pub type Difference = comparisons.Difference
@@ -123,9 +125,16 @@ pub fn compare(
     }
   }
 
-  // A cohort is set apart exactly when over half of those in it that have a usual value lack it.
+  // A cohort is set apart exactly when over half of those in it that have a usual value lack it,
+  // at an undeclared path.
   claim if succeeds {
-    every path, finding in result.baseline.findings { lists_apart(finding, copies, path, options) }
+    every path, finding in result.baseline.findings {
+      if kind_of(declarations, path) is none {
+        lists_apart(finding, copies, path, options)
+      } else {
+        finding.apart.is_empty()
+      }
+    }
   }
 
   // A patch only replaces what its copies really hold, and only by the value that's usual for them.
@@ -173,50 +182,66 @@ pub fn compare(
     }
   }
 
-  // Whatever the baseline says, no patch writes a value that only a minority holds.
+  // Whatever the baseline says, no patch writes a value that only a minority holds, at an
+  // undeclared path.
   claim if succeeds {
     every group in result.groups {
       every name in group.names {
         any record in copies {
           record.name == name and every correction in group.patch.corrections {
-            has_support(correction, record, copies, options.majority)
+            if kind_of(declarations, correction.path) is none {
+              has_support(correction, record, copies, options.majority)
+            }
           }
         }
       }
     }
   }
 
-  // Whatever the baseline says, no patch changes a value that has the majority of all the copies.
+  // Whatever the baseline says, no patch changes a value that has the majority of all the copies,
+  // at an undeclared path.
   claim if succeeds {
     every group in result.groups {
       every correction in group.patch.corrections {
-        not prevails(correction.found, copies, correction.path, options.majority)
+        if kind_of(declarations, correction.path) is none {
+          not prevails(correction.found, copies, correction.path, options.majority)
+        }
       }
     }
   }
 
-  // Whatever the baseline says, no path is patched on more than half of a cohort.
-  claim if succeeds {
-    every cohort: Cohort {
-      every path: Text { is_spared(cohort, path, copies, result.groups, options) }
-    }
-  }
-
-  // If none of a cohort holds its usual value, too few of it are patched to make a cohort.
+  // Whatever the baseline says, no undeclared path is patched on more than half of a cohort.
   claim if succeeds {
     every cohort: Cohort {
       every path: Text {
-        has_precedent(cohort, path, copies, result.baseline, result.groups, options)
+        if kind_of(declarations, path) is none {
+          is_spared(cohort, path, copies, result.groups, options)
+        }
       }
     }
   }
 
-  // Whatever the baseline says, nothing is patched at a path that a label fully explains, or where
-  // every copy has a value of its own.
+  // If none of a cohort holds its usual value at an undeclared path, too few of it are patched
+  // there to make a cohort.
+  claim if succeeds {
+    every cohort: Cohort {
+      every path: Text {
+        if kind_of(declarations, path) is none {
+          has_precedent(cohort, path, copies, result.baseline, result.groups, options)
+        }
+      }
+    }
+  }
+
+  // Whatever the baseline says, nothing is patched where every copy has a value of its own, or at
+  // an undeclared path that a label fully explains.
   claim if succeeds {
     every group in result.groups {
       every correction in group.patch.corrections {
-        not is_meant_to_differ(correction.path, copies, options)
+        not is_unique(copies, correction.path)
+          and if kind_of(declarations, correction.path) is none {
+            not is_meant_to_differ(correction.path, copies, options)
+          }
       }
     }
   }

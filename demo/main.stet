@@ -43,6 +43,7 @@ fn describe(finding: Finding) -> Text {
     :contested => {
       "no majority: {finding.counts.map((value, count) => "{count} have {value}").join(", ")}"
     }
+    :declared_same(rule) => "declared the same by {rule.labels}"
     :declared_unique(_) => "declared unique"
   }
 }

@@ -6,6 +6,7 @@ import ./cohorts {
 }
 import ./declarations { Declaration, find_declaration, kind_of }
 import ./label_rules { Column, LabelRule, best_rule, two_shared_values }
+import ./peers { PeerKey, PeerRule, peer_key, peer_rule, peer_sets }
 import ./records { Fields, Labels, Record, Value, is_ascending, value_at }
 import ./sharing { Sharing, find_sharing }
 import ./votes { Majority, Tally, prevails, tally, usual_value }
@@ -27,6 +28,8 @@ pub type Norm =
   | unique_everywhere
   // No value reaches the majority, and no label explains that.
   | contested
+  // The path is declared the same by some labels, so each set of peers has its own usual value.
+  | declared_same(PeerRule)
   // The path is declared unique, so no value is usual, however many hold it.
   | declared_unique(Sharing)
 
@@ -36,11 +39,11 @@ pub data Finding {
   // How many copies hold each value, with the commonest first.
   counts: Tally,
   // The value that reaches the majority of all the copies, if one does, even where the path follows
-  // a label. A copy that holds it is never corrected.
+  // a label. A copy that holds it is only corrected at a path that's declared the same.
   majority_value: Value?,
   // The cohorts in which more than half of the copies that have a usual value don't hold it, as
   // when only the databases have a replica id. Their label accounts for that, so they aren't
-  // corrected.
+  // corrected. There are none at a declared path.
   apart: List<Cohort>,
 }
 
@@ -49,6 +52,9 @@ pub data Baseline {
   findings: Map<Text, Finding>,
   // These say what's usual at a path that has no finding.
   declarations: List<Declaration> = [],
+  // The sets of peers that are large enough, for each list of labels that a declaration gives. A
+  // path that no copy has is usually missing for them.
+  peers: Map<List<Text>, Set<PeerKey>> = Map(),
 }
 
 pub fn Norm.usual_value(self, labels: Labels) -> Value? {
@@ -62,6 +68,7 @@ pub fn Norm.usual_value(self, labels: Labels) -> Value? {
   match self {
     :usual(value) => value
     :by_label(rule) => rule.usual.get(try labels.get(rule.label))
+    :declared_same(rule) => rule.usual.get(try peer_key(rule.labels, labels))
     :unique_everywhere | :contested | :declared_unique(_) => none
   }
 }
@@ -80,6 +87,10 @@ pub fn Baseline.usual_value(self, path: Str, labels: Labels = Map()) -> Value? {
   at = find_declaration(@declarations, path) else return :missing
   match @declarations[at].kind {
     :ignore | :unique => none
+    :same_by(declared) => {
+      sets = try @peers.get(declared)
+      if sets.has(try peer_key(declared, labels)) { :missing } else { none }
+    }
   }
 }
 
@@ -119,7 +130,14 @@ pub fn derive_baseline(
 
   claim every path, finding in result.findings { is_counted(finding, records, path) }
   claim every path, finding in result.findings { names_majority(finding, records, path, options) }
-  claim every path, finding in result.findings { lists_apart(finding, records, path, options) }
+  claim every path, finding in result.findings {
+    if kind_of(declarations, path) is none {
+      lists_apart(finding, records, path, options)
+    } else {
+      finding.apart.is_empty()
+    }
+  }
+
   claim is_ascending(result.findings.keys())
 
   divisions = divide(records, options.min_cohort_size)
@@ -129,6 +147,10 @@ pub fn derive_baseline(
     findings[path] = if find_declaration(declarations, path) is some(at) {
       match declarations[at].kind {
         :ignore => continue
+        :same_by(labels) => {
+          rule = peer_rule(labels, records, path, options.min_cohort_size, options.majority)
+          declared_finding(:declared_same(rule), records, path, options)
+        }
         :unique =>
           declared_finding(:declared_unique(find_sharing(records, path)), records, path, options)
       }
@@ -137,7 +159,14 @@ pub fn derive_baseline(
     }
   }
 
-  Baseline { findings, declarations }
+  var peers = Map<List<Text>, Set<PeerKey>>()
+  for declaration in declarations {
+    if declaration.kind is :same_by(labels) {
+      peers[labels] = peer_sets(labels, records, options.min_cohort_size)
+    }
+  }
+
+  Baseline { findings, declarations, peers }
 }
 
 fn all_paths(records: [Record]) -> List<Text> {
@@ -306,7 +335,7 @@ pub spec fn is_backed(norm: Norm, records: [Record], path: Str, options: Options
       (norm is :unique_everywhere) == is_unique(records, path)
         and every value: Value { not prevails(value, records, path, options.majority) }
     }
-    :declared_unique(_) => false
+    :declared_same(_) | :declared_unique(_) => false
   }
 }
 

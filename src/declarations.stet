@@ -5,6 +5,8 @@ import ./patterns { matches }
 pub type Kind =
   // The path isn't compared. Each copy only records its value.
   | ignore
+  // Only these labels may affect the value. With none, it should be the same on every copy.
+  | same_by(List<Text>)
   // Each copy should have a value of its own.
   | unique
 

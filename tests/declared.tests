@@ -1,6 +1,6 @@
 // Examples of declared paths, each on 400 copies.
 
-import oddones { Declaration, Difference, Reason, Record, Report, Sharing }
+import oddones { Declaration, Difference, Options, PeerRule, Reason, Record, Report, Sharing }
 import /src/samples { pairs }
 
 fn name_of(n: Int) -> Text { "n{n.zero_pad(3)}" }
@@ -16,9 +16,21 @@ fn machines(labels: fn(Int) -> Text, fields: fn(Int) -> Text) -> List<Record> {
 }
 
 fn no_labels(_n: Int) -> Text { "" }
+fn racks(n: Int) -> Text { "rack={n / 10}" }
+
+fn role_of(n: Int) -> Str {
+  if n < 16 { "db" } else { "web" }
+}
+
+fn region_of(n: Int) -> Str { ["us", "us", "eu", "ap"][n % 4] }
+fn roles_and_regions(n: Int) -> Text { "role={role_of(n)} region={region_of(n)}" }
 
 fn ignored(pattern: Str) -> Declaration { Declaration { pattern, kind: :ignore } }
 fn unique(pattern: Str) -> Declaration { Declaration { pattern, kind: :unique } }
+
+fn same(pattern: Str, labels: [Text]) -> Declaration {
+  Declaration { pattern, kind: :same_by(labels) }
+}
 
 // Each group, as its names and then its corrections.
 fn groups_of(report: Report) -> List<Text> {
@@ -102,4 +114,107 @@ test "no value is usual at a unique path, however many hold it" {
   finding = report.baseline.findings["host"]
   expect finding.majority_value == :present("localhost")
   expect finding.counts.into_list() == [(:present("localhost"), 399), (:present("n000"), 1)]
+}
+
+fn rule_at(path: Str, report: Report) -> PeerRule {
+  :declared_same(rule) =
+    report.baseline.findings[path].norm else panic("it isn't declared the same")
+  rule
+}
+
+test "a rack is patched at a path that must never vary, and spared at an undeclared one" {
+  copies = machines(racks, n => {
+    root = if n < 8 { "yes" } else { "no" }
+    log = if 10 <= n < 20 { "debug" } else { "info" }
+    "root={root} log={log}"
+  })
+
+  eight = names(0, 8).join(" ") + ` | root: "yes" -> "no"`
+  ten = names(10, 20).join(" ") + ` | log: "debug" -> "info"`
+  report = oddones.compare(copies, declarations: [same("root", [])])
+  expect groups_of(report) == [eight]
+  expect report.baseline.findings["log"].norm is :by_label(rule) and rule.label == "rack"
+  expect report.baseline.findings["log"] == oddones.compare(copies).baseline.findings["log"]
+  expect report.baseline.fields() == pairs("root=no")
+  expect groups_of(oddones.compare(copies, declarations: [same("*", [])])) == [ten, eight]
+}
+
+test "a database that missed its override is patched, though it holds the fleet's value" {
+  copies = machines(roles_and_regions, n => match n {
+    0 => "pool=100 backup=on"
+    1 => "pool=500"
+    2 => "pool=500 backup="
+    3..=15 => "pool=500 backup=on"
+    else => "pool=100"
+  })
+
+  report = oddones.compare(copies, declarations: [same("*", ["role"])])
+  expect groups_of(report) == [
+    `n000 | pool: "100" -> "500"`,
+    `n001 | backup: missing -> "on"`,
+    `n002 | backup: "" -> "on"`,
+  ]
+
+  expect report.baseline.fields(copies[16].labels) == pairs("pool=100")
+  expect_rebuilt(copies, report)
+  expect groups_of(oddones.compare(copies)) == [`n002 | backup: "" -> "on"`]
+}
+
+fn upstream_report(options: Options, labels: [Text] = ["role", "region"]) -> Report {
+  var copies = machines(roles_and_regions, n => {
+    if n is 2 | 100 | 398 | 399 { "up=bad" } else { "up={region_of(n)}-{role_of(n)}" }
+  })
+
+  copies[398].labels.swap_remove("region")
+  copies[399].labels["role"] = "bastion"
+  oddones.compare(copies, options, [same("up", labels)])
+}
+
+test "peers share every declared label, in whatever order those are given" {
+  report = upstream_report(Options {})
+  expect rule_at("up", report).labels == ["region", "role"]
+  expect rule_at("up", report).usual.map((key, value) => "{key.join(" ")} {value}") == [
+    `ap db "ap-db"`,
+    `ap web "ap-web"`,
+    `eu db "eu-db"`,
+    `eu web "eu-web"`,
+    `us db "us-db"`,
+    `us web "us-web"`,
+  ]
+
+  expect groups_of(report) == [`n002 | up: "bad" -> "eu-db"`, `n100 | up: "bad" -> "us-web"`]
+  expect recorded_as(:no_majority, "up", report) == ["n398", "n399"]
+
+  repeated = upstream_report(Options {}, ["region", "role", "region"])
+  expect repeated.baseline.findings == report.baseline.findings
+  expect repeated.comparisons == report.comparisons and repeated.groups == report.groups
+}
+
+test "peers that have no majority, or are too few, have no usual value" {
+  strict = upstream_report(Options { majority: 80 })
+  expect recorded_as(:no_majority, "up", strict) == [2, 6, 10, 14, 398, 399].map(name_of)
+  expect groups_of(strict) == [`n100 | up: "bad" -> "us-web"`]
+
+  large = upstream_report(Options { min_cohort_size: 5 })
+  expect recorded_as(:no_majority, "up", large)
+    == [2, 3, 6, 7, 10, 11, 14, 15, 398, 399].map(name_of)
+  expect groups_of(large) == [`n100 | up: "bad" -> "us-web"`]
+}
+
+test "a declared path that no copy has is usually missing, where there are enough peers" {
+  copies = machines(roles_and_regions, _ => "")
+  report = oddones.compare(copies, Options { min_cohort_size: 17 }, [same("x", ["role"])])
+  expect report.baseline.usual_value("x", pairs("role=web")) == :missing
+  expect report.baseline.usual_value("x", pairs(each("role=db", "role=new", ""))) is none
+}
+
+test "a rollout is only completed once it has the chosen majority" {
+  early = machines(racks, n => if n < 299 { "ver=new" } else { "ver=old" })
+  report = oddones.compare(early, declarations: [same("ver", [])])
+  expect groups_of(report) == []
+  expect recorded_as(:no_majority, "ver", report) == names(0, 400)
+
+  later = machines(racks, n => if n < 300 { "ver=new" } else { "ver=old" })
+  expect groups_of(oddones.compare(later, declarations: [same("ver", [])]))
+    == [names(300, 400).join(" ") + ` | ver: "old" -> "new"`]
 }

@@ -130,15 +130,27 @@ pub fn draw_options(edit rng: Rng) -> Options {
   }
 }
 
-pub fn draw_declarations(edit rng: Rng) -> List<Declaration> {
+pub fn draw_declarations(copies: [Record], edit rng: Rng) -> List<Declaration> {
+  labels = Set.of(copies.flat_map(record => record.labels.keys())).keys()
   List.filled_by(rng.between(1, 6), _ => Declaration {
     pattern: draw_pattern(edit rng),
-    kind: draw_kind(edit rng),
+    kind: draw_kind(labels, edit rng),
   })
 }
 
-fn draw_kind(edit rng: Rng) -> Kind {
-  if rng.chance(0.5) { :ignore } else { :unique }
+// A list of labels may be empty, have repeats, or name one that no copy has.
+fn draw_kind(labels: [Text], edit rng: Rng) -> Kind {
+  match rng.below(4) {
+    0 => :ignore
+    1 => :unique
+    else => :same_by(List.filled_by(rng.below(4), _ => {
+      if labels.is_empty() or rng.chance(0.1) {
+        texts[rng.below(texts.size)]
+      } else {
+        labels[rng.below(labels.size)]
+      }
+    }))
+  }
 }
 
 // One of the texts, with stars in place of some characters or beside them.
@@ -173,7 +185,7 @@ test "the drawn fleets reach the rarer cases" {
         :by_label(rule) => if rule.exceptions == 0 { "by label" } else { "by label, mostly" }
         :unique_everywhere => "unique"
         :contested => "contested"
-        :declared_unique(_) => panic("nothing was declared")
+        :declared_same(_) | :declared_unique(_) => panic("nothing was declared")
       })
 
       if not path.bytes.is_ascii() { reached.add("a path that isn't ASCII") }

@@ -1,8 +1,8 @@
 // Checks the package against a slow, plain model of its rules, which calls none of its code.
 
 import oddones {
-  Cohort, Correction, Declaration, Difference, Group, Kind, LabelRule, Norm, Options, Patch, Reason,
-  Record, Sharing, Value,
+  Cohort, Correction, Declaration, Difference, Group, Kind, LabelRule, Norm, Options, Patch,
+  PeerRule, Reason, Record, Sharing, Value,
 }
 import random
 import ./fleets { draw_declarations, draw_fleet, draw_options, texts }
@@ -90,7 +90,30 @@ fn Model.sharing(self, path: Str) -> Sharing {
   }
 }
 
+fn has_values(record: Record, labels: [Text], values: [Text]) -> Bool {
+  for at, label in labels {
+    if record.labels.get(label) != values[at] { return false }
+  }
+
+  true
+}
+
+fn Model.peer_rule(self, declared: [Text], path: Str) -> PeerRule {
+  labels = in_order(declared)
+  labelled = @copies.filter(record => labels.all(label => record.labels.has(label)))
+  sets = Set.of(labelled.map(record => labels.map(label => copy record.labels[label])))
+  var usual = Map<List<Text>, Value>()
+  for values in sets.keys().sorted() {
+    peers = @copies.filter(record => has_values(record, labels, values))
+    if peers.size < @options.min_cohort_size { continue }
+    if @prevailing(peers, path) is some(value) { usual[values] = value }
+  }
+
+  PeerRule { labels, usual }
+}
+
 fn Model.norm(self, path: Str) -> Norm {
+  if @kind(path) is some(:same_by(labels)) { return :declared_same(@peer_rule(labels, path)) }
   if @kind(path) == :unique { return :declared_unique(@sharing(path)) }
   rules = @labels().filter_map(label => @rule(label, path))
   ranked = rules.sorted_by(rule => (rule.exceptions, rule.usual.size, rule.label[..]))
@@ -103,11 +126,18 @@ fn Model.norm(self, path: Str) -> Norm {
 // The value that's usual for this copy.
 fn expected(norm: Norm, record: Record) -> Value? {
   if norm is :usual(value) { return value }
+  if norm is :declared_same(same) {
+    for values, value in same.usual {
+      if has_values(record, same.labels, values) { return value }
+    }
+  }
+
   :by_label(rule) = norm else return none
   rule.usual.get(try record.labels.get(rule.label))
 }
 
 fn Model.apart(self, norm: Norm, path: Str) -> List<Cohort> {
+  if @kind(path) is not none { return [] }
   @labels().flat_map(label => @cohorts(label)).filter(cohort => {
     judged = @members(cohort).filter(record => expected(norm, record) is not none)
     departing = judged.count(record => expected(norm, record) != held(record, path))
@@ -122,6 +152,7 @@ fn reason(record: Record, path: Str, norm: Norm, apart: [Cohort], overall: Value
   if norm is :unique_everywhere { return :unique_everywhere }
   if norm is :declared_unique(_) { return :declared_unique }
   usual = expected(norm, record) else return :no_majority
+  if norm is :declared_same(_) { return :deviates_from(usual) }
   own = apart.filter(cohort => is_in(record, cohort)).map(cohort => cohort.label)
   if own.min() is some(label) { return :set_apart_by(label) }
   if overall != held(record, path) { return :deviates_from(usual) }
@@ -193,6 +224,7 @@ fn expect_agreement(copies: [Record], options: Options, declarations: [Declarati
     norm = model.norm(path)
     expect finding.norm == norm
     if finding.norm is :by_label(rule) { expect rule.usual.keys().is_sorted() }
+    if finding.norm is :declared_same(rule) { expect rule.usual.keys().is_sorted() }
     if finding.norm is :declared_unique(sharing) { expect sharing.shared.keys().is_sorted() }
     expect finding.majority_value == model.prevailing(model.copies, path)
     expect finding.apart == model.apart(norm, path)
@@ -231,5 +263,5 @@ test "the whole report agrees with the model, given declarations" (seed: u64) {
   set_time_limit(120s)
   var rng = random.new(seed)
   copies = draw_fleet(edit rng)
-  expect_agreement(copies, draw_options(edit rng), draw_declarations(edit rng))
+  expect_agreement(copies, draw_options(edit rng), draw_declarations(copies, edit rng))
 }
