@@ -26,6 +26,7 @@ import ./src/peers
 import ./src/quoting { quoted }
 import ./src/records { is_ascending, value_at }
 import ./src/sharing
+import ./src/slips { find_slips }
 import ./src/votes { prevails }
 
 pub type Record = records.Record
@@ -59,6 +60,9 @@ pub data Report {
   comparisons: List<Comparison>,
   // The copies that deviate, with the largest group first. The rest need no correction.
   groups: List<Group>,
+  // The declarations that may have a typo, in the order given: no copy's path goes by them, or they
+  // name a label that no copy has. They still apply.
+  slips: List<Declaration> = [],
 }
 
 // Two copies have this name. They're refused, since a machine that's listed twice would vote twice.
@@ -286,7 +290,7 @@ pub fn compare(
     usual_has_support(correction, record, copies, baseline, options)
   }
 
-  Report { baseline, comparisons, groups }
+  Report { baseline, comparisons, groups, slips: find_slips(declarations, copies) }
 }
 
 fn check_names(copies: [Record]) fails DuplicateName {

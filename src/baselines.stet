@@ -169,7 +169,7 @@ pub fn derive_baseline(
   Baseline { findings, declarations, peers }
 }
 
-fn all_paths(records: [Record]) -> List<Text> {
+pub fn all_paths(records: [Record]) -> List<Text> {
   claim every record in records {
     every path, _ in record.fields { result.has(path) }
   }

@@ -218,3 +218,42 @@ test "a rollout is only completed once it has the chosen majority" {
   expect groups_of(oddones.compare(later, declarations: [same("ver", [])]))
     == [names(300, 400).join(" ") + ` | ver: "old" -> "new"`]
 }
+
+test "a path goes by its first declaration, and the slips are listed in order" {
+  copies = machines(roles_and_regions, n => {
+    root = if n == 20 { "yes" } else { "no" }
+    ssh_port = if n == 21 { "2222" } else { "22" }
+    log = if n == 22 { "debug" } else { "info" }
+    "ssh.root={root} ssh.port={ssh_port} log={log}"
+  })
+
+  var declarations = [
+    same("ssh.root", []),
+    ignored("ssh.*"),
+    unique("shh.*"),
+    same("log", ["regoin"]),
+  ]
+  report = oddones.compare(copies, Options {}, declarations)
+  expect groups_of(report) == [`n020 | ssh.root: "yes" -> "no"`]
+  expect recorded_as(:no_majority, "log", report) == names(0, 400)
+  expect report.slips == declarations[2..]
+
+  declarations.swap(0, 1)
+  swapped = oddones.compare(copies, Options {}, declarations)
+  expect groups_of(swapped) == []
+  expect swapped.slips == declarations[1..]
+}
+
+test "a slip is listed once, as it was given, however much is wrong with it" {
+  slip = same("lgo", ["rool", "regoin", "rool"])
+  copies = machines(roles_and_regions, _ => "log=info")
+  expect oddones.compare(copies, declarations: [slip]).slips == [slip]
+  expect oddones.compare([], declarations: [ignored("*"), slip]).slips == [ignored("*"), slip]
+}
+
+test "a repeated declaration is a slip, and one that a single copy bears out isn't" {
+  copies = machines(n => if n == 9 { "gpu=" } else { "" }, n => if n == 7 { "x=" } else { "" })
+  once = same("x", ["gpu"])
+  expect oddones.compare(copies, declarations: [once]).slips == []
+  expect oddones.compare(copies, declarations: [once, once]).slips == [once]
+}

@@ -213,6 +213,19 @@ fn Model.groups(self, differences: [Differences]) -> List<Group> {
   groups.sorted_by(group => -group.names.size)
 }
 
+fn Model.slips(self) -> List<Declaration> {
+  var slips = List<Declaration>(), unmatched = @paths()
+  for declaration in @declarations {
+    is_used = unmatched.any(path => fits(declaration.pattern, path))
+    unmatched.retain(path => not fits(declaration.pattern, path))
+    has_typo =
+      declaration.kind is :same_by(labels) and not Set.of(@labels()).has_all(Set.of(labels))
+    if has_typo or not is_used { slips.push(declaration) }
+  }
+
+  slips
+}
+
 // Compares every part of the report. `==` ignores a map's order, so maps are compared as lists.
 fn expect_agreement(copies: [Record], options: Options, declarations: [Declaration] = []) {
   model = Model { copies: copies.map(record => Frozen.of(record)), options, declarations }
@@ -250,6 +263,7 @@ fn expect_agreement(copies: [Record], options: Options, declarations: [Declarati
   }
 
   expect report.groups == model.groups(differences)
+  expect report.slips == model.slips()
 }
 
 test "the whole report agrees with the model" (seed: u64) {
