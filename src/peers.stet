@@ -23,10 +23,11 @@ pub fn peer_key(declared: [Text], labels: Labels) -> PeerKey? {
   key
 }
 
-// Returns the sets of peers that are large enough to have a usual value.
+// Returns the sets of peers that are large enough to have a usual value, in the order of their
+// keys.
 pub fn peer_sets(declared: [Text], records: [Record], min_size: CohortSize) -> Set<PeerKey> {
   keys = records.filter_map(record => peer_key(declared, record.labels))
-  Set.of(keys.group_by(key => key).filter((_, peers) => peers.size >= min_size).keys())
+  Set.of(keys.group_by(key => key).filter((_, peers) => peers.size >= min_size).keys().sorted())
 }
 
 pub fn peer_rule(

@@ -123,6 +123,24 @@ fn draw_shared_mistake(edit copies: [Record], paths: [Text], edit rng: Rng) {
   }
 }
 
+// A fleet in which one cohort of each label overrides some paths, and a few of its copies missed
+// that. Only a declaration gets those patched.
+pub fn draw_fleet_with_overrides(edit rng: Rng) -> List<Record> {
+  var copies = draw_fleet(edit rng)
+  if copies.is_empty() { return copies }
+
+  paths = paths_of(copies)
+  for label, value in copy copies[0].labels {
+    overridden = rng.sample(paths, paths.size / 4)
+    for edit record in copies {
+      if record.labels.get(label) != value or rng.below(10) == 0 { continue }
+      for path in overridden { record.fields[path] = "override" }
+    }
+  }
+
+  copies
+}
+
 pub fn draw_options(edit rng: Rng) -> Options {
   Options {
     majority: [50, 66, 75, 75, 90, 100, rng.between(50, 100)][rng.below(7)],
@@ -153,8 +171,10 @@ fn draw_kind(labels: [Text], edit rng: Rng) -> Kind {
   }
 }
 
-// One of the texts, with stars in place of some characters or beside them.
+// A lone star, or one of the texts with stars in place of some characters or beside them.
 fn draw_pattern(edit rng: Rng) -> Text {
+  if rng.chance(0.15) { return "*" }
+
   var pattern = ""
   for char in texts[rng.below(texts.size)].chars {
     roll = rng.below(8)
@@ -237,4 +257,44 @@ test "the drawn fleets reach the rarer cases" {
   ]
 
   for size in 1..=10 { expect patch_sizes.has(size) }
+}
+
+test "the drawn declarations reach the rarer cases" {
+  var reached = Set<Text>()
+  for seed in 0..100 {
+    var rng = random.new(u64(seed))
+    copies = draw_fleet_with_overrides(edit rng)
+    report = oddones.compare(copies, draw_options(edit rng), draw_declarations(copies, edit rng))
+    reached.add(if report.slips.is_empty() { "no slips" } else { "slips" })
+    for _, finding in report.baseline.findings {
+      if finding.norm is :declared_unique(sharing)
+          and sharing.shared.size > 1
+          and sharing.lacking.size > 1 {
+        reached.add("shared and lacking")
+      }
+    }
+
+    for comparison in report.comparisons {
+      ignored = comparison.differences.count((_, difference) => difference.reason == :ignored)
+      if 1 < ignored < comparison.differences.size { reached.add("ignored among other paths") }
+    }
+
+    for correction in report.groups.flat_map(group => group.patch.corrections) {
+      finding = report.baseline.findings[correction.path]
+      :declared_same(rule) = finding.norm else continue
+      reached.add("patched by {min(rule.labels.size, 2)} labels")
+      if finding.majority_value == correction.found { reached.add("the fleet's value is patched") }
+    }
+  }
+
+  expect reached.keys().sorted() == [
+    "ignored among other paths",
+    "no slips",
+    "patched by 0 labels",
+    "patched by 1 labels",
+    "patched by 2 labels",
+    "shared and lacking",
+    "slips",
+    "the fleet's value is patched",
+  ]
 }

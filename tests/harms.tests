@@ -1,8 +1,8 @@
 // Tries drawn fleets for what must never happen to an operator, however the rules are worded.
 
-import oddones { Record, Report }
+import oddones { Correction, Declaration, Kind, Record, Report }
 import random
-import ./fleets { draw_fleet, draw_options, paths_of }
+import ./fleets { draw_declarations, draw_fleet, draw_fleet_with_overrides, draw_options, paths_of }
 
 // The copies, after each has had its group's patch.
 fn patched(copies: [Record], report: Report) -> List<Record> {
@@ -79,13 +79,15 @@ test "the order of the copies, their fields and their labels changes nothing" (s
   })
 
   rng.shuffle(edit shuffled)
-  first = oddones.compare(copies, options)
-  second = oddones.compare(shuffled, options)
+  for declarations in [List<Declaration>(), draw_declarations(copies, edit rng)] {
+    first = oddones.compare(copies, options, declarations)
+    second = oddones.compare(shuffled, options, declarations)
 
-  // Unlike `==`, the printed form shows the order of each map.
-  expect "{first.baseline}" == "{second.baseline}"
-  expect first.groups == second.groups
-  expect first.comparisons.all(comparison => second.comparisons.has(comparison))
+    // Unlike `==`, the printed form shows the order of each map.
+    expect "{first.baseline}" == "{second.baseline}"
+    expect first.groups == second.groups and first.slips == second.slips
+    expect first.comparisons.all(comparison => second.comparisons.has(comparison))
+  }
 }
 
 test "any records at all are rebuilt exactly" (drawn: List<Record>) {
@@ -94,4 +96,63 @@ test "any records at all are rebuilt exactly" (drawn: List<Record>) {
   for at, record in copies {
     expect report.comparisons[at].rebuild(report.baseline) == record.fields
   }
+}
+
+test "any records at all are rebuilt exactly, whatever is declared" (
+  drawn: List<Record>,
+  declarations: List<Declaration>,
+  otherwise: Kind,
+) {
+  copies = List.filled_by(drawn.size, at => Record { ..drawn[at], name: "m{at}" })
+  report = oddones.compare(
+    copies,
+    declarations: declarations + [Declaration { pattern: "*", kind: otherwise }],
+  )
+  for at, record in copies {
+    expect report.comparisons[at].rebuild(report.baseline) == record.fields
+  }
+}
+
+// Drawn declarations, which only match paths that begin with "a".
+fn draw_under_a(copies: [Record], edit rng: random.Rng) -> List<Declaration> {
+  draw_declarations(copies, edit rng)
+    .map(each => Declaration { ..each, pattern: "a*{each.pattern}" })
+}
+
+// Each patched copy's corrections at the paths that don't begin with "a".
+fn corrections_elsewhere(report: Report) -> Map<Text, List<Correction>> {
+  var by_name = Map<Text, List<Correction>>()
+  for group in report.groups {
+    corrections = group.patch.corrections.filter(each => not each.path.starts_with("a"))
+    if corrections.is_empty() { continue }
+    for name in group.names { by_name[name] = corrections }
+  }
+
+  by_name
+}
+
+test "declarations change nothing at the paths that they don't match" (seed: u64) {
+  var rng = random.new(seed)
+  copies = draw_fleet(edit rng)
+  options = draw_options(edit rng)
+  plain = oddones.compare(copies, options)
+  declared = oddones.compare(copies, options, draw_under_a(copies, edit rng))
+  for path in paths_of(copies).filter(path => not path.starts_with("a")) {
+    expect "{declared.baseline.findings[path]}" == "{plain.baseline.findings[path]}"
+    for at, comparison in declared.comparisons {
+      expect comparison.differences.get(path) == plain.comparisons[at].differences.get(path)
+    }
+  }
+
+  expect corrections_elsewhere(declared) == corrections_elsewhere(plain)
+}
+
+test "where every path is declared, one round of patches leaves nothing to patch" (seed: u64) {
+  var rng = random.new(seed)
+  copies = draw_fleet_with_overrides(edit rng)
+  options = draw_options(edit rng)
+  declarations =
+    draw_declarations(copies, edit rng) + [Declaration { pattern: "*", kind: :same_by([]) }]
+  after = patched(copies, oddones.compare(copies, options, declarations))
+  expect oddones.compare(after, options, declarations).groups.is_empty()
 }

@@ -5,7 +5,7 @@ import oddones {
   PeerRule, Reason, Record, Sharing, Value,
 }
 import random
-import ./fleets { draw_declarations, draw_fleet, draw_options, texts }
+import ./fleets { draw_declarations, draw_fleet, draw_fleet_with_overrides, draw_options, texts }
 
 // The copies are frozen so that lists of them are cheap to make.
 data Model { copies: List<Frozen<Record>>, options: Options, declarations: List<Declaration> }
@@ -276,6 +276,6 @@ test "the whole report agrees with the model" (seed: u64) {
 test "the whole report agrees with the model, given declarations" (seed: u64) {
   set_time_limit(120s)
   var rng = random.new(seed)
-  copies = draw_fleet(edit rng)
+  copies = draw_fleet_with_overrides(edit rng)
   expect_agreement(copies, draw_options(edit rng), draw_declarations(copies, edit rng))
 }
