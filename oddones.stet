@@ -22,7 +22,7 @@ import ./src/declarations as declared { kind_of }
 import ./src/groups { group_by_deviations, is_grouping }
 import ./src/label_rules { Column, is_shared }
 import ./src/patches { deviations_of, is_in_order }
-import ./src/peers
+import ./src/peers { is_usual_among, peers_of }
 import ./src/quoting { quoted }
 import ./src/records { is_ascending, value_at }
 import ./src/sharing
@@ -256,38 +256,45 @@ pub fn compare(
   groups = group_by_deviations(comparisons)
   proof groups_are_exact(groups, comparisons, copies, baseline)
   prove every cohort: Cohort {
-    every path: Text { is_spared(cohort, path, copies, groups, options) }
+    every path: Text {
+      if kind_of(declarations, path) is none { is_spared(cohort, path, copies, groups, options) }
+    }
   } by {
     cohort_is_spared(cohort, path, copies, groups, baseline, options)
   }
 
   prove every cohort: Cohort {
     every path: Text {
-      has_precedent(cohort, path, copies, baseline, groups, options)
+      if kind_of(declarations, path) is none {
+        has_precedent(cohort, path, copies, baseline, groups, options)
+      }
     }
   } by {
     cohort_has_precedent(cohort, path, copies, groups, baseline, options)
   }
 
-  proof majority_is_kept(copies, groups, baseline, options)
+  proof majority_is_kept(copies, groups, baseline, options, declarations)
   prove every record in copies {
     every correction: Correction {
-      if is_needed(correction, record, baseline) {
+      if is_needed(correction, record, baseline)
+          and kind_of(declarations, correction.path) is none {
         not is_meant_to_differ(correction.path, copies, options)
+          and has_support(correction, record, copies, options.majority)
       }
     }
   } by {
     deviation_is_unexplained(correction, record, copies, baseline, options)
+    usual_has_support(correction, record, copies, baseline, options)
   }
 
   prove every record in copies {
     every correction: Correction {
-      if baseline.usual_value(correction.path, record.labels) == correction.usual {
-        has_support(correction, record, copies, options.majority)
-      }
+      if is_needed(correction, record, baseline) { not is_unique(copies, correction.path) }
     }
   } by {
-    usual_has_support(correction, record, copies, baseline, options)
+    if kind_of(declarations, correction.path) is some(:same_by(labels)) {
+      usual_is_shared(correction, record, copies, labels, options)
+    }
   }
 
   Report { baseline, comparisons, groups, slips: find_slips(declarations, copies) }

@@ -2,7 +2,6 @@
 
 part of oddones
 
-// A path that has no finding is missing from every copy, so `:missing` has the majority there.
 proof fn usual_has_support(
   correction: Correction,
   record: Record,
@@ -10,18 +9,10 @@ proof fn usual_has_support(
   baseline: Baseline,
   options: Options,
 ) {
-  require copies.size > 0
-  require every other in copies {
-    every path, _ in other.fields { baseline.findings.has(path) }
-  }
+  require is_needed(correction, record, baseline)
+  require is_backed(baseline.findings[correction.path].norm, copies, correction.path, options)
 
-  require every path, finding in baseline.findings {
-    is_backed(finding.norm, copies, path, options)
-  }
-
-  claim if baseline.usual_value(correction.path, record.labels) == correction.usual {
-    has_support(correction, record, copies, options.majority)
-  }
+  claim has_support(correction, record, copies, options.majority)
 }
 
 // The groups are made from the comparisons. This restates them by the copies themselves.
@@ -80,10 +71,18 @@ proof fn same_corrections(a: [Correction], b: [Correction]) {
 }
 
 // Unless a path follows a label, its majority value is the usual one, so no copy deviates by it.
-proof fn majority_is_kept(copies: [Record], groups: [Group], baseline: Baseline, options: Options) {
+proof fn majority_is_kept(
+  copies: [Record],
+  groups: [Group],
+  baseline: Baseline,
+  options: Options,
+  declarations: [Declaration],
+) {
   require every path, finding in baseline.findings {
-    is_backed(finding.norm, copies, path, options)
-      and names_majority(finding, copies, path, options)
+    if kind_of(declarations, path) is none {
+      is_backed(finding.norm, copies, path, options)
+        and names_majority(finding, copies, path, options)
+    }
   }
 
   require every group in groups {
@@ -92,7 +91,9 @@ proof fn majority_is_kept(copies: [Record], groups: [Group], baseline: Baseline,
 
   claim every group in groups {
     every correction in group.patch.corrections {
-      not prevails(correction.found, copies, correction.path, options.majority)
+      if kind_of(declarations, correction.path) is none {
+        not prevails(correction.found, copies, correction.path, options.majority)
+      }
     }
   }
 }
@@ -106,7 +107,10 @@ proof fn cohort_is_spared(
   baseline: Baseline,
   options: Options,
 ) {
-  require every known, finding in baseline.findings { lists_apart(finding, copies, known, options) }
+  require if baseline.findings.get(path) is some(finding) {
+    lists_apart(finding, copies, path, options)
+  }
+
   require every group in groups {
     every record in copies {
       group.names.has(record.name) == is_patch_for(group.patch, record, baseline)
@@ -149,7 +153,10 @@ proof fn cohort_has_precedent(
   baseline: Baseline,
   options: Options,
 ) {
-  require every known, finding in baseline.findings { lists_apart(finding, copies, known, options) }
+  require if baseline.findings.get(path) is some(finding) {
+    lists_apart(finding, copies, path, options)
+  }
+
   require every group in groups {
     every record in copies {
       group.names.has(record.name) == is_patch_for(group.patch, record, baseline)
@@ -188,10 +195,8 @@ proof fn deviation_is_unexplained(
 ) {
   require copies.size <= Size.max_items()
   require copies.has(record), is_needed(correction, record, baseline)
-  require every path, finding in baseline.findings {
-    is_backed(finding.norm, copies, path, options)
-      and heeds_labels(finding.norm, copies, path, options)
-  }
+  require is_backed(baseline.findings[correction.path].norm, copies, correction.path, options)
+  require heeds_labels(baseline.findings[correction.path].norm, copies, correction.path, options)
 
   claim not is_meant_to_differ(correction.path, copies, options)
 
@@ -218,6 +223,29 @@ proof fn deviation_is_unexplained(
       full_explanation_is_followed(column, label)
     }
   }
+}
+
+// There are at least two peers, so a majority of them is at least two copies.
+proof fn usual_is_shared(
+  correction: Correction,
+  record: Record,
+  copies: [Record],
+  labels: [Text],
+  options: Options,
+) {
+  require is_usual_among(
+    peers_of(copies, labels, record.labels),
+    correction.usual,
+    correction.path,
+    options.min_cohort_size,
+    options.majority,
+  )
+
+  claim not is_unique(copies, correction.path)
+
+  prove copies.count(other => value_at(other.fields, correction.path) == correction.usual) >= 2
+
+  unique_has_one_holder(copies, correction.path, correction.usual)
 }
 
 proof fn count_misses(copies: [Record], record: Record, passes: fn(Record) -> Bool) {

@@ -4,9 +4,9 @@ import ./cohorts {
   Cohort, CohortSize, Division, Standing, are_divisions_of, cohort_of, cohorts_apart,
   count_by_position, divide,
 }
-import ./declarations { Declaration, find_declaration, kind_of }
+import ./declarations { Declaration, Kind, find_declaration, kind_of }
 import ./label_rules { Column, LabelRule, best_rule, two_shared_values }
-import ./peers { PeerKey, PeerRule, peer_key, peer_rule, peer_sets }
+import ./peers { PeerKey, PeerRule, is_usual_among, peer_key, peer_rule, peer_sets, peers_of }
 import ./records { Fields, Labels, Record, Value, is_ascending, value_at }
 import ./sharing { Sharing, find_sharing }
 import ./votes { Majority, Tally, prevails, tally, usual_value }
@@ -61,6 +61,7 @@ pub fn Norm.usual_value(self, labels: Labels) -> Value? {
   // The other claims are worded by this function, so a slip here would change them too.
   claim if self is :usual(value) { result == value }
   claim if self is :unique_everywhere | :contested | :declared_unique(_) { result is none }
+  claim if self is :declared_same(rule) { result == rule.usual_value(labels) }
   claim if self is :by_label(rule) {
     if labels.get(rule.label) is some(own) { result == rule.usual.get(own) } else { result is none }
   }
@@ -68,7 +69,7 @@ pub fn Norm.usual_value(self, labels: Labels) -> Value? {
   match self {
     :usual(value) => value
     :by_label(rule) => rule.usual.get(try labels.get(rule.label))
-    :declared_same(rule) => rule.usual.get(try peer_key(rule.labels, labels))
+    :declared_same(rule) => rule.usual_value(labels)
     :unique_everywhere | :contested | :declared_unique(_) => none
   }
 }
@@ -80,7 +81,7 @@ pub fn Baseline.usual_value(self, path: Str, labels: Labels = Map()) -> Value? {
   } else if kind_of(@declarations, path) is none {
     result == :missing
   } else {
-    result is none
+    result is none or (result == :missing and kind_of(@declarations, path) is some(:same_by(_)))
   }
 
   if @findings.get(path) is some(finding) { return finding.norm.usual_value(labels) }
@@ -138,12 +139,22 @@ pub fn derive_baseline(
     }
   }
 
+  claim every path, finding in result.findings {
+    if kind_of(declarations, path) is some(kind) {
+      is_as_declared(finding.norm, kind, records, path, options)
+    }
+  }
+
   claim is_ascending(result.findings.keys())
+  claim result.declarations == declarations
 
   divisions = divide(records, options.min_cohort_size)
   var findings = Map<Text, Finding>()
   paths = all_paths(records)
-  for path in paths {
+  for done, path in paths {
+    invariant is_ascending(findings.keys())
+    invariant every known, _ in findings { paths[..done].has(known) }
+
     findings[path] = if find_declaration(declarations, path) is some(at) {
       match declarations[at].kind {
         :ignore => continue
@@ -251,8 +262,19 @@ fn examine(records: [Record], divisions: [Division], path: Str, options: Options
 
 // No cohort is set apart at a declared path.
 fn declared_finding(take norm: Norm, records: [Record], path: Str, options: Options) -> Finding {
+  claim identical(result.norm, old norm) and result.apart.is_empty()
+  claim is_counted(result, records, path)
+  claim names_majority(result, records, path, options)
+
   counts = tally(records.map(record => value_at(record.fields, path)))
   majority_value = usual_value(counts, records.size, options.majority)
+  prove every value: Value {
+    (majority_value == value) == prevails(value, records, path, options.majority)
+  } by {
+    prove (counts.get(value) else 0)
+      == records.count(record => value_at(record.fields, path) == value)
+  }
+
   Finding { norm, counts: commonest_first(counts), majority_value, apart: [] }
 }
 
@@ -336,6 +358,30 @@ pub spec fn is_backed(norm: Norm, records: [Record], path: Str, options: Options
         and every value: Value { not prevails(value, records, path, options.majority) }
     }
     :declared_same(_) | :declared_unique(_) => false
+  }
+}
+
+pub spec fn is_as_declared(
+  norm: Norm,
+  kind: Kind,
+  records: [Record],
+  path: Str,
+  options: Options,
+) -> Bool {
+  match kind {
+    :ignore => false
+    :same_by(declared) => norm is :declared_same(_) and every own: Labels {
+      every value: Value {
+        (norm.usual_value(own) == value) == is_usual_among(
+          peers_of(records, declared, own),
+          value,
+          path,
+          options.min_cohort_size,
+          options.majority,
+        )
+      }
+    }
+    :unique => norm is :declared_unique(_)
   }
 }
 

@@ -1,6 +1,7 @@
 // Records how one copy differs from the baseline, and rebuilds the copy from that.
 
 import ./baselines { Baseline, Finding }
+import ./declarations { kind_of }
 import ./records { Fields, Labels, Record, Value, in_order, is_ascending, set_value, value_at }
 
 // Why a copy differs from the baseline. Only a deviation is corrected.
@@ -90,7 +91,9 @@ pub spec fn is_reason(reason: Reason, held: Value, labels: Labels, finding: Find
 }
 
 pub fn compare_with(baseline: Baseline, record: Record) -> Comparison {
-  claim if every path, _ in record.fields { baseline.findings.has(path) } {
+  claim if every path, _ in record.fields {
+    baseline.findings.has(path) or kind_of(baseline.declarations, path) == :ignore
+  } {
     result.describes(record, baseline) and every path: Text {
       result.recorded_value(baseline, path) == value_at(record.fields, path)
     }
@@ -139,6 +142,17 @@ fn with_ignored(
   fields: Fields,
   baseline: Baseline,
 ) -> Map<Text, Difference> {
+  claim every path: Text {
+    result.get(path)
+      == if fields.has(path) and not baseline.findings.has(path) {
+        Difference { value: value_at(fields, path), reason: :ignored }
+      } else {
+        (old differences).get(path)
+      }
+  }
+
+  claim is_ascending(result.keys())
+
   for path, text in fields {
     if not baseline.findings.has(path) {
       differences[path] = Difference { value: :present(text), reason: :ignored }

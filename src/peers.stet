@@ -3,7 +3,7 @@
 
 import ./cohorts { CohortSize }
 import ./records { Labels, Record, Value, in_order, value_at }
-import ./votes { Majority, tally, usual_value }
+import ./votes { Majority, is_majority, prevails, tally, usual_value }
 
 // Names a set of peers, by their value for each of the declared labels.
 pub type PeerKey = List<Text>
@@ -15,10 +15,21 @@ pub data PeerRule {
   usual: Map<PeerKey, Value>,
 }
 
+pub fn PeerRule.usual_value(self, labels: Labels) -> Value? {
+  @usual.get(try peer_key(@labels, labels))
+}
+
 // Returns none if one of the declared labels is lacking.
 pub fn peer_key(declared: [Text], labels: Labels) -> PeerKey? {
+  claim (result is not none) == every label in declared { labels.has(label) }
+  claim if result is some(key) { is_key_of(key, declared, labels) }
+
   var key = PeerKey()
-  for label in declared { key.push(try labels.get(label)) }
+  for at, label in declared {
+    invariant is_key_of(key, declared[..at], labels)
+
+    key.push(try labels.get(label))
+  }
 
   key
 }
@@ -37,21 +48,144 @@ pub fn peer_rule(
   min_size: CohortSize,
   majority: Majority,
 ) -> PeerRule {
+  claim every own: Labels {
+    every value: Value {
+      (result.usual_value(own) == value)
+        == is_usual_among(peers_of(records, declared, own), value, path, min_size, majority)
+    }
+  }
+
   labels = Set.of(declared).keys().sorted()
+  rule = PeerRule { labels, usual: usual_by_key(labels, records, path, min_size, majority) }
+  prove every own: Labels {
+    every value: Value {
+      (rule.usual_value(own) == value)
+        == is_usual_among(peers_of(records, declared, own), value, path, min_size, majority)
+    }
+  } by {
+    if peer_key(rule.labels, own) is some(key) {
+      peers_share_key(records, declared, rule.labels, own, key)
+    } else {
+      prove peers_of(records, declared, own).size == 0
+    }
+  }
+
+  rule
+}
+
+fn usual_by_key(
+  labels: [Text],
+  records: [Record],
+  path: Str,
+  min_size: CohortSize,
+  majority: Majority,
+) -> Map<PeerKey, Value> {
+  claim every key: PeerKey {
+    every value: Value {
+      (result.get(key) == value)
+        == is_usual_among(with_key(records, labels, key), value, path, min_size, majority)
+    }
+  }
+
+  var usual = Map<PeerKey, Value>()
+  held = values_by_key(labels, records, path)
+  for key, values in held {
+    invariant every known: PeerKey {
+      every value: Value {
+        (usual.get(known) == value)
+          == (not _rest.has(known)
+            and held.get(known) is some(own)
+            and own.size >= min_size
+            and is_majority(own.count(each => each == value), own.size, majority))
+      }
+    }
+
+    if values.size >= min_size and majority_of(values, majority) is some(value) {
+      usual[key] = value
+    }
+  }
+
+  in_order(usual)
+}
+
+fn majority_of(values: [Value], majority: Majority) -> Value? {
+  claim every value: Value {
+    (result == value) == is_majority(values.count(each => each == value), values.size, majority)
+  }
+
+  usual_value(tally(values), values.size, majority)
+}
+
+// What each set of peers holds at a path.
+fn values_by_key(labels: [Text], records: [Record], path: Str) -> Map<PeerKey, List<Value>> {
+  claim every key: PeerKey {
+    if result.get(key) is some(values) {
+      values == with_key(records, labels, key).map(peer => value_at(peer.fields, path))
+    } else {
+      with_key(records, labels, key).size == 0
+    }
+  }
+
   var held = Map<PeerKey, List<Value>>()
-  for record in records {
+  for at, record in records {
+    invariant every key: PeerKey {
+      if held.get(key) is some(values) {
+        values == with_key(records[..at], labels, key).map(peer => value_at(peer.fields, path))
+      } else {
+        with_key(records[..at], labels, key).size == 0
+      }
+    }
+
     if peer_key(labels, record.labels) is some(key) {
       held.get_or_insert(key, []).push(value_at(record.fields, path))
     }
   }
 
-  var usual = Map<PeerKey, Value>()
-  for key, values in held {
-    if values.size >= min_size
-        and usual_value(tally(values), values.size, majority) is some(value) {
-      usual[key] = value
-    }
-  }
+  held
+}
 
-  PeerRule { labels, usual: in_order(usual) }
+// The copies that have all of the declared labels, with the same values as `own` has.
+pub spec fn peers_of(records: [Record], declared: [Text], own: Labels) -> [Record] {
+  records.filter(record => are_peers(declared, own, record.labels))
+}
+
+pub spec fn are_peers(declared: [Text], one: Labels, other: Labels) -> Bool {
+  every label in declared { one.has(label) and one.get(label) == other.get(label) }
+}
+
+pub spec fn is_usual_among(
+  peers: [Record],
+  value: Value,
+  path: Str,
+  min_size: Int,
+  majority: Int,
+) -> Bool {
+  peers.size >= min_size and prevails(value, peers, path, majority)
+}
+
+pub spec fn is_key_of(key: [Text], declared: [Text], labels: Labels) -> Bool {
+  key.size == declared.size and every at, label in declared { labels.get(label) == key[at] }
+}
+
+spec fn with_key(records: [Record], labels: [Text], key: [Text]) -> [Record] {
+  records.filter(record => is_key_of(key, labels, record.labels))
+}
+
+// `labels` are the declared ones, in any order.
+proof fn peers_share_key(
+  records: [Record],
+  declared: [Text],
+  labels: [Text],
+  own: Labels,
+  key: [Text],
+) {
+  require every label in declared { labels.has(label) }
+  require every label in labels { declared.has(label) }
+  require is_key_of(key, labels, own)
+
+  claim identical(peers_of(records, declared, own), with_key(records, labels, key))
+
+  prove every record in records {
+    are_peers(declared, own, record.labels) == is_key_of(key, labels, record.labels)
+  }
 }

@@ -48,10 +48,30 @@ pub fn set_value(edit fields: Fields, path: Str, value: Value) {
 // Returns the same entries, in the order of their keys.
 pub fn in_order<K: Key + Ordered, V: Equal>(take map: Map<K, V>) -> Map<K, V> {
   claim every key: K { result.get(key) == (old map).get(key) }
+  claim every j in 0..result.size {
+    every i in 0..j { result.key_at(i) < result.key_at(j) }
+  }
 
   var entries = map.into_list()
   entries.sort_with((a, b) => a.0 < b.0)
-  Map.of_pairs(entries)
+  prove entries.all_distinct(entry => entry.0)
+  prove every j in 0..entries.size {
+    every i in 0..j { entries[i].0 < entries[j].0 }
+  }
+
+  spec sorted = entries
+  var ordered = Map<K, V>()
+  for at, entry in take entries {
+    invariant ordered.size == at
+    invariant every i in 0..at {
+      ordered.key_at(i) == sorted[i].0 and ordered.value_at(i) == sorted[i].1
+    }
+
+    (key, value) = take entry
+    _ = ordered.put(key, value)
+  }
+
+  ordered
 }
 
 // Whether these are in byte order, with none repeated.
