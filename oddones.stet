@@ -13,8 +13,8 @@ must be proved
 part proofs/oddones
 
 import ./src/baselines {
-  column_at, departs_from, derive_baseline, heeds_labels, is_backed, is_counted, is_unique,
-  lists_apart, names_majority,
+  column_at, departs_from, derive_baseline, heeds_labels, is_as_declared, is_backed, is_counted,
+  is_same_by, is_unique, lists_apart, names_majority,
 }
 import ./src/cohorts { cohort_of }
 import ./src/comparisons { compare_with }
@@ -24,7 +24,7 @@ import ./src/label_rules { Column, is_shared }
 import ./src/patches { deviations_of, is_in_order }
 import ./src/peers { is_usual_among, peers_of }
 import ./src/quoting { quoted }
-import ./src/records { is_ascending, value_at }
+import ./src/records { is_ascending, is_held, value_at }
 import ./src/sharing
 import ./src/slips { find_slips }
 import ./src/votes { prevails }
@@ -250,6 +250,53 @@ pub fn compare(
     }
   }
 
+  // There's a finding for each path that a copy has, unless it's ignored, and for no other.
+  claim if succeeds {
+    every path: Text {
+      result.baseline.findings.has(path)
+        == (is_held(copies, path) and kind_of(declarations, path) != :ignore)
+    }
+  }
+
+  // A declared path's norm is of the kind that was declared, and is true of the copies.
+  claim if succeeds {
+    every path, finding in result.baseline.findings {
+      if kind_of(declarations, path) is some(kind) {
+        is_as_declared(finding.norm, kind, copies, path, options)
+      }
+    }
+  }
+
+  // A path that's ignored or declared unique has no usual value.
+  claim if succeeds {
+    every path: Text {
+      if kind_of(declarations, path) is some(:ignore | :unique) {
+        every labels: Labels { result.baseline.usual_value(path, labels) is none }
+      }
+    }
+  }
+
+  // Whatever the baseline says, no patch touches a path that's ignored or declared unique.
+  claim if succeeds {
+    every group in result.groups {
+      every correction in group.patch.corrections {
+        kind_of(declarations, correction.path) is not some(:ignore | :unique)
+      }
+    }
+  }
+
+  // Whatever the baseline says, a copy is patched at a path that's declared the same exactly when
+  // it lacks its peers' usual value, and to that value.
+  claim if succeeds {
+    every path: Text {
+      if kind_of(declarations, path) is some(:same_by(labels)) {
+        every record in copies {
+          follows_peers(record, path, labels, copies, result.groups, options)
+        }
+      }
+    }
+  }
+
   check_names(copies)
   baseline = derive_baseline(copies, options, declarations)
   comparisons = copies.map(record => compare_with(baseline, record))
@@ -294,6 +341,16 @@ pub fn compare(
   } by {
     if kind_of(declarations, correction.path) is some(:same_by(labels)) {
       usual_is_shared(correction, record, copies, labels, options)
+    }
+  }
+
+  prove every path: Text {
+    if kind_of(declarations, path) is some(:same_by(labels)) {
+      every record in copies { follows_peers(record, path, labels, copies, groups, options) }
+    }
+  } by {
+    if kind_of(declarations, path) is some(:same_by(named)) {
+      peers_are_followed(path, named, copies, groups, baseline, options)
     }
   }
 
@@ -389,6 +446,33 @@ pub spec fn is_patched(record: Record, path: Str, groups: [Group]) -> Bool {
   any group in groups {
     group.names.has(record.name)
       and any correction in group.patch.corrections { correction.path == path }
+  }
+}
+
+// Whether the copy is patched to a value at a path just if it lacks that value, and its peers by
+// these labels have it as their usual one.
+pub spec fn follows_peers(
+  record: Record,
+  path: Str,
+  labels: [Text],
+  copies: [Record],
+  groups: [Group],
+  options: Options,
+) -> Bool {
+  own = peers_of(copies, labels, record.labels)
+  every value: Value {
+    is_given(record, path, value, groups)
+      == (value != value_at(record.fields, path)
+        and is_usual_among(own, value, path, options.min_cohort_size, options.majority))
+  }
+}
+
+// Whether the copy's patch gives it this value at a path.
+pub spec fn is_given(record: Record, path: Str, value: Value, groups: [Group]) -> Bool {
+  any group in groups {
+    group.names.has(record.name) and any correction in group.patch.corrections {
+      correction.path == path and correction.usual == value
+    }
   }
 }
 

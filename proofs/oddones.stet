@@ -225,6 +225,60 @@ proof fn deviation_is_unexplained(
   }
 }
 
+// A path that has no finding is missing from every copy, so no other value can be usual there.
+proof fn peers_are_followed(
+  path: Text,
+  labels: List<Text>,
+  copies: [Record],
+  groups: [Group],
+  baseline: Baseline,
+  options: Options,
+) {
+  require if baseline.findings.get(path) is some(finding) {
+    is_same_by(finding.norm, labels, copies, path, options) and finding.apart.is_empty()
+  } else {
+    not is_held(copies, path)
+  }
+
+  require every group in groups {
+    every record in copies {
+      group.names.has(record.name) == is_patch_for(group.patch, record, baseline)
+    }
+  }
+
+  require every record in copies {
+    every correction: Correction {
+      if is_needed(correction, record, baseline) {
+        any group in groups { group.names.has(record.name) }
+      }
+    }
+  }
+
+  claim every record in copies { follows_peers(record, path, labels, copies, groups, options) }
+
+  prove every record in copies {
+    every value: Value {
+      if value != value_at(record.fields, path)
+          and is_usual_among(
+            peers_of(copies, labels, record.labels),
+            value,
+            path,
+            options.min_cohort_size,
+            options.majority,
+          ) {
+        is_given(record, path, value, groups)
+      }
+    }
+  } by {
+    prove any peer in copies { value_at(peer.fields, path) == value }
+    prove is_needed(
+      Correction { path, found: value_at(record.fields, path), usual: value },
+      record,
+      baseline,
+    )
+  }
+}
+
 // There are at least two peers, so a majority of them is at least two copies.
 proof fn usual_is_shared(
   correction: Correction,

@@ -7,7 +7,7 @@ import ./cohorts {
 import ./declarations { Declaration, Kind, find_declaration, kind_of }
 import ./label_rules { Column, LabelRule, best_rule, two_shared_values }
 import ./peers { PeerKey, PeerRule, is_usual_among, peer_key, peer_rule, peer_sets, peers_of }
-import ./records { Fields, Labels, Record, Value, is_ascending, value_at }
+import ./records { Fields, Labels, Record, Value, is_ascending, is_held, value_at }
 import ./sharing { Sharing, find_sharing }
 import ./votes { Majority, Tally, prevails, tally, usual_value }
 
@@ -115,10 +115,8 @@ pub fn derive_baseline(
   options: Options,
   declarations: [Declaration] = [],
 ) -> Baseline {
-  claim every record in records {
-    every path, _ in record.fields {
-      result.findings.has(path) or kind_of(declarations, path) == :ignore
-    }
+  claim every path: Text {
+    result.findings.has(path) == (is_held(records, path) and kind_of(declarations, path) != :ignore)
   }
 
   claim every path, finding in result.findings {
@@ -185,6 +183,7 @@ pub fn all_paths(records: [Record]) -> List<Text> {
     every path, _ in record.fields { result.has(path) }
   }
 
+  claim every path in result { is_held(records, path) }
   claim is_ascending(result)
 
   var paths = Set<Text>()
@@ -193,9 +192,12 @@ pub fn all_paths(records: [Record]) -> List<Text> {
       every path, _ in done.fields { paths.has(path) }
     }
 
+    invariant every known in paths { is_held(records, known) }
+
     spec before = paths
     for path, _ in record.fields {
       invariant every known in before { paths.has(known) }
+      invariant every known in paths { is_held(records, known) }
       invariant every known, _ in record.fields { _rest.has(known) or paths.has(known) }
 
       paths.add(path)
@@ -370,18 +372,25 @@ pub spec fn is_as_declared(
 ) -> Bool {
   match kind {
     :ignore => false
-    :same_by(declared) => norm is :declared_same(_) and every own: Labels {
-      every value: Value {
-        (norm.usual_value(own) == value) == is_usual_among(
-          peers_of(records, declared, own),
-          value,
-          path,
-          options.min_cohort_size,
-          options.majority,
-        )
-      }
-    }
+    :same_by(declared) => is_same_by(norm, declared, records, path, options)
     :unique => norm is :declared_unique(_)
+  }
+}
+
+// Whether the norm gives each set of peers its usual value, if it has one, and no other labels any.
+pub spec fn is_same_by(
+  norm: Norm,
+  declared: [Text],
+  records: [Record],
+  path: Str,
+  options: Options,
+) -> Bool {
+  norm is :declared_same(_) and every own: Labels {
+    peers = peers_of(records, declared, own)
+    every value: Value {
+      (norm.usual_value(own) == value)
+        == is_usual_among(peers, value, path, options.min_cohort_size, options.majority)
+    }
   }
 }
 

@@ -74,6 +74,10 @@ pub fn in_order<K: Key + Ordered, V: Equal>(take map: Map<K, V>) -> Map<K, V> {
   ordered
 }
 
+pub spec fn is_held(records: [Record], path: Str) -> Bool {
+  any record in records { record.fields.has(path) }
+}
+
 // Whether these are in byte order, with none repeated.
 pub spec fn is_ascending(texts: [Text]) -> Bool {
   every j in 0..texts.size {
