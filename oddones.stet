@@ -26,7 +26,7 @@ import ./src/peers { is_usual_among, peers_of }
 import ./src/quoting { quoted }
 import ./src/records { is_ascending, is_held, value_at }
 import ./src/sharing
-import ./src/slips { find_slips }
+import ./src/slips { find_slips, slips_among }
 import ./src/votes { prevails }
 
 pub type Record = records.Record
@@ -295,6 +295,11 @@ pub fn compare(
         }
       }
     }
+  }
+
+  // The slips are just the declarations that no path goes by, or that name an unknown label.
+  claim if succeeds {
+    result.slips == slips_among(declarations, declarations.size, copies)
   }
 
   check_names(copies)

@@ -373,7 +373,7 @@ pub spec fn is_as_declared(
   match kind {
     :ignore => false
     :same_by(declared) => is_same_by(norm, declared, records, path, options)
-    :unique => norm is :declared_unique(_)
+    :unique => norm is :declared_unique(sharing) and sharing.is_of(records, path)
   }
 }
 
