@@ -14,7 +14,7 @@ part proofs/oddones
 
 import ./src/baselines {
   column_at, departs_from, derive_baseline, heeds_labels, is_as_declared, is_backed, is_counted,
-  is_same_by, is_unique, lists_apart, names_majority,
+  is_same_by, is_undeclared_finding, is_unique, lists_apart, names_majority,
 }
 import ./src/cohorts { cohort_of }
 import ./src/comparisons { compare_with }
@@ -295,6 +295,15 @@ pub fn compare(
         }
       }
     }
+  }
+
+  // The declarations play no part in an undeclared path's finding, or in the reasons given there.
+  claim if succeeds {
+    every path, finding in result.baseline.findings {
+      if kind_of(declarations, path) is none {
+        is_undeclared_finding(finding, copies, path, options)
+      }
+    } and every comparison in result.comparisons { comparison.has_reasons_from(result.baseline) }
   }
 
   // The slips are just the declarations that no path goes by, or that name an unknown label.

@@ -1,7 +1,11 @@
 // Rules that span several calls. Nothing runs these functions, and the prover shows that they
 // return true for every input.
 
-import ./oddones { Baseline, Correction, Fields, Options, Record, is_needed, is_patch_for }
+import ./oddones {
+  Baseline, Correction, Declaration, Fields, Options, Record, Report, Value, is_given, is_needed,
+  is_patch_for,
+}
+import ./src/declarations { kind_of }
 import ./src/records { value_at }
 
 // A group's patch applies to each of its copies without a conflict, and corrects it. It can then be
@@ -9,12 +13,13 @@ import ./src/records { value_at }
 pub fn a_patch_corrects_its_copies(
   copies: [Record],
   options: Options,
+  declarations: [Declaration],
   copy_at: Int,
   group_at: Int,
 ) -> ProofOnly<Bool> {
   claim result
 
-  report = oddones.compare(copies, options) catch _ { return proof_only(true) }
+  report = oddones.compare(copies, options, declarations) catch _ { return proof_only(true) }
   record = copies.get(copy_at) else return proof_only(true)
   group = report.groups.get(group_at) else return proof_only(true)
   if not group.names.has(record.name) { return proof_only(true) }
@@ -45,4 +50,58 @@ spec fn is_corrected(fields: Fields, record: Record, baseline: Baseline) -> Bool
         correction.path == path and is_needed(correction, record, baseline)
       }
     }
+}
+
+// A path that no declaration matches has the same finding, differences and corrections as it has
+// with no declarations at all.
+pub fn an_undeclared_path_is_unaffected(
+  copies: [Record],
+  options: Options,
+  declarations: [Declaration],
+  path: Str,
+  copy_at: Int,
+) -> ProofOnly<Bool> {
+  claim if kind_of(declarations, path) is none { result }
+
+  plain = oddones.compare(copies, options) catch _ { return proof_only(true) }
+  declared = oddones.compare(copies, options, declarations) catch _ { return proof_only(false) }
+  record = copies.get(copy_at) else return proof_only(true)
+
+  spec same_finding =
+    identical(declared.baseline.findings.get(path), plain.baseline.findings.get(path))
+  spec same_difference = declared.comparisons[copy_at].differences.get(path)
+    == plain.comparisons[copy_at].differences.get(path)
+  spec same_correction = every value: Value {
+    is_given(record, path, value, declared.groups) == is_given(record, path, value, plain.groups)
+  }
+
+  prove if kind_of(declarations, path) is none { same_finding }
+  prove if kind_of(declarations, path) is none { same_difference } by {
+    prove declared.comparisons[copy_at].describes(record, declared.baseline)
+    prove plain.comparisons[copy_at].describes(record, plain.baseline)
+    prove declared.comparisons[copy_at].has_reasons_from(declared.baseline)
+    prove plain.comparisons[copy_at].has_reasons_from(plain.baseline)
+  }
+
+  proof given_as_needed(record, path, plain)
+  proof given_as_needed(record, path, declared)
+  proof_only(same_finding and same_difference and same_correction)
+}
+
+proof fn given_as_needed(record: Record, path: Text, report: Report) {
+  require path.size <= Size.max_items()
+  require every group in report.groups {
+    group.names.has(record.name) == is_patch_for(group.patch, record, report.baseline)
+  }
+
+  require every correction: Correction {
+    if is_needed(correction, record, report.baseline) {
+      any group in report.groups { group.names.has(record.name) }
+    }
+  }
+
+  claim every usual: Value {
+    correction = Correction { path, found: value_at(record.fields, path), usual }
+    is_given(record, path, usual, report.groups) == is_needed(correction, record, report.baseline)
+  }
 }

@@ -143,6 +143,12 @@ pub fn derive_baseline(
     }
   }
 
+  claim every path, finding in result.findings {
+    if kind_of(declarations, path) is none {
+      is_undeclared_finding(finding, records, path, options)
+    }
+  }
+
   claim is_ascending(result.findings.keys())
   claim result.declarations == declarations
 
@@ -361,6 +367,16 @@ pub spec fn is_backed(norm: Norm, records: [Record], path: Str, options: Options
     }
     :declared_same(_) | :declared_unique(_) => false
   }
+}
+
+// Whether this is just what's found with no declarations, down to its ties and its order.
+pub spec fn is_undeclared_finding(
+  finding: Finding,
+  records: [Record],
+  path: Str,
+  options: Options,
+) -> Bool {
+  identical(finding, examine(records, divide(records, options.min_cohort_size), path, options))
 }
 
 pub spec fn is_as_declared(

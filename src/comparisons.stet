@@ -90,6 +90,15 @@ pub spec fn is_reason(reason: Reason, held: Value, labels: Labels, finding: Find
   }
 }
 
+// Whether each reason depends only on the copy and the path's finding, even where several are true.
+pub spec fn Comparison.has_reasons_from(self, baseline: Baseline) -> Bool {
+  every path, difference in @differences {
+    if baseline.findings.get(path) is some(finding) {
+      reason_for(difference.value, @labels, finding) == difference.reason
+    }
+  }
+}
+
 pub fn compare_with(baseline: Baseline, record: Record) -> Comparison {
   claim if every path, _ in record.fields {
     baseline.findings.has(path) or kind_of(baseline.declarations, path) == :ignore
@@ -99,6 +108,7 @@ pub fn compare_with(baseline: Baseline, record: Record) -> Comparison {
     }
   }
 
+  claim result.has_reasons_from(baseline)
   claim if is_ascending(baseline.findings.keys()) { is_ascending(result.differences.keys()) }
 
   var differences = Map<Text, Difference>()
@@ -108,6 +118,7 @@ pub fn compare_with(baseline: Baseline, record: Record) -> Comparison {
         and difference.value == value_at(record.fields, known)
         and difference.value != (found.norm.usual_value(record.labels) else :missing)
         and is_reason(difference.reason, difference.value, record.labels, found)
+        and reason_for(difference.value, record.labels, found) == difference.reason
     }
 
     invariant every known, found in baseline.findings {
