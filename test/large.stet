@@ -1,7 +1,7 @@
 // Compares 400 machines that have 5,000 settings each, and checks that every planted mistake is
-// found.
+// found, with and without declarations.
 
-import oddones { Fields, Labels, Record }
+import oddones { Declaration, Fields, Labels, Record }
 
 const machine_count = 400
 const setting_count = 5000
@@ -46,8 +46,16 @@ fn drifted_record(machine: Int) -> Record {
 
 fn main() {
   records = List.filled_by(machine_count, drifted_record)
+  check_comparison(records, [])
+  check_comparison(records, [
+    Declaration { pattern: "service.*2", kind: :unique },
+    Declaration { pattern: "*", kind: :same_by(["region", "role"]) },
+  ])
+}
+
+fn check_comparison(records: [Record], declarations: [Declaration]) {
   start = Clock.monotonic()
-  report = oddones.compare(records)
+  report = oddones.compare(records, declarations: declarations)
   Console.print("compared in {Clock.monotonic() - start}")
 
   for machine, record in records {
