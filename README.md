@@ -45,17 +45,18 @@ This prints `d | log: "debug" -> "info"`. The region explains `ntp`, and `host` 
 
 | Name | What it is |
 |-|-|
-| `compare(copies, options)` | Returns a report. It fails with `DuplicateName` if two copies have the same name. |
+| `compare(copies, options, declarations)` | Returns a report. The last two may be left out. It fails with `DuplicateName` if two copies have the same name. |
 | `report.baseline.findings[path]` | The path's `norm` (see below), the `counts` of its values, the `majority_value` of all the copies if there is one, and the cohorts that are set `apart`. |
 | `report.baseline.fields(labels)` | The usual fields for a copy with these labels. `usual_value(path, labels)` looks up one. |
 | `report.comparisons[i].differences` | Where the i-th copy differs from the baseline, with its value and the reason. |
 | `report.comparisons[i].rebuild(report.baseline)` | That copy's fields. |
 | `report.groups` | The `names` of the copies that deviate alike, and their `patch`, with the largest group first. A copy that doesn't deviate is in none. |
+| `report.slips` | The [declarations](#declare-what-you-know) that may have a typo. |
 | `patch.apply(edit fields)` | Corrects a copy. If a field holds neither the value that was found nor the usual one, it fails with `Conflict` and changes nothing. |
 
 Paths and values are text, compared byte for byte. A `Value` is `:missing` or `:present(text)`, so a missing field is never an empty one.
 
-## How a path is judged
+## How an undeclared path is judged
 
 `majority` is a percentage from 50 to 100, and is 75 by default. A majority is also always more than half. It's of all the copies, or of the cohort where the path follows a label, and copies that lack the path are counted. A *cohort* is the copies that have the same value for a label, if there are at least `min_cohort_size` of them, which is 2 by default. A path's norm is the first of these that fits:
 
@@ -70,9 +71,81 @@ A copy is never corrected where it holds the value that has the majority of all 
 
 If more than half of any cohort lacks its usual value at a path, leaving out its copies that have none there, its label is taken to account for that, whatever `majority` is. The cohort is then listed as `apart`, and isn't corrected there. So the databases keep a replica id that no other machine has.
 
+## Declare what you know
+
+Give `compare` a list of declarations, for what the copies can't show:
+
+```stet
+import local/oddones { Declaration, Fields, Labels, Record, Value }
+
+fn machine(name: Str, role: Str, host: Str, pool: Str, root: Str) -> Record {
+  var fields = Fields.of_pairs([("host", host), ("pool", pool), ("ssh.root", root)])
+  fields["nic.{name}.mtu"] = "1500"
+  Record { name, labels: Labels.of_pairs([("role", role)]), fields }
+}
+
+fn main() {
+  webs = List.filled_by(12, n => machine("web{n}", "web", "web{n}", "100", "no"))
+  databases = [
+    machine("db0", "db", "db0", "500", "yes"),
+    machine("db1", "db", "db0", "500", "yes"),
+    machine("db2", "db", "db2", "500", "yes"),
+    machine("db3", "db", "db3", "100", "no"),
+  ]
+
+  report = oddones.compare(webs + databases, declarations: [
+    Declaration { pattern: "nic.*.mtu", kind: :ignore },
+    Declaration { pattern: "ssh.*", kind: :same_by([]) },
+    Declaration { pattern: "pool", kind: :same_by(["role"]) },
+    Declaration { pattern: "host", kind: :unique },
+    Declaration { pattern: "serail", kind: :unique },
+  ])
+
+  for slip in report.slips { Console.print("check the declaration of {slip.pattern}") }
+
+  for group in report.groups {
+    for correction in group.patch.corrections {
+      Console.print("{group.names.join(", ")} | {correction}")
+    }
+  }
+
+  for path, finding in report.baseline.findings {
+    :declared_unique(sharing) = finding.norm else continue
+    for text, names in sharing.shared {
+      Console.print("{names.join(", ")} | share {Value.present(text)} at {Value.present(path)}")
+    }
+
+    for name in sharing.lacking { Console.print("{name} | lacks {Value.present(path)}") }
+  }
+}
+```
+
+This prints:
+
+```text
+check the declaration of serail
+db0, db1, db2 | ssh.root: "yes" -> "no"
+db3 | pool: "100" -> "500"
+db0, db1 | share "db0" at "host"
+```
+
+A pattern has to match the whole path. `*` matches any run of characters, including dots or nothing. Everything else matches itself, byte for byte, and there's no escape. A path goes only by the first declaration that matches it.
+
+| Kind | The finding's norm | What a copy records | What's corrected |
+|-|-|-|-|
+| `:ignore` | There's no finding. | Its value, as `:ignored` | Nothing |
+| `:same_by(labels)` | `:declared_same(rule)` | A deviation, or its value as `:no_majority` if it has no usual one | Every copy that lacks its peers' usual value |
+| `:unique` | `:declared_unique(sharing)` | Its value, as `:declared_unique` | Nothing |
+
+- An ignored or unique path has no usual value, not even `:missing`.
+- Copies are *peers* if they have all of the labels, with equal values. With no labels, all the copies are. If there are at least `min_cohort_size` peers, the value that has their `majority` is usual for them, and it may be `:missing`. `rule.usual` lists those, by the peers' values for `rule.labels`, which are in byte order.
+- At a path that's declared the same, no cohort is set apart, and holding the majority value of all the copies spares nobody. So a patch can change a whole role, if you leave out a label that matters.
+- `sharing.shared` has each value that several copies hold, with their names, and `sharing.lacking` names the copies that lack the path. Neither makes a group.
+- **Always look at `report.slips`,** or a typo can pass for a clean fleet. It lists each declaration that no copy's path goes by, perhaps because an earlier one took them all, or that names a label which no copy has. Those still apply.
+
 ## Limits
 
-The copies alone can't show what was meant. Give only labels that may rightly affect the settings, and read the findings as well as the groups.
+The copies alone can't show what was meant. Give only labels that may rightly affect the settings, and read the findings as well as the groups. These limits are of undeclared paths, and the table below says which a declaration lifts.
 
 **Some mistakes get no patch.**
 - A mistake that a whole cohort shares gets none, even in a cohort of two. It may become that cohort's usual value, and then it shows only in the findings.
@@ -84,6 +157,17 @@ The copies alone can't show what was meant. Give only labels that may rightly af
 - A path follows one label. So databases that share a value at a path that follows the region can still be patched, if at least half of them are in a region where that value is the usual one.
 - A path that only one machine has is a deviation, and its patch removes it.
 - A label may explain a path with exceptions, and those are patched to their cohort's usual value. If 8 of a rack's 10 machines share a mistake, that spreads it to the other two, unless their own value has the majority of all the copies. So raising `majority` can add such a patch.
+
+| To lift this limit | Declare the path |
+|-|-|
+| A mistake on all or most of a rack gets no patch, or spreads to the rest of it. | The same, by labels that leave out `rack` |
+| A database that holds the web servers' value gets no patch. | The same by `role` |
+| The only machine of a role is patched. | The same by `role`. It then has no usual value. |
+| A path follows one label. | The same by `role` and `region` |
+| A path that only one machine has is removed. | Ignored |
+| Nothing points at a cloned host name. | Unique |
+
+No declaration says which value is right. So a mistake that has the majority of its peers still spreads to the rest, and so does their value to a few that rightly differ, unless a declared label tells those apart. Peers that are too few, or have no majority, get no patch.
 
 ## List the copies that were left alone
 
@@ -139,26 +223,38 @@ Look at the rest of a listed copy's cohort too. Here m8 and m9 are the healthy o
 
 ## What's proved
 
-These hold for any copies and options. The claims are on `compare` in [oddones.stet](oddones.stet), on `Patch.apply`, and in [proved.stet](proved.stet).
+These hold for any copies, options and declarations. The claims are on `compare` in [oddones.stet](oddones.stet), on `Patch.apply`, and in [proved.stet](proved.stet).
 
 **Rebuilding**
 - The baseline plus a copy's differences gives back exactly that copy's paths and values, with missing fields missing and empty ones empty.
 - A difference is recorded just where the copy isn't as the baseline gives it, and its reason is true of that copy. `:set_apart_by` names the label of a cohort that the copy is in, and that is set apart at that path. `:holds_majority_value` is given just where the copy holds the majority value and not its cohort's usual one, and is in no cohort that's set apart.
 
 **The baseline**
-- A value is only called usual if it reaches the majority, of all the copies or of a cohort. A finding has a `majority_value` exactly when a value reaches the majority of all the copies, and it's that value.
-- Each path gets the first norm in the table above that fits it. If it follows a label, no label that explains it has fewer exceptions, and the rule has every cohort's usual value and the right number of exceptions.
-- The counts are right, and a cohort is set apart exactly when more than half of it lacks its usual value. Copies that have no usual value aren't counted, but it always takes more than half of `min_cohort_size`.
+- There's a finding for each path that a copy has, unless it's ignored, and for no other.
+- A finding only calls a value usual if it reaches the majority, of all the copies, a cohort or a set of peers. A finding has a `majority_value` exactly when a value reaches the majority of all the copies, and it's that value.
+- Each undeclared path gets the first norm in the table of norms that fits it. If it follows a label, no label that explains it has fewer exceptions, and the rule has every cohort's usual value and the right number of exceptions.
+- The counts are right, and a cohort is set apart exactly when the path is undeclared and more than half of it lacks its usual value. Copies that have no usual value aren't counted, but it always takes more than half of `min_cohort_size`.
 
 **Groups and patches**
 - Every copy that deviates is in one group, and no other copy is in any. Copies share a group exactly when they have the same deviations, and its patch lists those and nothing else.
 - A group's patch applies to each of its copies, as they were compared, with no conflict. It gives each deviation its usual value and changes nothing else, and applying it again changes nothing.
+- No path is patched where every copy has a value of its own.
+- Applying a patch either sets all of its paths and touches no others, or fails and changes nothing. It fails exactly when there's a conflict. The fields that stay keep their order, and new ones go last.
+
+**At undeclared paths**
+- The finding, the differences and the corrections are exactly those of a comparison with no declarations.
 - No patch writes a value that lacks a majority, either of all the copies or of those that share a label with that one.
 - No patch changes a value that has the majority of all the copies, whether it's present or missing.
 - No path is patched on more than half of a cohort.
-- No path is patched where every copy has a value of its own, or where every copy is in one of a label's cohorts and agrees with the rest of it.
+- No path is patched where every copy is in one of a label's cohorts and agrees with the rest of it.
 - If no copy in a cohort holds its usual value at a path, fewer than `min_cohort_size` of them are patched there.
-- Applying a patch either sets all of its paths and touches no others, or fails and changes nothing. It fails exactly when there's a conflict. The fields that stay keep their order, and new ones go last.
+
+**Declarations**
+- A path goes by the first declaration whose pattern matches all of it.
+- A path that's ignored or declared unique has no usual value, and no patch touches it.
+- At a path that's declared the same, the finding gives each set of peers its usual value, if it has one. A copy is patched exactly when it lacks that value, and to that value.
+- A unique path's finding lists exactly the values that are shared, with their copies' names, and the copies that lack it, all in byte order.
+- The slips are exactly the declarations that no copy's path goes by, or that name a label which no copy has, each once and in the order given.
 
 **Calls**
 - `compare` refuses its input exactly when two copies have the same name.
@@ -169,14 +265,17 @@ A few indexes and sums are still tested at run time, though they're proved never
 
 ## What's only tested
 
-The whole report is compared with a plain model, on drawn fleets of up to 450 copies and 24 paths, whose text includes Unicode and near misses. That and the examples are the only checks of these:
+The whole report is compared with a plain model, on drawn fleets of up to 450 copies, 24 paths and 6 declarations, whose text includes Unicode and near misses. That and the examples are the only checks of these:
 
 - Ties. That's which label wins among those with equally few exceptions, and which label a reason names if the copy is in several cohorts that are set apart.
 - The order of the groups, the counts, a rule's usual values and the cohorts that are set apart, and that no cohort is listed twice.
-- That there's no finding for a path that no copy has.
+- That a finding gives the labels that it was declared the same by, in order and without repeats.
+- The usual value at a path that's declared the same, and that no copy has.
 
 These have tests of their own:
 
 - That the order of the input doesn't change what's found.
 - How values, corrections and failures are printed, including that no text can break a line or pass for another, and which name or path a failure gives.
-- Size. Comparing 400 machines with 5,000 settings each, and 20,000 stray paths among them, takes about 1.5 seconds. The time grows with the number of copies times the number of different paths among them. So if each of the 400 has 3,000 paths that no other has, it takes about a minute, and it's best to leave such paths out.
+- Size. Comparing 400 machines with 5,000 settings each, and 20,000 stray paths among them, takes about 1.5 seconds. The time grows with the number of copies times the number of different paths among them. So if each of the 400 has 3,000 paths that no other has, it takes about a minute. Ignore those, and it takes under a second, since an ignored path costs only the copies that have it. Don't declare them unique, or each finding names the 399 that lack it.
+
+Declarations have costs too, which were measured by hand. With every one of the 25,000 paths declared the same, that first comparison takes from 1.5 seconds, by no labels, to about 7, by two. Each path is also tried against the patterns in turn, so 200 of those ahead of the one that ignores 1.2 million paths add about 9 seconds.
