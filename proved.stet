@@ -77,10 +77,7 @@ pub fn an_undeclared_path_is_unaffected(
 
   prove if kind_of(declarations, path) is none { same_finding }
   prove if kind_of(declarations, path) is none { same_difference } by {
-    prove declared.comparisons[copy_at].describes(record, declared.baseline)
-    prove plain.comparisons[copy_at].describes(record, plain.baseline)
     prove declared.comparisons[copy_at].has_reasons_from(declared.baseline)
-    prove plain.comparisons[copy_at].has_reasons_from(plain.baseline)
   }
 
   proof given_as_needed(record, path, plain)

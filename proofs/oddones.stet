@@ -270,7 +270,6 @@ proof fn peers_are_followed(
       }
     }
   } by {
-    prove any peer in copies { value_at(peer.fields, path) == value }
     prove is_needed(
       Correction { path, found: value_at(record.fields, path), usual: value },
       record,
@@ -296,8 +295,6 @@ proof fn usual_is_shared(
   )
 
   claim not is_unique(copies, correction.path)
-
-  prove copies.count(other => value_at(other.fields, correction.path) == correction.usual) >= 2
 
   unique_has_one_holder(copies, correction.path, correction.usual)
 }

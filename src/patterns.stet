@@ -7,17 +7,14 @@ part proofs/patterns
 pub fn matches(pattern: [u8], path: [u8]) -> Bool {
   claim result == fits(pattern, path)
 
-  first_star = pattern.find('*') else {
-    proof plain_start(pattern, pattern.size, path)
-    return path == pattern
-  }
-
+  first_star = pattern.find('*') else return path == pattern
   proof first_part(pattern, first_star, path)
   if not path.starts_with(pattern[..first_star]) { return false }
 
   // Each part between two stars takes its earliest place, which leaves the most for the others.
   var parts = pattern[first_star + 1..], rest = path[first_star..]
   while parts.find('*') is some(star) {
+    // The answer only depends on what's left of the pattern and the path.
     invariant fits(pattern, path) == fits_after_star(parts, rest)
     decreases parts.size
 

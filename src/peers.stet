@@ -25,11 +25,7 @@ pub fn peer_key(declared: [Text], labels: Labels) -> PeerKey? {
   claim if result is some(key) { is_key_of(key, declared, labels) }
 
   var key = PeerKey()
-  for at, label in declared {
-    invariant is_key_of(key, declared[..at], labels)
-
-    key.push(try labels.get(label))
-  }
+  for label in declared { key.push(try labels.get(label)) }
 
   key
 }

@@ -14,8 +14,6 @@ pub fn find_slips(declarations: [Declaration], records: [Record]) -> List<Declar
   used = Set.of(all_paths(records).filter_map(path => find_declaration(declarations, path)))
   var slips = List<Declaration>()
   for at, declaration in declarations {
-    invariant slips == slips_among(declarations, at, records)
-
     prove used.has(at) == is_used(declarations, at, records)
     if not used.has(at) or names_unknown_label(declaration, records) { slips.push(declaration) }
   }

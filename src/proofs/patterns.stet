@@ -7,23 +7,11 @@ spec fn fits_after_star(parts: [u8], text: [u8]) -> Bool {
   any skipped in 0..=text.size { fits(parts, text[skipped..]) }
 }
 
-// The first bytes of a pattern, if none is a star, have to begin the text.
-proof fn plain_start(pattern: [u8], size: Int, text: [u8]) {
-  require 0 <= size <= pattern.size, every at in 0..size { pattern[at] != '*' }
-
-  claim fits(pattern, text)
-    == (appears_at(text, pattern[..size], 0) and fits(pattern[size..], text[size..]))
-
-  if size > 0 and text.size > 0 { plain_start(pattern[1..], size - 1, text[1..]) }
-}
-
 proof fn first_part(pattern: [u8], star: Int, text: [u8]) {
   require 0 <= star < pattern.size, pattern[star] == '*', every at in 0..star { pattern[at] != '*' }
 
   claim fits(pattern, text)
     == (appears_at(text, pattern[..star], 0) and fits_after_star(pattern[star + 1..], text[star..]))
-
-  plain_start(pattern, star, text)
 }
 
 // If a later place would do, so does the earliest, since the next star takes up the slack.
@@ -39,15 +27,7 @@ proof fn middle_part(parts: [u8], star: Int, text: [u8], earliest: Int) {
     if fits(parts, text[at..]) { fits_after_star(parts[star + 1..], text[earliest + star..]) }
   } by {
     first_part(parts, star, text[at..])
-    prove appears_at(text, parts[..star], at)
-    star_takes_more(parts[star + 1..], text[earliest + star..], at - earliest)
   }
-}
-
-proof fn star_takes_more(parts: [u8], text: [u8], more: Int) {
-  require 0 <= more <= text.size, fits_after_star(parts, text[more..])
-
-  claim fits_after_star(parts, text)
 }
 
 proof fn absent_part(parts: [u8], star: Int, text: [u8]) {
@@ -58,7 +38,6 @@ proof fn absent_part(parts: [u8], star: Int, text: [u8]) {
 
   prove every at in 0..=text.size { not fits(parts, text[at..]) } by {
     first_part(parts, star, text[at..])
-    prove not appears_at(text, parts[..star], at)
   }
 }
 
@@ -67,7 +46,5 @@ proof fn last_part(last: [u8], text: [u8]) {
 
   claim fits_after_star(last, text) == appears_at(text, last, text.size - last.size)
 
-  prove every at in 0..=text.size { fits(last, text[at..]) == (text[at..] == last) } by {
-    plain_start(last, last.size, text[at..])
-  }
+  prove every at in 0..=text.size { fits(last, text[at..]) == (text[at..] == last) }
 }
