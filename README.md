@@ -171,7 +171,7 @@ No declaration says which value is right. So a mistake that has the majority of 
 
 ## List the copies that were left alone
 
-A copy that's set apart, or that holds the majority value, gets no patch at that path, so you have to judge it yourself. Its difference says why:
+At an undeclared path, a copy that's set apart or holds the majority value gets no patch, so you have to judge it yourself. Its difference says why:
 
 ```stet
 import local/oddones { Fields, Labels, Record, Report, Value }
