@@ -227,7 +227,7 @@ These hold for any copies, options and declarations. The claims are on `compare`
 
 **Rebuilding**
 - The baseline plus a copy's differences gives back exactly that copy's paths and values, with missing fields missing and empty ones empty.
-- A difference is recorded just where the copy isn't as the baseline gives it, and its reason is true of that copy. `:set_apart_by` names the label of a cohort that the copy is in, and that is set apart at that path. `:holds_majority_value` is given just where the copy holds the majority value and not its cohort's usual one, and is in no cohort that's set apart.
+- A difference is recorded just where the copy isn't as the baseline gives it, and its reason is true of that copy. `:set_apart_by` names the label of a cohort that the copy is in, and that is set apart at that path. `:holds_majority_value` is given just at an undeclared path, where the copy holds the majority value and not its cohort's usual one, and is in no cohort that's set apart.
 
 **The baseline**
 - There's a finding for each path that a copy has, unless it's ignored, and for no other.
