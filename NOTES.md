@@ -1,7 +1,7 @@
 # Notes
 
 ## Open questions
-None.
+- Should `keep_extra_fields` also keep an extra field at a path that's declared the same? It was asked to keep any extra field that a patch would remove. But rule 11 has that copy patched to its peers' usual value, even a missing one, and the request didn't name that rule. So rule 11 stands, and the field is still removed there. To keep it, rule 11 would need an exception.
 
 ## Rules that must always hold
 1. The baseline plus a copy's recorded differences rebuilds that copy exactly. So a difference that gets no patch is still recorded.
@@ -17,6 +17,9 @@ None.
 11. At a path declared the same, a copy is patched exactly when it lacks its peers' usual value, and to that value.
 12. A path that no declaration matches gets exactly the finding, differences and corrections that it gets with no declarations.
 13. A typo never passes for a clean fleet: a declaration is listed as a slip if no copy's path goes by it, or if it names a label that no copy has.
+14. With `keep_extra_fields` off, which is the default, no field is recorded as kept, and the option costs no time.
+15. Turning it on never adds a correction, and never drops or changes one that writes a value, even an empty one.
+16. After a copy's patch is applied, each field that was recorded as kept still has its value.
 
 ## Other rules
 - A copy that lacks a label is in no cohort for it, and an empty label is a value like any other. To use a flag as a label, give it to every copy, as "yes" or "no".
@@ -25,7 +28,9 @@ None.
 - A copy that holds the majority value of all the copies, and not its cohort's usual value, is one of the rule's exceptions, and counts as departing when cohorts are set apart. If it's in a cohort that's set apart there, that's its reason.
 - A path follows one label at most. The one with the fewest exceptions wins, then the one with the fewest usual values to list, then the first by name. For a value that depends on two labels, the caller can declare it the same by both.
 - Differences that aren't corrected don't split a group.
-- An undeclared path that few copies have is usually missing, so their patches remove it, unless their cohort is set apart. That includes a path whose name is particular to one machine.
+- An undeclared path that few copies have is usually missing, so their patches remove it, unless their cohort is set apart or `keep_extra_fields` is on. That includes a path whose name is particular to one machine.
+- A field is extra if a copy has it, even empty, where that copy's usual value is missing. With `keep_extra_fields` on, one that a patch would remove from an undeclared path is recorded as `:kept_extra`, and is no deviation. Every other difference keeps its reason.
+- The findings are the same with that option on or off. So a kept field still counts as an exception to a label's rule, and as departing when cohorts are set apart.
 - A single copy is its own baseline, except at declared paths, where it has no usual value. No copies give a report with no findings, in which every declaration is a slip.
 - A path that no copy has gets no finding, even if a pattern spells it out. If it's undeclared, it's usually missing. If it's ignored or declared unique, it has no usual value. If it's declared the same, it's usually missing for each set of peers that's large enough, and has no usual value for other labels.
 - A finding gives the labels that it was declared the same by in byte order, without repeats, and lists its sets of peers in the byte order of their values for those. A slip is listed just as it was given.
