@@ -1,27 +1,12 @@
 // Examples of declared paths, each on 400 copies.
 
-import oddones { Declaration, Difference, Options, PeerRule, Reason, Record, Report, Sharing }
+import oddones { Declaration, Difference, Options, PeerRule, Report, Sharing }
 import /src/samples { pairs }
-
-fn name_of(n: Int) -> Text { "n{n.zero_pad(3)}" }
-fn names(from: Int, to: Int) -> List<Text> { List.filled_by(to - from, n => name_of(from + n)) }
-
-// Each function gives the nth copy's words, such as "role=db region=us".
-fn machines(labels: fn(Int) -> Text, fields: fn(Int) -> Text) -> List<Record> {
-  List.filled_by(400, n => Record {
-    name: name_of(n),
-    labels: pairs(labels(n)),
-    fields: pairs(fields(n)),
-  })
+import ./examples {
+  expect_rebuilt, groups_of, machines, name_of, names, no_labels, recorded_as, role_of,
 }
 
-fn no_labels(_n: Int) -> Text { "" }
 fn racks(n: Int) -> Text { "rack={n / 10}" }
-
-fn role_of(n: Int) -> Str {
-  if n < 16 { "db" } else { "web" }
-}
-
 fn region_of(n: Int) -> Str { ["us", "us", "eu", "ap"][n % 4] }
 fn roles_and_regions(n: Int) -> Text { "role={role_of(n)} region={region_of(n)}" }
 
@@ -30,27 +15,6 @@ fn unique(pattern: Str) -> Declaration { Declaration { pattern, kind: :unique } 
 
 fn same(pattern: Str, labels: [Text]) -> Declaration {
   Declaration { pattern, kind: :same_by(labels) }
-}
-
-// Each group, as its names and then its corrections.
-fn groups_of(report: Report) -> List<Text> {
-  report.groups.map(group => {
-    corrections = group.patch.corrections.map(correction => "{correction}")
-    "{group.names.join(" ")} | {corrections.join(", ")}"
-  })
-}
-
-// The names of the copies that record this reason at a path.
-fn recorded_as(reason: Reason, path: Str, report: Report) -> List<Text> {
-  report.comparisons
-    .filter(each => each.differences.get(path)?.reason == reason)
-    .map(each => each.name)
-}
-
-fn expect_rebuilt(copies: [Record], report: Report) {
-  for at, record in copies {
-    expect report.comparisons[at].rebuild(report.baseline) == record.fields
-  }
 }
 
 test "ignored paths have no finding and no patch, and each copy records its own" {
