@@ -183,7 +183,7 @@ fn print_left_alone(report: Report) {
         :holds_majority_value(label, usual) => "most copies agree, but its {label} has {usual}"
         :set_apart_by(label) => "its {label} is set apart"
         :deviates_from(_) | :unique_everywhere | :no_majority => continue
-        :ignored | :declared_unique => continue
+        :ignored | :declared_unique | :kept_extra => continue
       }
 
       // A Value is printed in quotes, so that a machine's own path can't forge a line.

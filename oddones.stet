@@ -91,8 +91,9 @@ pub fn compare(
 
   // Each of a copy's differences is recorded with the right reason, and nothing else is.
   claim if succeeds {
-    result.comparisons.size == copies.size
-      and every at, record in copies { result.comparisons[at].describes(record, result.baseline) }
+    result.comparisons.size == copies.size and every at, record in copies {
+      result.comparisons[at].describes(record, result.baseline, options)
+    }
   }
 
   // Paths are listed in byte order.
@@ -156,7 +157,7 @@ pub fn compare(
   claim if succeeds {
     every record in copies {
       every correction: Correction {
-        if is_needed(correction, record, result.baseline) {
+        if is_needed(correction, record, result.baseline, options) {
           any group in result.groups { group.names.has(record.name) }
         }
       }
@@ -168,7 +169,7 @@ pub fn compare(
   claim if succeeds {
     every group in result.groups {
       every record in copies {
-        group.names.has(record.name) == is_patch_for(group.patch, record, result.baseline)
+        group.names.has(record.name) == is_patch_for(group.patch, record, result.baseline, options)
       }
     }
   }
@@ -303,7 +304,10 @@ pub fn compare(
       if kind_of(declarations, path) is none {
         is_undeclared_finding(finding, copies, path, options)
       }
-    } and every comparison in result.comparisons { comparison.has_reasons_from(result.baseline) }
+    }
+      and every comparison in result.comparisons {
+        comparison.has_reasons_from(result.baseline, options)
+      }
   }
 
   // The slips are just the declarations that no path goes by, or that name an unknown label.
@@ -313,9 +317,9 @@ pub fn compare(
 
   check_names(copies)
   baseline = derive_baseline(copies, options, declarations)
-  comparisons = copies.map(record => compare_with(baseline, record))
+  comparisons = copies.map(record => compare_with(baseline, record, options))
   groups = group_by_deviations(comparisons)
-  proof groups_are_exact(groups, comparisons, copies, baseline)
+  proof groups_are_exact(groups, comparisons, copies, baseline, options)
   prove every cohort: Cohort {
     every path: Text {
       if kind_of(declarations, path) is none { is_spared(cohort, path, copies, groups, options) }
@@ -337,7 +341,7 @@ pub fn compare(
   proof majority_is_kept(copies, groups, baseline, options, declarations)
   prove every record in copies {
     every correction: Correction {
-      if is_needed(correction, record, baseline)
+      if is_needed(correction, record, baseline, options)
           and kind_of(declarations, correction.path) is none {
         not is_meant_to_differ(correction.path, copies, options)
           and has_support(correction, record, copies, options.majority)
@@ -350,7 +354,7 @@ pub fn compare(
 
   prove every record in copies {
     every correction: Correction {
-      if is_needed(correction, record, baseline) { not is_unique(copies, correction.path) }
+      if is_needed(correction, record, baseline, options) { not is_unique(copies, correction.path) }
     }
   } by {
     if kind_of(declarations, correction.path) is some(:same_by(labels)) {
@@ -394,21 +398,35 @@ pub spec fn suits(patch: Patch, record: Record, baseline: Baseline) -> Bool {
   }
 }
 
-pub spec fn is_patch_for(patch: Patch, record: Record, baseline: Baseline) -> Bool {
+pub spec fn is_patch_for(
+  patch: Patch,
+  record: Record,
+  baseline: Baseline,
+  options: Options,
+) -> Bool {
   every correction: Correction {
-    patch.corrections.has(correction) == is_needed(correction, record, baseline)
+    patch.corrections.has(correction) == is_needed(correction, record, baseline, options)
   }
 }
 
 // Whether this is one of the copy's deviations: it lacks the value that's usual for it, none of
-// its cohorts is set apart at that path, and a label isn't overruling the majority of all copies.
-pub spec fn is_needed(correction: Correction, record: Record, baseline: Baseline) -> Bool {
+// its cohorts is set apart at that path, a label isn't overruling the majority of all copies, and
+// it isn't an extra field that's kept.
+pub spec fn is_needed(
+  correction: Correction,
+  record: Record,
+  baseline: Baseline,
+  options: Options,
+) -> Bool {
   correction.found == value_at(record.fields, correction.path)
     and correction.found != correction.usual
     and baseline.findings.get(correction.path) is some(finding)
     and finding.norm.usual_value(record.labels) == correction.usual
     and every cohort in finding.apart { not cohort.includes(record.labels) }
     and not (finding.norm is :by_label(_) and finding.majority_value == correction.found)
+    and if options.keep_extra_fields and correction.usual is :missing {
+      finding.norm is :declared_same(_)
+    }
 }
 
 // Whether the new value has the majority of all the copies, or of those that share a label with

@@ -26,28 +26,28 @@ pub fn a_patch_corrects_its_copies(
 
   var once = copy record.fields
   group.patch.apply(edit once) catch _ { return proof_only(false) }
-  prove is_patch_for(group.patch, record, report.baseline)
+  prove is_patch_for(group.patch, record, report.baseline, options)
   prove every correction in group.patch.corrections {
     value_at(once, correction.path) == correction.usual
   }
 
-  prove is_corrected(once, record, report.baseline)
+  prove is_corrected(once, record, report.baseline, options)
   var twice = copy once
   group.patch.apply(edit twice) catch _ { return proof_only(false) }
 
-  proof_only(is_corrected(once, record, report.baseline) and twice == once)
+  proof_only(is_corrected(once, record, report.baseline, options) and twice == once)
 }
 
 // Whether each of the copy's deviations now has its usual value, and nothing else has changed.
-spec fn is_corrected(fields: Fields, record: Record, baseline: Baseline) -> Bool {
+spec fn is_corrected(fields: Fields, record: Record, baseline: Baseline, options: Options) -> Bool {
   every correction: Correction {
-    if is_needed(correction, record, baseline) {
+    if is_needed(correction, record, baseline, options) {
       value_at(fields, correction.path) == correction.usual
     }
   }
     and every path: Text {
       value_at(fields, path) == value_at(record.fields, path) or any correction: Correction {
-        correction.path == path and is_needed(correction, record, baseline)
+        correction.path == path and is_needed(correction, record, baseline, options)
       }
     }
 }
@@ -77,28 +77,29 @@ pub fn an_undeclared_path_is_unaffected(
 
   prove if kind_of(declarations, path) is none { same_finding }
   prove if kind_of(declarations, path) is none { same_difference } by {
-    prove declared.comparisons[copy_at].has_reasons_from(declared.baseline)
+    prove declared.comparisons[copy_at].has_reasons_from(declared.baseline, options)
   }
 
-  proof given_as_needed(record, path, plain)
-  proof given_as_needed(record, path, declared)
+  proof given_as_needed(record, path, plain, options)
+  proof given_as_needed(record, path, declared, options)
   proof_only(same_finding and same_difference and same_correction)
 }
 
-proof fn given_as_needed(record: Record, path: Text, report: Report) {
+proof fn given_as_needed(record: Record, path: Text, report: Report, options: Options) {
   require path.size <= Size.max_items()
   require every group in report.groups {
-    group.names.has(record.name) == is_patch_for(group.patch, record, report.baseline)
+    group.names.has(record.name) == is_patch_for(group.patch, record, report.baseline, options)
   }
 
   require every correction: Correction {
-    if is_needed(correction, record, report.baseline) {
+    if is_needed(correction, record, report.baseline, options) {
       any group in report.groups { group.names.has(record.name) }
     }
   }
 
   claim every usual: Value {
     correction = Correction { path, found: value_at(record.fields, path), usual }
-    is_given(record, path, usual, report.groups) == is_needed(correction, record, report.baseline)
+    is_given(record, path, usual, report.groups)
+      == is_needed(correction, record, report.baseline, options)
   }
 }

@@ -9,7 +9,7 @@ proof fn usual_has_support(
   baseline: Baseline,
   options: Options,
 ) {
-  require is_needed(correction, record, baseline)
+  require is_needed(correction, record, baseline, options)
   require is_backed(baseline.findings[correction.path].norm, copies, correction.path, options)
 
   claim has_support(correction, record, copies, options.majority)
@@ -21,14 +21,15 @@ proof fn groups_are_exact(
   comparisons: [Comparison],
   copies: [Record],
   baseline: Baseline,
+  options: Options,
 ) {
   require has_distinct_names(copies), is_grouping(groups, comparisons)
   require comparisons.size == copies.size
-  require every at, record in copies { comparisons[at].describes(record, baseline) }
+  require every at, record in copies { comparisons[at].describes(record, baseline, options) }
 
   claim every record in copies {
     every correction: Correction {
-      if is_needed(correction, record, baseline) {
+      if is_needed(correction, record, baseline, options) {
         any group in groups { group.names.has(record.name) }
       }
     }
@@ -36,7 +37,7 @@ proof fn groups_are_exact(
 
   claim every group in groups {
     every record in copies {
-      group.names.has(record.name) == is_patch_for(group.patch, record, baseline)
+      group.names.has(record.name) == is_patch_for(group.patch, record, baseline, options)
     }
   }
 
@@ -54,7 +55,7 @@ proof fn groups_are_exact(
 
   prove every group in groups {
     every at, record in copies {
-      if is_patch_for(group.patch, record, baseline) {
+      if is_patch_for(group.patch, record, baseline, options) {
         group.patch.corrections == deviations_of(comparisons[at])
       }
     }
@@ -86,7 +87,7 @@ proof fn majority_is_kept(
   }
 
   require every group in groups {
-    any record in copies { is_patch_for(group.patch, record, baseline) }
+    any record in copies { is_patch_for(group.patch, record, baseline, options) }
   }
 
   claim every group in groups {
@@ -113,7 +114,7 @@ proof fn cohort_is_spared(
 
   require every group in groups {
     every record in copies {
-      group.names.has(record.name) == is_patch_for(group.patch, record, baseline)
+      group.names.has(record.name) == is_patch_for(group.patch, record, baseline, options)
     }
   }
 
@@ -159,7 +160,7 @@ proof fn cohort_has_precedent(
 
   require every group in groups {
     every record in copies {
-      group.names.has(record.name) == is_patch_for(group.patch, record, baseline)
+      group.names.has(record.name) == is_patch_for(group.patch, record, baseline, options)
     }
   }
 
@@ -194,7 +195,7 @@ proof fn deviation_is_unexplained(
   options: Options,
 ) {
   require copies.size <= Size.max_items()
-  require copies.has(record), is_needed(correction, record, baseline)
+  require copies.has(record), is_needed(correction, record, baseline, options)
   require is_backed(baseline.findings[correction.path].norm, copies, correction.path, options)
   require heeds_labels(baseline.findings[correction.path].norm, copies, correction.path, options)
 
@@ -242,13 +243,13 @@ proof fn peers_are_followed(
 
   require every group in groups {
     every record in copies {
-      group.names.has(record.name) == is_patch_for(group.patch, record, baseline)
+      group.names.has(record.name) == is_patch_for(group.patch, record, baseline, options)
     }
   }
 
   require every record in copies {
     every correction: Correction {
-      if is_needed(correction, record, baseline) {
+      if is_needed(correction, record, baseline, options) {
         any group in groups { group.names.has(record.name) }
       }
     }
@@ -274,6 +275,7 @@ proof fn peers_are_followed(
       Correction { path, found: value_at(record.fields, path), usual: value },
       record,
       baseline,
+      options,
     )
   }
 }

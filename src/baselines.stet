@@ -16,6 +16,9 @@ pub data Options {
   majority: Majority = 75,
   // How many copies have to share a label's value before it can explain anything.
   min_cohort_size: CohortSize = 2,
+  // Whether a copy keeps a field where its usual value is missing. At a path that's declared the
+  // same, its patch removes the field either way.
+  keep_extra_fields: Bool = false,
 }
 
 // What the copies hold at a path, taken together.

@@ -1,6 +1,6 @@
 // Records how one copy differs from the baseline, and rebuilds the copy from that.
 
-import ./baselines { Baseline, Finding }
+import ./baselines { Baseline, Finding, Options }
 import ./declarations { kind_of }
 import ./records { Fields, Labels, Record, Value, in_order, is_ascending, set_value, value_at }
 
@@ -21,6 +21,8 @@ pub type Reason =
   | ignored
   // The path is declared unique. Its finding says whether other copies share this value.
   | declared_unique
+  // The copy's usual value is missing, and only `keep_extra_fields` spares this field.
+  | kept_extra
 
 // `value` is what the copy holds.
 pub data Difference { value: Value, reason: Reason }
@@ -45,7 +47,12 @@ pub spec fn Comparison.recorded_value(self, baseline: Baseline, path: Str) -> Va
 
 // Whether the differences are just those paths where the copy isn't as the baseline gives it, each
 // with what the copy holds and the right reason.
-pub spec fn Comparison.describes(self, record: Record, baseline: Baseline) -> Bool {
+pub spec fn Comparison.describes(
+  self,
+  record: Record,
+  baseline: Baseline,
+  options: Options,
+) -> Bool {
   @name == record.name and identical(@labels, record.labels) and every path: Text {
     value = value_at(record.fields, path)
     differs = value != (baseline.usual_value(path, record.labels) else :missing)
@@ -53,7 +60,7 @@ pub spec fn Comparison.describes(self, record: Record, baseline: Baseline) -> Bo
       differs
         and difference.value == value
         and if baseline.findings.get(path) is some(finding) {
-          is_reason(difference.reason, value, record.labels, finding)
+          is_reason(difference.reason, value, record.labels, finding, options)
         } else {
           difference.reason is :ignored
         }
@@ -63,15 +70,21 @@ pub spec fn Comparison.describes(self, record: Record, baseline: Baseline) -> Bo
   }
 }
 
-pub spec fn is_reason(reason: Reason, held: Value, labels: Labels, finding: Finding) -> Bool {
+pub spec fn is_reason(
+  reason: Reason,
+  held: Value,
+  labels: Labels,
+  finding: Finding,
+  options: Options,
+) -> Bool {
   usual = finding.norm.usual_value(labels)
   is_apart = any cohort in finding.apart { cohort.includes(labels) }
+  is_excused = is_apart or (finding.norm is :by_label(_) and finding.majority_value == held)
+  may_keep =
+    options.keep_extra_fields and usual == :missing and finding.norm is not :declared_same(_)
   match reason {
-    :deviates_from(value) => {
-      usual == value
-        and not is_apart
-        and not (finding.norm is :by_label(_) and finding.majority_value == held)
-    }
+    :deviates_from(value) => usual == value and not is_excused and not may_keep
+    :kept_extra => may_keep and not is_excused
     :set_apart_by(label) => {
       usual is not none
         and any cohort in finding.apart { cohort.label == label and cohort.includes(labels) }
@@ -90,25 +103,26 @@ pub spec fn is_reason(reason: Reason, held: Value, labels: Labels, finding: Find
   }
 }
 
-// Whether each reason depends only on the copy and the path's finding, even where several are true.
-pub spec fn Comparison.has_reasons_from(self, baseline: Baseline) -> Bool {
+// Whether each reason depends only on the copy, the path's finding and the options, even where
+// several are true.
+pub spec fn Comparison.has_reasons_from(self, baseline: Baseline, options: Options) -> Bool {
   every path, difference in @differences {
     if baseline.findings.get(path) is some(finding) {
-      reason_for(difference.value, @labels, finding) == difference.reason
+      reason_for(difference.value, @labels, finding, options) == difference.reason
     }
   }
 }
 
-pub fn compare_with(baseline: Baseline, record: Record) -> Comparison {
+pub fn compare_with(baseline: Baseline, record: Record, options: Options) -> Comparison {
   claim if every path, _ in record.fields {
     baseline.findings.has(path) or kind_of(baseline.declarations, path) == :ignore
   } {
-    result.describes(record, baseline) and every path: Text {
+    result.describes(record, baseline, options) and every path: Text {
       result.recorded_value(baseline, path) == value_at(record.fields, path)
     }
   }
 
-  claim result.has_reasons_from(baseline)
+  claim result.has_reasons_from(baseline, options)
   claim if is_ascending(baseline.findings.keys()) { is_ascending(result.differences.keys()) }
 
   var differences = Map<Text, Difference>()
@@ -117,8 +131,8 @@ pub fn compare_with(baseline: Baseline, record: Record) -> Comparison {
       baseline.findings.get(known) is some(found)
         and difference.value == value_at(record.fields, known)
         and difference.value != (found.norm.usual_value(record.labels) else :missing)
-        and is_reason(difference.reason, difference.value, record.labels, found)
-        and reason_for(difference.value, record.labels, found) == difference.reason
+        and is_reason(difference.reason, difference.value, record.labels, found, options)
+        and reason_for(difference.value, record.labels, found, options) == difference.reason
     }
 
     invariant every known, found in baseline.findings {
@@ -134,7 +148,7 @@ pub fn compare_with(baseline: Baseline, record: Record) -> Comparison {
     }
 
     value = value_at(record.fields, path)
-    if reason_for(value, record.labels, finding) is some(reason) {
+    if reason_for(value, record.labels, finding, options) is some(reason) {
       differences[path] = Difference { value, reason }
     }
   }
@@ -174,9 +188,9 @@ fn with_ignored(
 }
 
 // Returns none if the baseline gives the copy this value, so that there's nothing to record.
-fn reason_for(value: Value, labels: Labels, finding: Finding) -> Reason? {
+fn reason_for(value: Value, labels: Labels, finding: Finding, options: Options) -> Reason? {
   claim (result is none) == (value == (finding.norm.usual_value(labels) else :missing))
-  claim if result is some(reason) { is_reason(reason, value, labels, finding) }
+  claim if result is some(reason) { is_reason(reason, value, labels, finding, options) }
 
   if finding.norm.usual_value(labels) is some(usual) {
     if value == usual { return none }
@@ -184,6 +198,11 @@ fn reason_for(value: Value, labels: Labels, finding: Finding) -> Reason? {
     if apart is some(cohort) { return :set_apart_by(cohort.label) }
     if finding.norm is :by_label(rule) and finding.majority_value == value {
       return :holds_majority_value(label: rule.label, usual)
+    }
+
+    // A path that's declared the same is patched wherever a copy lacks its peers' usual value.
+    if options.keep_extra_fields and usual is :missing and finding.norm is not :declared_same(_) {
+      return :kept_extra
     }
 
     return :deviates_from(usual)
