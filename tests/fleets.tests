@@ -138,6 +138,9 @@ pub fn draw_fleet_with_overrides(edit rng: Rng) -> List<Record> {
     }
   }
 
+  // A few copies also have an extra tool, at paths that the rest lack.
+  unused = rng.sample(texts, 6).filter(path => not paths.has(path))
+  if not unused.is_empty() { draw_shared_mistake(edit copies, unused, edit rng) }
   copies
 }
 
@@ -145,6 +148,7 @@ pub fn draw_options(edit rng: Rng) -> Options {
   Options {
     majority: [50, 66, 75, 75, 90, 100, rng.between(50, 100)][rng.below(7)],
     min_cohort_size: [2, 2, 3, 3, rng.between(2, 30)][rng.below(5)],
+    keep_extra_fields: rng.chance(0.3),
   }
 }
 
@@ -221,7 +225,12 @@ test "the drawn fleets reach the rarer cases" {
     }
 
     for comparison in report.comparisons {
-      for _, difference in comparison.differences {
+      for path, difference in comparison.differences {
+        if difference.reason is :kept_extra {
+          if difference.value == :present("") { reached.add("kept, though empty") }
+          if report.baseline.findings[path].norm is :by_label(_) { reached.add("kept by label") }
+        }
+
         if difference.reason is :holds_majority_value(_, _) {
           reached.add(
             if difference.value is :missing {
@@ -249,6 +258,8 @@ test "the drawn fleets reach the rarer cases" {
     "contested",
     "holds what most hold",
     "hundreds of copies",
+    "kept by label",
+    "kept, though empty",
     "lacks what most lack",
     "two labels set cohorts apart",
     "unique",
@@ -264,7 +275,8 @@ test "the drawn declarations reach the rarer cases" {
   for seed in 0..100 {
     var rng = random.new(u64(seed))
     copies = draw_fleet_with_overrides(edit rng)
-    report = oddones.compare(copies, draw_options(edit rng), draw_declarations(copies, edit rng))
+    options = draw_options(edit rng)
+    report = oddones.compare(copies, options, draw_declarations(copies, edit rng))
     reached.add(if report.slips.is_empty() { "no slips" } else { "slips" })
     for _, finding in report.baseline.findings {
       if finding.norm is :declared_unique(sharing)
@@ -284,6 +296,9 @@ test "the drawn declarations reach the rarer cases" {
       :declared_same(rule) = finding.norm else continue
       reached.add("patched by {min(rule.labels.size, 2)} labels")
       if finding.majority_value == correction.found { reached.add("the fleet's value is patched") }
+      if options.keep_extra_fields and correction.usual is :missing {
+        reached.add("removed, though extra fields are kept")
+      }
     }
   }
 
@@ -293,6 +308,7 @@ test "the drawn declarations reach the rarer cases" {
     "patched by 0 labels",
     "patched by 1 labels",
     "patched by 2 labels",
+    "removed, though extra fields are kept",
     "shared and lacking",
     "slips",
     "the fleet's value is patched",

@@ -1,6 +1,6 @@
 // Tries drawn fleets for what must never happen to an operator, however the rules are worded.
 
-import oddones { Correction, Declaration, Kind, Record, Report }
+import oddones { Correction, Declaration, Kind, Options, Record, Report }
 import random
 import ./fleets { draw_declarations, draw_fleet, draw_fleet_with_overrides, draw_options, paths_of }
 
@@ -119,17 +119,22 @@ fn draw_under_a(copies: [Record], edit rng: random.Rng) -> List<Declaration> {
     .map(each => Declaration { ..each, pattern: "a*{each.pattern}" })
 }
 
-// Each patched copy's corrections at the paths that don't begin with "a".
-fn corrections_elsewhere(report: Report) -> Map<Text, List<Correction>> {
+// Each patched copy's corrections that pass a test.
+fn corrections_where(
+  report: Report,
+  passes: fn(Correction) -> Bool,
+) -> Map<Text, List<Correction>> {
   var by_name = Map<Text, List<Correction>>()
   for group in report.groups {
-    corrections = group.patch.corrections.filter(each => not each.path.starts_with("a"))
+    corrections = group.patch.corrections.filter(passes)
     if corrections.is_empty() { continue }
     for name in group.names { by_name[name] = corrections }
   }
 
   by_name
 }
+
+fn is_elsewhere(correction: Correction) -> Bool { not correction.path.starts_with("a") }
 
 test "declarations change nothing at the paths that they don't match" (seed: u64) {
   var rng = random.new(seed)
@@ -144,7 +149,7 @@ test "declarations change nothing at the paths that they don't match" (seed: u64
     }
   }
 
-  expect corrections_elsewhere(declared) == corrections_elsewhere(plain)
+  expect corrections_where(declared, is_elsewhere) == corrections_where(plain, is_elsewhere)
 }
 
 test "where every path is declared, one round of patches leaves nothing to patch" (seed: u64) {
@@ -155,4 +160,34 @@ test "where every path is declared, one round of patches leaves nothing to patch
     draw_declarations(copies, edit rng) + [Declaration { pattern: "*", kind: :same_by([]) }]
   after = patched(copies, oddones.compare(copies, options, declarations))
   expect oddones.compare(after, options, declarations).groups.is_empty()
+}
+
+fn writes_a_value(correction: Correction) -> Bool { correction.usual is :present(_) }
+
+test "keeping extra fields only spares them from removal, and they outlast the patches" (
+  seed: u64,
+) {
+  var rng = random.new(seed)
+  copies = draw_fleet_with_overrides(edit rng)
+  options = draw_options(edit rng)
+  declarations = if rng.chance(0.5) { draw_declarations(copies, edit rng) } else { [] }
+  off = oddones.compare(copies, Options { ..options, keep_extra_fields: false }, declarations)
+  on = oddones.compare(copies, Options { ..options, keep_extra_fields: true }, declarations)
+  expect "{on.baseline}" == "{off.baseline}" and on.slips == off.slips
+  expect corrections_where(on, writes_a_value) == corrections_where(off, writes_a_value)
+
+  // Putting the kept fields back is all that it takes to get from one outcome to the other.
+  var restored = patched(copies, off)
+  for at, comparison in on.comparisons {
+    for path, difference in comparison.differences {
+      if difference.reason is :kept_extra {
+        expect not restored[at].fields.has(path)
+        restored[at].fields[path] = copies[at].fields[path]
+      } else {
+        expect difference == off.comparisons[at].differences[path]
+      }
+    }
+  }
+
+  expect patched(copies, on) == restored
 }

@@ -160,6 +160,11 @@ fn reason(record: Record, path: Str, norm: Norm, apart: [Cohort], overall: Value
   :holds_majority_value(label: rule.label, usual)
 }
 
+// Whether the option keeps a field that a patch would remove. A declaration outranks it.
+fn Model.keeps(self, path: Str, why: Reason) -> Bool {
+  @options.keep_extra_fields and why == :deviates_from(:missing) and @kind(path) is none
+}
+
 // A copy's differences, in the order of their paths.
 type Differences = List<(Text, Difference)>
 
@@ -182,7 +187,8 @@ fn Model.differences(self) -> List<Differences> {
     overall = @prevailing(@copies, path)
     for at, record in @copies {
       if reason(record, path, norm, apart, overall) is some(why) {
-        differences[at].push((path, Difference { value: held(record, path), reason: why }))
+        recorded = if @keeps(path, why) { Reason.kept_extra } else { why }
+        differences[at].push((path, Difference { value: held(record, path), reason: recorded }))
       }
     }
   }
