@@ -315,6 +315,31 @@ pub fn compare(
     result.slips == slips_among(declarations, declarations.size, copies)
   }
 
+  // A field is only recorded as kept if the option is on, and it's an extra one at an undeclared
+  // path.
+  claim if succeeds {
+    result.comparisons.size == copies.size and every at, record in copies {
+      every path, difference in result.comparisons[at].differences {
+        if difference.reason is :kept_extra {
+          options.keep_extra_fields
+            and kind_of(declarations, path) is none
+            and record.fields.has(path)
+            and result.baseline.usual_value(path, record.labels) == :missing
+        }
+      }
+    }
+  }
+
+  // Whatever the baseline says, no patch removes a field at an undeclared path, if extra fields are
+  // kept.
+  claim if succeeds and options.keep_extra_fields {
+    every group in result.groups {
+      every correction in group.patch.corrections {
+        if kind_of(declarations, correction.path) is none { correction.usual is :present(_) }
+      }
+    }
+  }
+
   check_names(copies)
   baseline = derive_baseline(copies, options, declarations)
   comparisons = copies.map(record => compare_with(baseline, record, options))

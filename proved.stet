@@ -85,6 +85,28 @@ pub fn an_undeclared_path_is_unaffected(
   proof_only(same_finding and same_difference and same_correction)
 }
 
+// Once a copy's patch is applied, a field that was recorded as kept still has its value.
+pub fn a_kept_field_outlasts_its_patch(
+  copies: [Record],
+  options: Options,
+  declarations: [Declaration],
+  path: Str,
+  copy_at: Int,
+  group_at: Int,
+) -> ProofOnly<Bool> {
+  claim result
+
+  report = oddones.compare(copies, options, declarations) catch _ { return proof_only(true) }
+  record = copies.get(copy_at) else return proof_only(true)
+  group = report.groups.get(group_at) else return proof_only(true)
+  is_kept = report.comparisons[copy_at].differences.get(path)?.reason == :kept_extra
+  if not is_kept or not group.names.has(record.name) { return proof_only(true) }
+
+  var fields = copy record.fields
+  group.patch.apply(edit fields) catch _ { return proof_only(false) }
+  proof_only(fields.has(path) and value_at(fields, path) == value_at(record.fields, path))
+}
+
 proof fn given_as_needed(record: Record, path: Text, report: Report, options: Options) {
   require path.size <= Size.max_items()
   require every group in report.groups {
