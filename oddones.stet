@@ -14,7 +14,7 @@ part proofs/oddones
 
 import ./src/baselines {
   column_at, departs_from, derive_baseline, heeds_labels, is_as_declared, is_backed, is_counted,
-  is_same_by, is_undeclared_finding, is_unique, lists_apart, names_majority,
+  is_declared_finding, is_same_by, is_undeclared_finding, is_unique, lists_apart, names_majority,
 }
 import ./src/cohorts { cohort_of }
 import ./src/comparisons { compare_with }
@@ -308,6 +308,15 @@ pub fn compare(
       and every comparison in result.comparisons {
         comparison.has_reasons_from(result.baseline, options)
       }
+  }
+
+  // The other declarations play no part in a declared path's finding.
+  claim if succeeds {
+    every path, finding in result.baseline.findings {
+      if kind_of(declarations, path) is some(kind) {
+        is_declared_finding(finding, kind, copies, path, options)
+      }
+    }
   }
 
   // The slips are just the declarations that no path goes by, or that name an unknown label.

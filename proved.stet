@@ -2,8 +2,8 @@
 // return true for every input.
 
 import ./oddones {
-  Baseline, Correction, Declaration, Fields, Options, Record, Report, Value, is_given, is_needed,
-  is_patch_for,
+  Baseline, Correction, Declaration, Difference, Fields, Options, Record, Report, Value, is_given,
+  is_needed, is_patch_for,
 }
 import ./src/declarations { kind_of }
 import ./src/records { value_at }
@@ -105,6 +105,50 @@ pub fn a_kept_field_outlasts_its_patch(
   var fields = copy record.fields
   group.patch.apply(edit fields) catch _ { return proof_only(false) }
   proof_only(fields.has(path) and value_at(fields, path) == value_at(record.fields, path))
+}
+
+// Keeping extra fields turns each removal at an undeclared path into a kept field. The findings,
+// and every other difference and correction, are as they are with the option off.
+pub fn keeping_only_drops_removals(
+  copies: [Record],
+  options: Options,
+  declarations: [Declaration],
+  path: Str,
+  copy_at: Int,
+) -> ProofOnly<Bool> {
+  claim result
+
+  removing = Options { ..options, keep_extra_fields: false }
+  keeping = Options { ..options, keep_extra_fields: true }
+  off = oddones.compare(copies, removing, declarations) catch _ { return proof_only(true) }
+  on = oddones.compare(copies, keeping, declarations) catch _ { return proof_only(false) }
+  spec same_finding = identical(on.baseline.findings.get(path), off.baseline.findings.get(path))
+  prove same_finding
+  record = copies.get(copy_at) else return proof_only(same_finding)
+
+  spec is_kept =
+    kind_of(declarations, path) is none and is_given(record, path, :missing, off.groups)
+  spec right_difference = on.comparisons[copy_at].differences.get(path)
+    == if is_kept {
+      Difference { value: value_at(record.fields, path), reason: :kept_extra }
+    } else {
+      off.comparisons[copy_at].differences.get(path)
+    }
+
+  spec right_correction = every value: Value {
+    is_given(record, path, value, on.groups)
+      == (is_given(record, path, value, off.groups) and not (is_kept and value is :missing))
+  }
+
+  proof given_as_needed(record, path, off, removing)
+  proof given_as_needed(record, path, on, keeping)
+  prove right_correction
+  prove right_difference by {
+    prove on.comparisons[copy_at].has_reasons_from(on.baseline, keeping)
+    prove off.comparisons[copy_at].has_reasons_from(off.baseline, removing)
+  }
+
+  proof_only(same_finding and right_difference and right_correction)
 }
 
 proof fn given_as_needed(record: Record, path: Text, report: Report, options: Options) {

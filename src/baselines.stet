@@ -152,6 +152,12 @@ pub fn derive_baseline(
     }
   }
 
+  claim every path, finding in result.findings {
+    if kind_of(declarations, path) is some(kind) {
+      is_declared_finding(finding, kind, records, path, options)
+    }
+  }
+
   claim is_ascending(result.findings.keys())
   claim result.declarations == declarations
 
@@ -379,7 +385,28 @@ pub spec fn is_undeclared_finding(
   path: Str,
   options: Options,
 ) -> Bool {
-  identical(finding, examine(records, divide(records, options.min_cohort_size), path, options))
+  divisions = divide(records, options.min_cohort_size)
+  examine(records, divisions, path, options) returns _
+    and identical(finding, examine(records, divisions, path, options))
+}
+
+// Whether this is just what's found at a path of this kind, down to its order.
+pub spec fn is_declared_finding(
+  finding: Finding,
+  kind: Kind,
+  records: [Record],
+  path: Str,
+  options: Options,
+) -> Bool {
+  norm: Norm = match kind {
+    :ignore => return false
+    :same_by(labels) =>
+      :declared_same(peer_rule(labels, records, path, options.min_cohort_size, options.majority))
+    :unique => :declared_unique(find_sharing(records, path))
+  }
+
+  declared_finding(norm, records, path, options) returns _
+    and identical(finding, declared_finding(norm, records, path, options))
 }
 
 pub spec fn is_as_declared(
