@@ -1,7 +1,7 @@
 // Compares 400 machines that have 5,000 settings each, and checks that every planted mistake is
-// found, with and without declarations.
+// found, with and without declarations, and with extra fields kept.
 
-import oddones { Declaration, Fields, Labels, Record }
+import oddones { Declaration, Fields, Labels, Options, Record }
 
 const machine_count = 400
 const setting_count = 5000
@@ -25,9 +25,15 @@ fn correct_fields(machine: Int) -> Fields {
   fields
 }
 
-fn drifted_record(machine: Int) -> Record {
+fn with_own_settings(machine: Int) -> Fields {
   var fields = correct_fields(machine)
   for n in 0..own_setting_count { fields["left.over.{machine}.{n}"] = "" }
+
+  fields
+}
+
+fn drifted_record(machine: Int) -> Record {
+  var fields = with_own_settings(machine)
 
   // Seven machines in a row share a mistake in a common setting, and one in a region's.
   for setting in [machine / 7 * 20, machine / 7 * 20 + 4] {
@@ -46,16 +52,17 @@ fn drifted_record(machine: Int) -> Record {
 
 fn main() {
   records = List.filled_by(machine_count, drifted_record)
-  check_comparison(records, [])
-  check_comparison(records, [
+  check_comparison(records, Options {}, [])
+  check_comparison(records, Options { keep_extra_fields: true }, [])
+  check_comparison(records, Options {}, [
     Declaration { pattern: "service.*2", kind: :unique },
     Declaration { pattern: "*", kind: :same_by(["region", "role"]) },
   ])
 }
 
-fn check_comparison(records: [Record], declarations: [Declaration]) {
+fn check_comparison(records: [Record], options: Options, declarations: [Declaration]) {
   start = Clock.monotonic()
-  report = oddones.compare(records, declarations: declarations)
+  report = oddones.compare(records, options, declarations)
   Console.print("compared in {Clock.monotonic() - start}")
 
   for machine, record in records {
@@ -68,6 +75,12 @@ fn check_comparison(records: [Record], declarations: [Declaration]) {
 
     var fields = copy record.fields
     group.patch.apply(edit fields)
-    if fields != correct_fields(machine) { panic("a patch didn't correct its machine") }
+    expected = if options.keep_extra_fields {
+      with_own_settings(machine)
+    } else {
+      correct_fields(machine)
+    }
+
+    if fields != expected { panic("a patch didn't correct its machine") }
   }
 }
