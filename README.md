@@ -46,6 +46,7 @@ This prints `d | log: "debug" -> "info"`. The region explains `ntp`, and `host` 
 | Name | What it is |
 |-|-|
 | `compare(copies, options, declarations)` | Returns a report. The last two may be left out. It fails with `DuplicateName` if two copies have the same name. |
+| `Options { majority, min_cohort_size, keep_extra_fields }` | [How a path is judged](#how-an-undeclared-path-is-judged), and whether to [keep extra fields](#keep-extra-fields). Each may be left out. |
 | `report.baseline.findings[path]` | The path's `norm` (see below), the `counts` of its values, the `majority_value` of all the copies if there is one, and the cohorts that are set `apart`. |
 | `report.baseline.fields(labels)` | The usual fields for a copy with these labels. `usual_value(path, labels)` looks up one. |
 | `report.comparisons[i].differences` | Where the i-th copy differs from the baseline, with its value and the reason. |
@@ -70,6 +71,8 @@ Paths and values are text, compared byte for byte. A `Value` is `:missing` or `:
 A copy is never corrected where it holds the value that has the majority of all the copies, which may be `:missing`. If its cohort's usual value is another, the difference is recorded as `:holds_majority_value(label, usual)`, with the label that the path follows and the cohort's usual value.
 
 If more than half of any cohort lacks its usual value at a path, leaving out its copies that have none there, its label is taken to account for that, whatever `majority` is. The cohort is then listed as `apart`, and isn't corrected there. So the databases keep a replica id that no other machine has.
+
+A correction to `:missing` removes the field. To have none of those at undeclared paths, [keep extra fields](#keep-extra-fields).
 
 ## Declare what you know
 
@@ -145,7 +148,7 @@ A pattern has to match the whole path. `*` matches any run of characters, includ
 
 ## Limits
 
-The copies alone can't show what was meant. Give only labels that may rightly affect the settings, and read the findings as well as the groups. These limits are of undeclared paths, and the table below says which a declaration lifts.
+The copies alone can't show what was meant. Give only labels that may rightly affect the settings, and read the findings as well as the groups. These limits are of undeclared paths, and the table below says which a declaration lifts. The option `keep_extra_fields` lifts one too.
 
 **Some mistakes get no patch.**
 - A mistake that a whole cohort shares gets none, even in a cohort of two. It may become that cohort's usual value, and then it shows only in the findings.
@@ -155,7 +158,7 @@ The copies alone can't show what was meant. Give only labels that may rightly af
 **Some patches are wrong, so read one before you apply it.**
 - The only machine of a role is in no cohort for it, so it's patched like any other. So are several, if no more than half of their role differs.
 - A path follows one label. So databases that share a value at a path that follows the region can still be patched, if at least half of them are in a region where that value is the usual one.
-- A path that only one machine has is a deviation, and its patch removes it.
+- A path that only one machine has, or only a few, is a deviation, and its patch removes it, unless you [keep extra fields](#keep-extra-fields).
 - A label may explain a path with exceptions, and those are patched to their cohort's usual value. If 8 of a rack's 10 machines share a mistake, that spreads it to the other two, unless their own value has the majority of all the copies. So raising `majority` can add such a patch.
 
 | To lift this limit | Declare the path |
@@ -164,7 +167,7 @@ The copies alone can't show what was meant. Give only labels that may rightly af
 | A database that holds the web servers' value gets no patch. | The same by `role` |
 | The only machine of a role is patched. | The same by `role`. It then has no usual value. |
 | A path follows one label. | The same by `role` and `region` |
-| A path that only one machine has is removed. | Ignored |
+| A path that only one machine has is removed. | Ignored. If you don't know the path, keep extra fields. |
 | Nothing points at a cloned host name. | Unique |
 
 No declaration says which value is right. So a mistake that has the majority of its peers still spreads to the rest, and so does their value to a few that rightly differ, unless a declared label tells those apart. Peers that are too few, or have no majority, get no patch.
@@ -221,6 +224,54 @@ m15 | "log" is "debug": its rack is set apart
 
 Look at the rest of a listed copy's cohort too. Here m8 and m9 are the healthy ones. The eight that allow root login aren't listed, since they hold their rack's usual value.
 
+## Keep extra fields
+
+A field is *extra* if a copy has it, even empty, where that copy's usual value is `:missing`, as with the settings of a tool that only a few machines have. The option `keep_extra_fields` is off by default. With it on, an extra field that a patch would remove from an undeclared path is kept, and recorded as `:kept_extra`:
+
+```stet
+import local/oddones { Fields, Options, Record, Value }
+
+fn main() {
+  var machines = List.filled_by(400, n => Record {
+    name: "m{n}",
+    fields: Fields.of_pairs([("log", if n < 2 { "debug" } else { "info" })]),
+  })
+
+  machines[1].fields["trace.level"] = "3"
+  machines[7].fields["trace.file"] = ""
+
+  report = oddones.compare(machines, Options { keep_extra_fields: true })
+  for group in report.groups {
+    for correction in group.patch.corrections {
+      Console.print("{group.names.join(", ")} | {correction}")
+    }
+  }
+
+  for comparison in report.comparisons {
+    for path, difference in comparison.differences {
+      if difference.reason is :kept_extra {
+        Console.print("{comparison.name} | keeps {difference.value} at {Value.present(path)}")
+      }
+    }
+  }
+}
+```
+
+This prints:
+
+```text
+m0, m1 | log: "debug" -> "info"
+m1 | keeps "3" at "trace.level"
+m7 | keeps "" at "trace.file"
+```
+
+- A kept field is no deviation, so it doesn't split a group, and a copy with nothing else to correct is in none.
+- A wrong value is still corrected, and a field that a copy lacks is still added.
+- The findings are the same as with the option off. So is the reason of a difference that gets no correction anyway, such as one that's set apart or ignored.
+- **At a path that's declared the same, an extra field is still removed,** since every copy there gets its peers' usual value. So if you declare `*` the same, nothing is kept.
+
+The option lifts one of the [limits](#limits): a path that only one machine has, or only a few, is no longer removed, and you needn't know it in advance. The other wrong patches remain where they write a value. It can't tell a tool's setting from a leftover or a misspelled path, so read the list of what was kept.
+
 ## What's proved
 
 These hold for any copies, options and declarations. The claims are on `compare` in [oddones.stet](oddones.stet), on `Patch.apply`, and in [proved.stet](proved.stet).
@@ -256,6 +307,11 @@ These hold for any copies, options and declarations. The claims are on `compare`
 - A unique path's finding lists exactly the values that are shared, with their copies' names, and the copies that lack it, all in byte order.
 - The slips are exactly the declarations that no copy's path goes by, or that name a label which no copy has, each once and in the order given.
 
+**Extra fields**
+- With `keep_extra_fields` off, no field is recorded as kept. With it on, a field is recorded as kept exactly when its path is undeclared and its copy's patch would otherwise remove it.
+- Turning it on drops those removals, and adds, drops or changes no other correction. Every finding and every other difference stays the same.
+- After a copy's patch is applied, each field that was recorded as kept still has its value.
+
 **Calls**
 - `compare` refuses its input exactly when two copies have the same name.
 - The paths of the findings, the differences and the patches are in byte order, and so are a group's names.
@@ -276,6 +332,6 @@ These have tests of their own:
 
 - That the order of the input doesn't change what's found.
 - How values, corrections and failures are printed, including that no text can break a line or pass for another, and which name or path a failure gives.
-- Size. Comparing 400 machines with 5,000 settings each, and 20,000 stray paths among them, takes about 1.5 seconds. The time grows with the number of copies times the number of different paths among them. So if each of the 400 has 3,000 paths that no other has, it takes about a minute. Ignore those, and it takes under a second, since an ignored path costs only the copies that have it. Don't declare them unique, or each finding names the 399 that lack it.
+- Size. Comparing 400 machines with 5,000 settings each, and 20,000 stray paths among them, takes about 1.5 seconds, whether or not those are kept. The time grows with the number of copies times the number of different paths among them. So if each of the 400 has 3,000 paths that no other has, it takes about a minute. Ignore those, and it takes under a second, since an ignored path costs only the copies that have it. Don't declare them unique, or each finding names the 399 that lack it.
 
 Declarations have costs too, which were measured by hand. With every one of the 25,000 paths declared the same, that first comparison takes from 1.5 seconds, by no labels, to about 7, by two. Each path is also tried against the patterns in turn, so 200 of those ahead of the one that ignores 1.2 million paths add about 9 seconds.
