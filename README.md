@@ -278,15 +278,18 @@ These hold for any copies, options and declarations. The claims are on `compare`
 
 **Rebuilding**
 - The baseline plus a copy's differences gives back exactly that copy's paths and values, with missing fields missing and empty ones empty.
-- A difference is recorded just where the copy isn't as the baseline gives it, and its reason is true of that copy. `:set_apart_by` names the label of a cohort that the copy is in, and that is set apart at that path. `:holds_majority_value` is given just at an undeclared path, where the copy holds the majority value and not its cohort's usual one, and is in no cohort that's set apart.
+- A difference is recorded exactly where a copy lacks its usual value, or has a field for which it has no usual value. If it has neither the field nor a usual value, nothing is recorded, even if every other copy has that field.
+- Each difference's reason is true of its copy. `:set_apart_by` names the label of one of the copy's cohorts that's set apart at that path. `:holds_majority_value` is only given at an undeclared path, to a copy that's in no such cohort.
 
 **The baseline**
 - There's a finding for each path that a copy has, unless it's ignored, and for no other.
 - A finding only calls a value usual if it reaches the majority, of all the copies, a cohort or a set of peers. A finding has a `majority_value` exactly when a value reaches the majority of all the copies, and it's that value.
 - Each undeclared path gets the first norm in the table of norms that fits it. If it follows a label, no label that explains it has fewer exceptions, and the rule has every cohort's usual value and the right number of exceptions.
-- The counts are right, and a cohort is set apart exactly when the path is undeclared and more than half of it lacks its usual value. Copies that have no usual value aren't counted, but it always takes more than half of `min_cohort_size`.
+- The counts are right.
+- A cohort is set apart exactly when the path is undeclared and more than half of its copies lack their usual value. Copies that have no usual value there are left out. If that leaves fewer than `min_cohort_size`, it takes more than half of that number.
 
 **Groups and patches**
+- A copy *deviates* wherever it lacks its usual value, unless one of its cohorts is set apart there, it holds the majority value at an undeclared path, or the field is kept.
 - Every copy that deviates is in one group, and no other copy is in any. Copies share a group exactly when they have the same deviations, and its patch lists those and nothing else.
 - A group's patch applies to each of its copies, as they were compared, with no conflict. It gives each deviation its usual value and changes nothing else, and applying it again changes nothing.
 - No path is patched where every copy has a value of its own.
@@ -294,7 +297,7 @@ These hold for any copies, options and declarations. The claims are on `compare`
 
 **At undeclared paths**
 - The finding, the differences and the corrections are exactly those of a comparison with no declarations.
-- No patch writes a value that lacks a majority, either of all the copies or of those that share a label with that one.
+- A patch only writes a value that has a majority, either of all the copies or of those that share a label's value with the patched copy.
 - No patch changes a value that has the majority of all the copies, whether it's present or missing.
 - No path is patched on more than half of a cohort.
 - No path is patched where every copy is in one of a label's cohorts and agrees with the rest of it.
@@ -317,7 +320,9 @@ These hold for any copies, options and declarations. The claims are on `compare`
 - The paths of the findings, the differences and the patches are in byte order, and so are a group's names.
 - Every call ends, and none panics, unless memory runs out. Making an `Options` whose numbers are out of range does panic, in your code, so test a number from outside with `Majority.of` or `CohortSize.of`.
 
-A few indexes and sums are still tested at run time, though they're proved never to fail. `stet add` proves that again, which can take a minute. If your own code says `must not panic`, Stet doesn't accept that proof for a call of `compare`, but it does prove `claim never panics` on the function that makes the call.
+A few indexes and sums are still tested at run time, though they're proved never to fail. `stet add` proves that again, which can take a minute.
+
+**Your own proofs can't rely on `compare` at present.** Stet refuses `must not panic` in code that calls it. It also fails to prove `claim never panics` on the calling function, or even a simple claim about the report, and that stops your release. Those claims ought to be proved, so that's a [known bug](REVIEWS.md). A caller with none of those isn't affected.
 
 ## What's only tested
 
@@ -330,6 +335,7 @@ The whole report is compared with a plain model, on drawn fleets of up to 450 co
 
 These have tests of their own:
 
+- The default options, including that `keep_extra_fields` is off.
 - That the order of the input doesn't change what's found.
 - How values, corrections and failures are printed, including that no text can break a line or pass for another, and which name or path a failure gives.
 - Size. Comparing 400 machines with 5,000 settings each, and 20,000 stray paths among them, takes about 1.5 seconds, whether or not those are kept. The time grows with the number of copies times the number of different paths among them. So if each of the 400 has 3,000 paths that no other has, it takes about a minute. Ignore those, and it takes under a second, since an ignored path costs only the copies that have it. Don't declare them unique, or each finding names the 399 that lack it.
