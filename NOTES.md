@@ -1,7 +1,7 @@
 # Notes
 
 ## Open questions
-- Should `keep_extra_fields` also keep an extra field at a path that's declared the same? It was asked to keep any extra field that a patch would remove. But rule 11 has that copy patched to its peers' usual value, even a missing one, and the request didn't name that rule. So rule 11 stands, and the field is still removed there. To keep it, rule 11 would need an exception.
+None.
 
 ## Rules that must always hold
 1. The baseline plus a copy's recorded differences rebuilds that copy exactly. So a difference that gets no patch is still recorded.
