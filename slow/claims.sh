@@ -44,3 +44,43 @@ fn count(copies: [Record]) -> Int {
 
 fn main() { Console.print("{count([])}") }
 END
+
+# This one makes every call, with any arguments, and relies on each part of the report.
+release <<'END'
+import local/oddones { Declaration, Fields, Options, Record }
+
+fn use_all(copies: [Record], options: Options, declarations: [Declaration]) -> List<Text> {
+  claim never panics
+  claim terminates
+
+  report = oddones.compare(copies, options, declarations) catch e { return ["{e}"] }
+  var lines = List<Text>()
+  for comparison in report.comparisons {
+    var fields = comparison.rebuild(report.baseline)
+    for group in report.groups {
+      group.patch.apply(edit fields) catch e { lines.push("{e}") }
+      for correction in group.patch.corrections { lines.push("{correction}") }
+    }
+
+    for path, _ in report.baseline.fields(comparison.labels) {
+      if report.baseline.usual_value(path) is some(value) { lines.push("{value}") }
+    }
+  }
+
+  lines
+}
+
+fn is_sound(copies: [Record], options: Options, declarations: [Declaration], path: Str) -> Bool {
+  claim result
+
+  report = oddones.compare(copies, options, declarations) catch _ { return true }
+  first = copies.first() else return true
+  rebuilt: Fields = report.comparisons[0].rebuild(report.baseline)
+  rebuilt == first.fields
+    and report.groups.all(group => group.names.size > 0)
+    and (not report.baseline.findings.has(path) or copies.any(each => each.fields.has(path)))
+    and (declarations.size > 0 or report.slips.is_empty())
+}
+
+fn main() { Console.print("{use_all([], Options {}, [])} {is_sound([], Options {}, [], "")}") }
+END
