@@ -322,7 +322,7 @@ These hold for any copies, options and declarations. The claims are on `compare`
 
 A few indexes and sums are still tested at run time, though they're proved never to fail. `stet add` proves that again, which can take a minute.
 
-**Your own proofs can't rely on `compare` at present.** Stet refuses `must not panic` in code that calls it. It also fails to prove `claim never panics` on the calling function, or even a simple claim about the report, and that stops your release. Those claims ought to be proved, so that's a [known bug](REVIEWS.md). A caller with none of those isn't affected.
+**Your own proofs can rely on `compare`.** Stet proves `claim never panics` on the function that calls it, and claims about the report, such as that it has a comparison for each copy. It proves what those need of the package again in your project, which can take a minute or two. It doesn't accept `must not panic` in code that calls `compare`, so write that claim instead.
 
 ## What's only tested
 

@@ -235,6 +235,7 @@ proof fn peers_are_followed(
   baseline: Baseline,
   options: Options,
 ) {
+  require path.size <= Size.max_items()
   require if baseline.findings.get(path) is some(finding) {
     is_same_by(finding.norm, labels, copies, path, options) and finding.apart.is_empty()
   } else {
@@ -308,6 +309,8 @@ proof fn count_misses(copies: [Record], record: Record, passes: fn(Record) -> Bo
 }
 
 proof fn unique_has_one_holder(copies: [Record], path: Str, value: Value) {
+  require path.size <= Size.max_items()
+
   claim if is_unique(copies, path) {
     copies.count(record => value_at(record.fields, path) == value) <= 1
   }

@@ -5,7 +5,7 @@ import ./cohorts {
   count_by_position, divide,
 }
 import ./declarations { Declaration, Kind, find_declaration, kind_of }
-import ./label_rules { Column, LabelRule, best_rule, two_shared_values }
+import ./label_rules { Column, LabelRule, best_rule, find_rules, two_shared_values }
 import ./peers { PeerKey, PeerRule, is_usual_among, peer_key, peer_rule, peer_sets, peers_of }
 import ./records { Fields, Labels, Record, Value, is_ascending, is_held, value_at }
 import ./sharing { Sharing, find_sharing }
@@ -251,19 +251,20 @@ fn examine(records: [Record], divisions: [Division], path: Str, options: Options
   // A label is tried first, or a large region's value would be forced on a small one. It takes two
   // shared values for cohorts to differ, which spares most paths the search.
   may_follow_label = counts.count((_, count) => count >= 2) >= 2
+  spec column = column_at(records, path, options)
   prove every label: Text {
-    if column_at(records, path, options).follows(label) { may_follow_label }
+    if column.follows(label) { may_follow_label }
   } by {
-    two_shared_values(column_at(records, path, options), label, counts)
+    two_shared_values(column, label, counts)
   }
 
-  norm: Norm = if may_follow_label
-      and best_rule(
-        divisions,
-        values,
-        options.majority,
-        proof_only(column_at(records, path, options)),
-      ) is some(rule) {
+  rules = if may_follow_label {
+    find_rules(divisions, values, options.majority, proof_only(column))
+  } else {
+    []
+  }
+
+  norm: Norm = if best_rule(rules, proof_only(column)) is some(rule) {
     :by_label(rule)
   } else if majority_value is some(value) {
     :usual(value)
@@ -378,13 +379,18 @@ pub spec fn is_backed(norm: Norm, records: [Record], path: Str, options: Options
   }
 }
 
-// Whether this is just what's found with no declarations, down to its ties and its order.
+// Whether this is just what's found with no declarations, down to its ties and its order. A
+// caller's proof doesn't suppose that code returns, so this and the next function ask that of each
+// call.
 pub spec fn is_undeclared_finding(
   finding: Finding,
   records: [Record],
   path: Str,
   options: Options,
 ) -> Bool {
+  is_divided = divide(records, options.min_cohort_size) returns _
+  if not is_divided { return false }
+
   divisions = divide(records, options.min_cohort_size)
   examine(records, divisions, path, options) returns _
     and identical(finding, examine(records, divisions, path, options))
@@ -398,11 +404,13 @@ pub spec fn is_declared_finding(
   path: Str,
   options: Options,
 ) -> Bool {
+  (min_size, majority) = (options.min_cohort_size, options.majority)
   norm: Norm = match kind {
-    :ignore => return false
-    :same_by(labels) =>
-      :declared_same(peer_rule(labels, records, path, options.min_cohort_size, options.majority))
-    :unique => :declared_unique(find_sharing(records, path))
+    :same_by(labels) if peer_rule(labels, records, path, min_size, majority) returns _ =>
+      :declared_same(peer_rule(labels, records, path, min_size, majority))
+    :unique if find_sharing(records, path) returns _ =>
+      :declared_unique(find_sharing(records, path))
+    else => return false
   }
 
   declared_finding(norm, records, path, options) returns _

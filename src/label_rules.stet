@@ -15,27 +15,48 @@ pub data LabelRule {
   exceptions: Size,
 }
 
-// Returns the rule that accounts for the most copies, if any label explains the path. `values` has
-// each copy's value there. A tie goes to the simpler rule, so that a region is preferred to the
-// zones inside it, and then to the first label.
-internal fn best_rule(
+// Returns a rule for each label that explains the path, in the order of the labels. `values` has
+// each copy's value there.
+internal fn find_rules(
   divisions: [Division],
   values: [Value],
   majority: Majority,
   column: ProofOnly<Column>,
-) -> LabelRule? {
+) -> List<LabelRule> {
   proved require column.is_given_as(values, majority)
   proved require are_divisions_of(divisions, column.records, column.min_size)
 
-  claim if result is some(rule) { column.is_best(rule) } else { column.follows_no_label() }
+  claim column.has_rules(result)
 
-  rules = divisions.filter_map(division => explain(division, values, majority, column))
+  // A caller's proof can't follow this as a `filter_map`.
+  var rules = List<LabelRule>()
+  for at, division in divisions {
+    invariant every rule in rules { column.follows(rule.label) and column.bears_out(rule) }
+    invariant every done in divisions[..at] {
+      if column.follows(done.label) {
+        any rule in rules { rule.label == done.label }
+      }
+    }
+
+    if explain(division, values, majority, column) is some(rule) { rules.push(rule) }
+  }
+
   prove every label: Text {
     if column.follows(label) {
       any rule in rules { rule.label == label }
     }
   } by {
     prove any record in column.records { column.covers(label, record) }
+  }
+
+  rules
+}
+
+// Returns the rule that accounts for the most copies. A tie goes to the simpler rule, so that a
+// region is preferred to the zones inside it, and then to the first label.
+pub fn best_rule(rules: [LabelRule], column: ProofOnly<Column>) -> LabelRule? {
+  claim if column.has_rules(rules) {
+    if result is some(rule) { column.is_best(rule) } else { column.follows_no_label() }
   }
 
   rules.min_by(rule => (rule.exceptions, rule.usual.size))
@@ -112,6 +133,15 @@ fn explain(
 
 // The copies at one path. The claims count these afresh, with no tallies or positions.
 pub data Column { records: List<Record>, path: Text, min_size: CohortSize, majority: Majority }
+
+// Whether these are the right rules for just the labels that explain the path.
+pub spec fn Column.has_rules(self, rules: [LabelRule]) -> Bool {
+  every rule in rules { @follows(rule.label) and @bears_out(rule) } and every label: Text {
+    if @follows(label) {
+      any rule in rules { rule.label == label }
+    }
+  }
+}
 
 // Whether the rule is right, and no label that explains the path has fewer exceptions.
 pub spec fn Column.is_best(self, rule: LabelRule) -> Bool {
