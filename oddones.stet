@@ -215,6 +215,20 @@ pub fn compare(
     }
   }
 
+  // Whatever the baseline says, no patch changes a value that's usual in the copy's cohort, by any
+  // label that explains an undeclared path.
+  claim if succeeds {
+    every path: Text {
+      if kind_of(declarations, path) is none {
+        every record in copies {
+          if is_patched(record, path, result.groups) {
+            every label: Text { not column_at(copies, path, options).vouches_for(label, record) }
+          }
+        }
+      }
+    }
+  }
+
   // Whatever the baseline says, no undeclared path is patched on more than half of a cohort.
   claim if succeeds {
     every cohort: Cohort {

@@ -187,6 +187,11 @@ pub spec fn Column.matches(self, label: Str, record: Record) -> Bool {
   record.labels.get(label) is some(own) and @is_usual(label, own, value_at(record.fields, @path))
 }
 
+// Whether the label explains the path, and the copy holds its cohort's usual value.
+pub spec fn Column.vouches_for(self, label: Str, record: Record) -> Bool {
+  @follows(label) and @matches(label, record)
+}
+
 pub spec fn Column.covered(self, label: Str) -> Int {
   @records.count(record => @covers(label, record))
 }

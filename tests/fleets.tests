@@ -144,6 +144,29 @@ pub fn draw_fleet_with_overrides(edit rng: Rng) -> List<Record> {
   copies
 }
 
+// A fleet in which each label has two lookalikes that differ on a few copies, so that several
+// labels explain a path. Their names sort before and after the others.
+pub fn draw_fleet_with_rivals(edit rng: Rng) -> List<Record> {
+  var copies = draw_fleet(edit rng)
+  if copies.is_empty() { return copies }
+
+  for label in copies[0].labels.keys() {
+    for lookalike in ["!{label}", "~{label}"] {
+      for at in 0..copies.size {
+        source = if rng.below(25) == 0 { rng.below(copies.size) } else { at }
+        if copies[source].labels.get(label) is some(value) { copies[at].labels[lookalike] = value }
+      }
+    }
+
+    // Otherwise the original would nearly always win.
+    if rng.chance(0.5) {
+      for edit record in copies { record.labels.swap_remove(label) }
+    }
+  }
+
+  copies
+}
+
 pub fn draw_options(edit rng: Rng) -> Options {
   Options {
     majority: [50, 66, 75, 75, 90, 100, rng.between(50, 100)][rng.below(7)],

@@ -1,8 +1,11 @@
 // Tries drawn fleets for what must never happen to an operator, however the rules are worded.
 
-import oddones { Correction, Declaration, Kind, Options, Record, Report }
+import oddones { Correction, Declaration, Kind, Options, Record, Report, Value }
 import random
-import ./fleets { draw_declarations, draw_fleet, draw_fleet_with_overrides, draw_options, paths_of }
+import ./fleets {
+  draw_declarations, draw_fleet, draw_fleet_with_overrides, draw_fleet_with_rivals, draw_options,
+  paths_of,
+}
 
 // The copies, after each has had its group's patch.
 fn patched(copies: [Record], report: Report) -> List<Record> {
@@ -44,6 +47,28 @@ test "patches never change a value that the majority of all the copies hold" (se
       if after[at].fields.get(path) == value { continue }
       holders = copies.count(other => other.fields.get(path) == value)
       expect holders * 100 < copies.size * options.majority or holders * 2 <= copies.size
+    }
+  }
+}
+
+test "patches never change a value that's usual by one of the labels, taken alone" (seed: u64) {
+  var rng = random.new(seed)
+  copies = draw_fleet_with_rivals(edit rng)
+  options = draw_options(edit rng)
+  after = patched(copies, oddones.compare(copies, options))
+  for label in Set.of(copies.flat_map(record => record.labels.keys())) {
+    alone = copies.map(record => Record {
+      ..record,
+      labels: record.labels.filter((name, _) => name == label),
+    })
+
+    for path, finding in oddones.compare(alone, options).baseline.findings {
+      :by_label(rule) = finding.norm else continue
+      for at, record in copies {
+        usual = rule.usual.get(record.labels.get(label) else continue) else continue
+        held: Value = if record.fields.get(path) is some(text) { :present(text) } else { :missing }
+        if held == usual { expect after[at].fields.get(path) == record.fields.get(path) }
+      }
     }
   }
 }
