@@ -20,12 +20,14 @@ None.
 14. With `keep_extra_fields` off, which is the default, no field is recorded as kept, and the option costs no time.
 15. Turning it on never adds a correction, and never drops or changes one that writes a value, even an empty one.
 16. After a copy's patch is applied, each field that was recorded as kept still has its value.
+17. At an undeclared path, no patch changes a copy's value if that's its cohort's usual one, by any label that explains the path. That value may be missing.
 
 ## Other rules
 - A copy that lacks a label is in no cohort for it, and an empty label is a value like any other. To use a flag as a label, give it to every copy, as "yes" or "no".
 - Where a path follows a label, a copy has no usual value there if it's in no cohort, or if its cohort has no majority. Its value is recorded, and isn't corrected. If it has the path, the reason is `:no_majority`, even if it holds the majority value of all the copies.
 - Such a copy has no say in whether its other cohorts are set apart. That takes more than half of the rest of the cohort, and if fewer than `min_cohort_size` are left, more than half of that number.
 - A copy that holds the majority value of all the copies, and not its cohort's usual value, is one of the rule's exceptions, and counts as departing when cohorts are set apart. If it's in a cohort that's set apart there, that's its reason.
+- A copy that another label spares is still one of the rule's exceptions, and counts as departing when cohorts are set apart. Its reason is only `:usual_by` if it would otherwise be corrected, or have its field kept.
 - A path follows one label at most. The one with the fewest exceptions wins, then the one with the fewest usual values to list, then the first by name. For a value that depends on two labels, the caller can declare it the same by both.
 - Differences that aren't corrected don't split a group.
 - An undeclared path that few copies have is usually missing, so their patches remove it, unless their cohort is set apart or `keep_extra_fields` is on. That includes a path whose name is particular to one machine.

@@ -47,7 +47,7 @@ This prints `d | log: "debug" -> "info"`. The region explains `ntp`, and `host` 
 |-|-|
 | `compare(copies, options, declarations)` | Returns a report. The last two may be left out. It fails with `DuplicateName` if two copies have the same name. |
 | `Options { majority, min_cohort_size, keep_extra_fields }` | [How a path is judged](#how-an-undeclared-path-is-judged), and whether to [keep extra fields](#keep-extra-fields). Each may be left out. |
-| `report.baseline.findings[path]` | The path's `norm` (see below), the `counts` of its values, the `majority_value` of all the copies if there is one, and the cohorts that are set `apart`. |
+| `report.baseline.findings[path]` | The path's `norm` (see below), the `counts` of its values, the `majority_value` of all the copies if there is one, the cohorts that are set `apart`, and its `rivals`, which are the other labels by which an exception is right. |
 | `report.baseline.fields(labels)` | The usual fields for a copy with these labels. `usual_value(path, labels)` looks up one. |
 | `report.comparisons[i].differences` | Where the i-th copy differs from the baseline, with its value and the reason. |
 | `report.comparisons[i].rebuild(report.baseline)` | That copy's fields. |
@@ -63,12 +63,14 @@ Paths and values are text, compared byte for byte. A `Value` is `:missing` or `:
 
 | Norm | When | What's corrected |
 |-|-|-|
-| `:by_label(rule)` | A label's cohorts cover a majority of the copies, and their usual values account for a majority of the differences among those. `rule.exceptions` is 0 if the label explains the path fully. | A copy that lacks its own cohort's usual value, unless it holds the majority value of all the copies |
+| `:by_label(rule)` | A label's cohorts cover a majority of the copies, and their usual values account for a majority of the differences among those. `rule.exceptions` is 0 if the label explains the path fully. | A copy that lacks its own cohort's usual value, unless it holds the majority value of all the copies, or its usual value by another label that explains the path |
 | `:usual(value)` | One value, which may be `:missing`, has a majority of all the copies. | A copy that lacks it |
 | `:unique_everywhere` | Every copy has the path, and no two values are the same. | Nothing |
 | `:contested` | Otherwise. | Nothing |
 
 A copy is never corrected where it holds the value that has the majority of all the copies, which may be `:missing`. If its cohort's usual value is another, the difference is recorded as `:holds_majority_value(label, usual)`, with the label that the path follows and the cohort's usual value.
+
+A label *explains* a path if it passes the test in the table's first row. Several may, and the path follows the one with the fewest exceptions, though the copies can't show which is meant. So a copy isn't corrected where it holds its cohort's usual value by any of them, which may be `:missing`. If nothing else spares it, the difference is recorded as `:usual_by(label)`, with the first such label by name, whether or not extra fields are kept.
 
 If more than half of any cohort lacks its usual value at a path, leaving out its copies that have none there, its label is taken to account for that, whatever `majority` is. The cohort is then listed as `apart`, and isn't corrected there. So the databases keep a replica id that no other machine has.
 
@@ -154,17 +156,19 @@ The copies alone can't show what was meant. Give only labels that may rightly af
 - A mistake that a whole cohort shares gets none, even in a cohort of two. It may become that cohort's usual value, and then it shows only in the findings.
 - A mistake on 6 of a rack's 10 machines may get none, since that sets the rack apart if `rack` is a label.
 - A database that holds the web servers' value may get none, since that value can have the majority of all the copies. It looks just like a healthy machine in a rack where most are wrong.
+- A mistake gets none if it's the copy's usual value by another label that explains the path. So [list those copies](#list-the-copies-that-were-left-alone) with the others that were left alone.
 
 **Some patches are wrong, so read one before you apply it.**
 - The only machine of a role is in no cohort for it, so it's patched like any other. So are several, if no more than half of their role differs.
 - A path follows one label. So databases that share a value at a path that follows the region can still be patched, if at least half of them are in a region where that value is the usual one.
 - A path that only one machine has, or only a few, is a deviation, and its patch removes it, unless you [keep extra fields](#keep-extra-fields).
-- A label may explain a path with exceptions, and those are patched to their cohort's usual value. If 8 of a rack's 10 machines share a mistake, that spreads it to the other two, unless their own value has the majority of all the copies. So raising `majority` can add such a patch.
+- A label may explain a path with exceptions, and those are patched to their cohort's usual value. If 8 of a rack's 10 machines share a mistake, that spreads it to the other two, unless their own value has the majority of all the copies, or another label that explains the path makes it usual. So raising `majority` can add such a patch.
 
 | To lift this limit | Declare the path |
 |-|-|
 | A mistake on all or most of a rack gets no patch, or spreads to the rest of it. | The same, by labels that leave out `rack` |
 | A database that holds the web servers' value gets no patch. | The same by `role` |
+| A mistake that's usual by another label gets no patch. | The same, by the label that's meant |
 | The only machine of a role is patched. | The same by `role`. It then has no usual value. |
 | A path follows one label. | The same by `role` and `region` |
 | A path that only one machine has is removed. | Ignored. If you don't know the path, keep extra fields. |
@@ -174,7 +178,7 @@ No declaration says which value is right. So a mistake that has the majority of 
 
 ## List the copies that were left alone
 
-At an undeclared path, a copy that's set apart or holds the majority value gets no patch, so you have to judge it yourself. Its difference says why:
+At an undeclared path, a copy gets no patch if it's set apart, holds the majority value or holds its usual value by another label, so you have to judge it yourself. Its difference says why:
 
 ```stet
 import local/oddones { Fields, Labels, Record, Report, Value }
@@ -185,6 +189,7 @@ fn print_left_alone(report: Report) {
       why = match difference.reason {
         :holds_majority_value(label, usual) => "most copies agree, but its {label} has {usual}"
         :set_apart_by(label) => "its {label} is set apart"
+        :usual_by(label) => "that's usual for its {label}"
         :deviates_from(_) | :unique_everywhere | :no_majority => continue
         :ignored | :declared_unique | :kept_extra => continue
       }
@@ -198,9 +203,10 @@ fn print_left_alone(report: Report) {
 fn main() {
   machines = List.filled_by(400, n => Record {
     name: "m{n}",
-    labels: Labels.of_pairs([("rack", "{n / 10}")]),
+    labels: Labels.of_pairs([("rack", "{n / 10}"), ("region", "{n / 200}")]),
     fields: Fields.of_pairs([
       ("log", if 10 <= n < 16 { "debug" } else { "info" }),
+      ("ntp", if 20 <= n < 28 { "bad" } else { "time{n / 200}" }),
       ("root", if n < 8 { "yes" } else { "no" }),
     ]),
   })
@@ -220,9 +226,11 @@ m12 | "log" is "debug": its rack is set apart
 m13 | "log" is "debug": its rack is set apart
 m14 | "log" is "debug": its rack is set apart
 m15 | "log" is "debug": its rack is set apart
+m28 | "ntp" is "time0": that's usual for its region
+m29 | "ntp" is "time0": that's usual for its region
 ```
 
-Look at the rest of a listed copy's cohort too. Here m8 and m9 are the healthy ones. The eight that allow root login aren't listed, since they hold their rack's usual value.
+Look at the rest of a listed copy's cohort too. Here m8, m9, m28 and m29 are the healthy ones. The eight others in each of their racks aren't listed, since they hold their rack's usual value.
 
 ## Keep extra fields
 
@@ -279,7 +287,7 @@ These hold for any copies, options and declarations. The claims are on `compare`
 **Rebuilding**
 - The baseline plus a copy's differences gives back exactly that copy's paths and values, with missing fields missing and empty ones empty.
 - A difference is recorded exactly where a copy lacks its usual value, or has a field for which it has no usual value. If it has neither the field nor a usual value, nothing is recorded, even if every other copy has that field.
-- Each difference's reason is true of its copy. `:set_apart_by` names the label of one of the copy's cohorts that's set apart at that path. `:holds_majority_value` is only given at an undeclared path, to a copy that's in no such cohort.
+- Each difference's reason is true of its copy. `:set_apart_by` names the label of one of the copy's cohorts that's set apart at that path. `:holds_majority_value` is only given at an undeclared path, to a copy that's in no such cohort. `:usual_by` is only given where neither of those applies, and names a label that explains the path, by which the copy holds its cohort's usual value.
 
 **The baseline**
 - There's a finding for each path that a copy has, unless it's ignored, and for no other.
@@ -289,7 +297,7 @@ These hold for any copies, options and declarations. The claims are on `compare`
 - A cohort is set apart exactly when the path is undeclared and more than half of its copies lack their usual value. Copies that have no usual value there are left out. If that leaves fewer than `min_cohort_size`, it takes more than half of that number.
 
 **Groups and patches**
-- A copy *deviates* wherever it lacks its usual value, unless one of its cohorts is set apart there, it holds the majority value at an undeclared path, or the field is kept.
+- A copy *deviates* wherever it lacks its usual value, unless one of its cohorts is set apart there, the field is kept, or the path is undeclared and it holds the majority value, or its cohort's usual value by a label that explains the path.
 - Every copy that deviates is in one group, and no other copy is in any. Copies share a group exactly when they have the same deviations, and its patch lists those and nothing else.
 - A group's patch applies to each of its copies, as they were compared, with no conflict. It gives each deviation its usual value and changes nothing else, and applying it again changes nothing.
 - No path is patched where every copy has a value of its own.
@@ -299,6 +307,7 @@ These hold for any copies, options and declarations. The claims are on `compare`
 - The finding, the differences and the corrections are exactly those of a comparison with no declarations.
 - A patch only writes a value that has a majority, either of all the copies or of those that share a label's value with the patched copy.
 - No patch changes a value that has the majority of all the copies, whether it's present or missing.
+- No patch changes a value that's usual in the copy's cohort, by any label that explains the path.
 - No path is patched on more than half of a cohort.
 - No path is patched where every copy is in one of a label's cohorts and agrees with the rest of it.
 - If no copy in a cohort holds its usual value at a path, fewer than `min_cohort_size` of them are patched there.
@@ -328,8 +337,9 @@ A few indexes and sums are still tested at run time, though they're proved never
 
 The whole report is compared with a plain model, on drawn fleets of up to 450 copies, 24 paths and 6 declarations, whose text includes Unicode and near misses. That and the examples are the only checks of these:
 
-- Ties. That's which label wins among those with equally few exceptions, and which label a reason names if the copy is in several cohorts that are set apart.
-- The order of the groups, the counts, a rule's usual values and the cohorts that are set apart, and that no cohort is listed twice.
+- Ties. That's which label wins among those with equally few exceptions, and which label a reason names if the copy is in several cohorts that are set apart, or several labels spare it.
+- The order of the groups, the counts, a rule's usual values, the cohorts that are set apart and the rivals, and that no cohort is listed twice.
+- That a finding has no rival, and a rival no usual value, that no exception agrees with.
 - That a finding gives the labels that it was declared the same by, in order and without repeats.
 - The usual value at a path that's declared the same, and that no copy has.
 

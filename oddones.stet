@@ -14,7 +14,8 @@ part proofs/oddones
 
 import ./src/baselines {
   column_at, departs_from, derive_baseline, heeds_labels, is_as_declared, is_backed, is_counted,
-  is_declared_finding, is_same_by, is_undeclared_finding, is_unique, lists_apart, names_majority,
+  is_declared_finding, is_same_by, is_undeclared_finding, is_unique, lists_apart, lists_rivals,
+  names_majority,
 }
 import ./src/cohorts { cohort_of }
 import ./src/comparisons { compare_with }
@@ -25,6 +26,7 @@ import ./src/patches { deviations_of, is_in_order }
 import ./src/peers { is_usual_among, peers_of }
 import ./src/quoting { quoted }
 import ./src/records { is_ascending, is_held, value_at }
+import ./src/rivals
 import ./src/sharing
 import ./src/slips { find_slips, slips_among }
 import ./src/votes { prevails }
@@ -44,6 +46,7 @@ pub type Finding = baselines.Finding
 pub type Norm = baselines.Norm
 pub type Cohort = cohorts.Cohort
 pub type LabelRule = label_rules.LabelRule
+pub type Rival = rivals.Rival
 pub type PeerRule = peers.PeerRule
 pub type Sharing = sharing.Sharing
 pub type Comparison = comparisons.Comparison
@@ -142,6 +145,18 @@ pub fn compare(
     }
   }
 
+  // A rival backs a copy that lacks its usual value exactly when the rival's label explains the
+  // path, which is undeclared, and the copy holds its cohort's usual value by that label.
+  claim if succeeds {
+    every path, finding in result.baseline.findings {
+      if kind_of(declarations, path) is none {
+        lists_rivals(finding, copies, path, options)
+      } else {
+        finding.rivals.is_empty()
+      }
+    }
+  }
+
   // A patch only replaces what its copies really hold, and only by the value that's usual for them.
   claim if succeeds {
     every group in result.groups {
@@ -220,11 +235,7 @@ pub fn compare(
   claim if succeeds {
     every path: Text {
       if kind_of(declarations, path) is none {
-        every record in copies {
-          if is_patched(record, path, result.groups) {
-            every label: Text { not column_at(copies, path, options).vouches_for(label, record) }
-          }
-        }
+        spares_vouched(path, copies, result.groups, options)
       }
     }
   }
@@ -386,6 +397,12 @@ pub fn compare(
     cohort_has_precedent(cohort, path, copies, groups, baseline, options)
   }
 
+  prove every path: Text {
+    if kind_of(declarations, path) is none { spares_vouched(path, copies, groups, options) }
+  } by {
+    vouched_values_are_kept(path, copies, groups, baseline, options)
+  }
+
   proof majority_is_kept(copies, groups, baseline, options, declarations)
   prove every record in copies {
     every correction: Correction {
@@ -458,8 +475,8 @@ pub spec fn is_patch_for(
 }
 
 // Whether this is one of the copy's deviations: it lacks the value that's usual for it, none of
-// its cohorts is set apart at that path, a label isn't overruling the majority of all copies, and
-// it isn't an extra field that's kept.
+// its cohorts is set apart at that path, a label isn't overruling the majority of all copies or
+// another label that explains the path, and it isn't an extra field that's kept.
 pub spec fn is_needed(
   correction: Correction,
   record: Record,
@@ -472,6 +489,7 @@ pub spec fn is_needed(
     and finding.norm.usual_value(record.labels) == correction.usual
     and every cohort in finding.apart { not cohort.includes(record.labels) }
     and not (finding.norm is :by_label(_) and finding.majority_value == correction.found)
+    and every rival in finding.rivals { not rival.backs(record.labels, correction.found) }
     and if options.keep_extra_fields and correction.usual is :missing {
       finding.norm is :declared_same(_)
     }
@@ -520,6 +538,18 @@ pub spec fn has_precedent(
     or any record in members {
       baseline.usual_value(path, record.labels) == value_at(record.fields, path)
     }
+}
+
+// Whether a copy is left alone at a path if it holds its cohort's usual value, by any label that
+// explains the path.
+pub spec fn spares_vouched(path: Str, copies: [Record], groups: [Group], options: Options) -> Bool {
+  every record in copies {
+    every label: Text {
+      if column_at(copies, path, options).vouches_for(label, record) {
+        not is_patched(record, path, groups)
+      }
+    }
+  }
 }
 
 pub spec fn is_patched(record: Record, path: Str, groups: [Group]) -> Bool {

@@ -99,6 +99,37 @@ proof fn majority_is_kept(
   }
 }
 
+// A patched copy departs from the norm, so a label that vouched for it would be a rival.
+proof fn vouched_values_are_kept(
+  path: Str,
+  copies: [Record],
+  groups: [Group],
+  baseline: Baseline,
+  options: Options,
+) {
+  require if baseline.findings.get(path) is some(finding) {
+    lists_rivals(finding, copies, path, options)
+  }
+
+  require every group in groups {
+    every record in copies {
+      group.names.has(record.name) == is_patch_for(group.patch, record, baseline, options)
+    }
+  }
+
+  claim spares_vouched(path, copies, groups, options)
+
+  prove every record in copies {
+    if is_patched(record, path, groups) {
+      baseline.findings.get(path) is some(finding)
+        and departs_from(finding.norm, record, path)
+        and every rival in finding.rivals {
+          not rival.backs(record.labels, value_at(record.fields, path))
+        }
+    }
+  }
+}
+
 // If over half of a cohort were patched, as many would depart from the baseline, and set it apart.
 proof fn cohort_is_spared(
   cohort: Cohort,
@@ -237,7 +268,9 @@ proof fn peers_are_followed(
 ) {
   require path.size <= Size.max_items()
   require if baseline.findings.get(path) is some(finding) {
-    is_same_by(finding.norm, labels, copies, path, options) and finding.apart.is_empty()
+    is_same_by(finding.norm, labels, copies, path, options)
+      and finding.apart.is_empty()
+      and finding.rivals.is_empty()
   } else {
     not is_held(copies, path)
   }

@@ -8,6 +8,7 @@ import ./declarations { Declaration, Kind, find_declaration, kind_of }
 import ./label_rules { Column, LabelRule, best_rule, find_rules, two_shared_values }
 import ./peers { PeerKey, PeerRule, is_usual_among, peer_key, peer_rule, peer_sets, peers_of }
 import ./records { Fields, Labels, Record, Value, is_ascending, is_held, value_at }
+import ./rivals { Rival, find_rivals }
 import ./sharing { Sharing, find_sharing }
 import ./votes { Majority, Tally, prevails, tally, usual_value }
 
@@ -48,6 +49,9 @@ pub data Finding {
   // when only the databases have a replica id. Their label accounts for that, so they aren't
   // corrected. There are none at a declared path.
   apart: List<Cohort>,
+  // The other labels that explain the path, in byte order, if by those a copy that lacks its usual
+  // value is right. It isn't corrected. There are none at a declared path.
+  rivals: List<Rival> = [],
 }
 
 pub data Baseline {
@@ -141,6 +145,14 @@ pub fn derive_baseline(
   }
 
   claim every path, finding in result.findings {
+    if kind_of(declarations, path) is none {
+      lists_rivals(finding, records, path, options)
+    } else {
+      finding.rivals.is_empty()
+    }
+  }
+
+  claim every path, finding in result.findings {
     if kind_of(declarations, path) is some(kind) {
       is_as_declared(finding.norm, kind, records, path, options)
     }
@@ -230,6 +242,7 @@ fn examine(records: [Record], divisions: [Division], path: Str, options: Options
   claim is_counted(result, records, path)
   claim names_majority(result, records, path, options)
   claim lists_apart(result, records, path, options)
+  claim lists_rivals(result, records, path, options)
 
   values = records.map(record => value_at(record.fields, path))
   counts = tally(values)
@@ -274,13 +287,19 @@ fn examine(records: [Record], divisions: [Division], path: Str, options: Options
     :contested
   }
 
-  apart = set_apart(records, divisions, values, norm, path, options)
-  Finding { norm, counts: commonest_first(counts), majority_value, apart }
+  standings = List.filled_by(records.size, at => {
+    usual = norm.usual_value(records[at].labels) else return Standing.unjudged
+    if values[at] == usual { :conforms } else { :departs }
+  })
+
+  apart = set_apart(records, divisions, standings, norm, path, options)
+  rivals = find_rivals(rules, records, values, standings)
+  Finding { norm, counts: commonest_first(counts), majority_value, apart, rivals }
 }
 
-// No cohort is set apart at a declared path.
+// At a declared path, no cohort is set apart and no label is a rival.
 fn declared_finding(take norm: Norm, records: [Record], path: Str, options: Options) -> Finding {
-  claim identical(result.norm, old norm) and result.apart.is_empty()
+  claim identical(result.norm, old norm) and result.apart.is_empty() and result.rivals.is_empty()
   claim is_counted(result, records, path)
   claim names_majority(result, records, path, options)
 
@@ -299,23 +318,17 @@ fn declared_finding(take norm: Norm, records: [Record], path: Str, options: Opti
 fn set_apart(
   records: [Record],
   divisions: [Division],
-  values: [Value],
+  standings: [Standing],
   norm: Norm,
   path: Str,
   options: Options,
 ) -> List<Cohort> {
   proved require are_divisions_of(divisions, records, options.min_cohort_size)
-  require values.size == records.size
-  proved require values == records.map(record => value_at(record.fields, path))
+  proved require are_standings_of(standings, norm, records, path)
 
   claim every cohort: Cohort {
     result.has(cohort) == is_apart(cohort, norm, records, path, options)
   }
-
-  standings = List.filled_by(records.size, at => {
-    usual = norm.usual_value(records[at].labels) else return Standing.unjudged
-    if values[at] == usual { :conforms } else { :departs }
-  })
 
   apart = cohorts_apart(divisions, standings, options.min_cohort_size)
   prove every cohort: Cohort {
@@ -506,6 +519,32 @@ pub spec fn is_apart(
   departing = members.count(record => departs_from(norm, record, path))
   judged = members.count(record => norm.usual_value(record.labels) is not none)
   members.size >= options.min_cohort_size and departing * 2 > max(judged, options.min_cohort_size)
+}
+
+// Whether the rivals only give the usual values of labels that explain the path, and back a copy
+// that departs from the norm by just the labels that vouch for it.
+pub spec fn lists_rivals(finding: Finding, records: [Record], path: Str, options: Options) -> Bool {
+  column = column_at(records, path, options)
+  every rival in finding.rivals {
+    column.follows(rival.label)
+      and every own, value in rival.usual { column.is_usual(rival.label, own, value) }
+  }
+    and every record in records {
+      every label: Text {
+        if departs_from(finding.norm, record, path) {
+          column.vouches_for(label, record) == any rival in finding.rivals {
+            rival.label == label and rival.backs(record.labels, value_at(record.fields, path))
+          }
+        }
+      }
+    }
+}
+
+spec fn are_standings_of(standings: [Standing], norm: Norm, records: [Record], path: Str) -> Bool {
+  standings.size == records.size and every at, record in records {
+    (standings[at] == :departs) == departs_from(norm, record, path)
+      and (standings[at] == :unjudged) == (norm.usual_value(record.labels) is none)
+  }
 }
 
 pub spec fn departs_from(norm: Norm, record: Record, path: Str) -> Bool {

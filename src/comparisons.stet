@@ -13,6 +13,9 @@ pub type Reason =
   // The path follows this label, and this other value is usual in the copy's cohort. But a majority
   // of all the copies hold what this one does, so it may be the rest of the cohort that's wrong.
   | holds_majority_value(label: Text, usual: Value)
+  // The path follows another label. But this one explains it too, and by this one the copy holds
+  // its cohort's usual value. If several do, it's the first by name.
+  | usual_by(Text)
   // Every copy has a value of its own here.
   | unique_everywhere
   // No value is usual for this copy here.
@@ -79,7 +82,9 @@ pub spec fn is_reason(
 ) -> Bool {
   usual = finding.norm.usual_value(labels)
   is_apart = any cohort in finding.apart { cohort.includes(labels) }
-  is_excused = is_apart or (finding.norm is :by_label(_) and finding.majority_value == held)
+  holds_majority = finding.norm is :by_label(_) and finding.majority_value == held
+  is_backed = any rival in finding.rivals { rival.backs(labels, held) }
+  is_excused = is_apart or holds_majority or is_backed
   may_keep =
     options.keep_extra_fields and usual == :missing and finding.norm is not :declared_same(_)
   match reason {
@@ -95,6 +100,12 @@ pub spec fn is_reason(
         and finding.majority_value == held
         and finding.norm is :by_label(rule)
         and rule.label == label
+    }
+    :usual_by(label) => {
+      usual is not none
+        and not is_apart
+        and not holds_majority
+        and any rival in finding.rivals { rival.label == label and rival.backs(labels, held) }
     }
     :unique_everywhere => finding.norm is :unique_everywhere
     :no_majority => usual is none and finding.norm is not (:unique_everywhere | :declared_unique(_))
@@ -198,6 +209,10 @@ fn reason_for(value: Value, labels: Labels, finding: Finding, options: Options) 
     if apart is some(cohort) { return :set_apart_by(cohort.label) }
     if finding.norm is :by_label(rule) and finding.majority_value == value {
       return :holds_majority_value(label: rule.label, usual)
+    }
+
+    if finding.rivals.first_where(rival => rival.backs(labels, value)) is some(backer) {
+      return :usual_by(backer.label)
     }
 
     // A path that's declared the same is patched wherever a copy lacks its peers' usual value.

@@ -144,17 +144,20 @@ pub fn draw_fleet_with_overrides(edit rng: Rng) -> List<Record> {
   copies
 }
 
-// A fleet in which each label has two lookalikes that differ on a few copies, so that several
-// labels explain a path. Their names sort before and after the others.
+// A fleet in which each label has three lookalikes that differ on a few copies, so that several
+// labels explain a path.
 pub fn draw_fleet_with_rivals(edit rng: Rng) -> List<Record> {
   var copies = draw_fleet(edit rng)
   if copies.is_empty() { return copies }
 
+  // Those few may make a cohort, which can then be set apart.
+  marks_moves = rng.chance(0.3)
   for label in copies[0].labels.keys() {
-    for lookalike in ["!{label}", "~{label}"] {
+    for lookalike in ["!{label}", "{label}+", "~{label}"] {
       for at in 0..copies.size {
         source = if rng.below(25) == 0 { rng.below(copies.size) } else { at }
         if copies[source].labels.get(label) is some(value) { copies[at].labels[lookalike] = value }
+        if marks_moves and source != at { copies[at].labels["moved"] = lookalike }
       }
     }
 
@@ -291,6 +294,43 @@ test "the drawn fleets reach the rarer cases" {
   ]
 
   for size in 1..=10 { expect patch_sizes.has(size) }
+}
+
+test "the drawn lookalikes reach the rarer cases" {
+  var reached = Set<Text>()
+  for seed in 0..100 {
+    var rng = random.new(u64(seed))
+    copies = draw_fleet_with_rivals(edit rng)
+    report = oddones.compare(copies, draw_options(edit rng))
+    for comparison in report.comparisons {
+      for path, difference in comparison.differences {
+        rivals = report.baseline.findings[path].rivals
+        backers = rivals.count(rival => rival.backs(comparison.labels, difference.value))
+        if backers == 0 { continue }
+        match difference.reason {
+          :usual_by(_) => {
+            reached.add(if backers == 1 { "by one label" } else { "by several labels" })
+            if difference.value is :missing { reached.add("usually missing") }
+            if report.baseline.usual_value(path, comparison.labels) == :missing {
+              reached.add("not extra")
+            }
+          }
+          :set_apart_by(_) => reached.add("set apart too")
+          :holds_majority_value(_, _) => reached.add("holds what most hold too")
+          else => {}
+        }
+      }
+    }
+  }
+
+  expect reached.keys().sorted() == [
+    "by one label",
+    "by several labels",
+    "holds what most hold too",
+    "not extra",
+    "set apart too",
+    "usually missing",
+  ]
 }
 
 test "the drawn declarations reach the rarer cases" {

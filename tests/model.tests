@@ -2,10 +2,13 @@
 
 import oddones {
   Cohort, Correction, Declaration, Difference, Group, Kind, LabelRule, Norm, Options, Patch,
-  PeerRule, Reason, Record, Sharing, Value,
+  PeerRule, Reason, Record, Rival, Sharing, Value,
 }
 import random
-import ./fleets { draw_declarations, draw_fleet, draw_fleet_with_overrides, draw_options, texts }
+import ./fleets {
+  draw_declarations, draw_fleet, draw_fleet_with_overrides, draw_fleet_with_rivals, draw_options,
+  texts,
+}
 
 // The copies are frozen so that lists of them are cheap to make.
 data Model { copies: List<Frozen<Record>>, options: Options, declarations: List<Declaration> }
@@ -76,6 +79,10 @@ fn Model.rule(self, label: Str, path: Str) -> LabelRule? {
   LabelRule { label, usual, exceptions: @copies.size - matching }
 }
 
+fn Model.rules(self, path: Str) -> List<LabelRule> {
+  if @kind(path) is none { @labels().filter_map(label => @rule(label, path)) } else { [] }
+}
+
 fn Model.holders(self, value: Value, path: Str) -> List<Text> {
   in_order(@copies.filter(record => held(record, path) == value).map(record => record.name))
 }
@@ -115,8 +122,7 @@ fn Model.peer_rule(self, declared: [Text], path: Str) -> PeerRule {
 fn Model.norm(self, path: Str) -> Norm {
   if @kind(path) is some(:same_by(labels)) { return :declared_same(@peer_rule(labels, path)) }
   if @kind(path) == :unique { return :declared_unique(@sharing(path)) }
-  rules = @labels().filter_map(label => @rule(label, path))
-  ranked = rules.sorted_by(rule => (rule.exceptions, rule.usual.size, rule.label[..]))
+  ranked = @rules(path).sorted_by(rule => (rule.exceptions, rule.usual.size, rule.label[..]))
   if ranked.first() is some(best) { return :by_label(best) }
   if @prevailing(@copies, path) is some(value) { return :usual(value) }
   is_unique = counts(@copies, path).all((value, count) => value != :missing and count == 1)
@@ -145,6 +151,23 @@ fn Model.apart(self, norm: Norm, path: Str) -> List<Cohort> {
   })
 }
 
+fn agrees_with(rule: LabelRule, record: Record, path: Str) -> Bool {
+  record.labels.has(rule.label) and rule.usual.get(record.labels[rule.label]) == held(record, path)
+}
+
+fn Model.rivals(self, norm: Norm, path: Str) -> List<Rival> {
+  departing = @copies.filter(record => {
+    expected(norm, record) is some(usual) and usual != held(record, path)
+  })
+
+  @rules(path).filter_map(rule => {
+    agreeing = departing.filter(record => agrees_with(rule, record, path))
+    if agreeing.is_empty() { return none }
+    usual = rule.usual.filter((own, _) => agreeing.any(record => record.labels[rule.label] == own))
+    Rival { label: rule.label, usual }
+  })
+}
+
 // Why this copy's value has to be recorded, if it does. `overall` has the majority of all the
 // copies.
 fn reason(record: Record, path: Str, norm: Norm, apart: [Cohort], overall: Value?) -> Reason? {
@@ -158,6 +181,13 @@ fn reason(record: Record, path: Str, norm: Norm, apart: [Cohort], overall: Value
   if overall != held(record, path) { return :deviates_from(usual) }
   :by_label(rule) = norm else panic("only a label can make another value usual")
   :holds_majority_value(label: rule.label, usual)
+}
+
+// A copy that would be corrected is spared by any of the path's rules that it agrees with.
+fn unless_spared(why: Reason, record: Record, path: Str, rules: [LabelRule]) -> Reason {
+  if why is not :deviates_from(_) { return why }
+  labels = rules.filter(rule => agrees_with(rule, record, path)).map(rule => rule.label)
+  if labels.min() is some(label) { :usual_by(label) } else { why }
 }
 
 // Whether the option keeps a field that a patch would remove. A declaration outranks it.
@@ -185,8 +215,10 @@ fn Model.differences(self) -> List<Differences> {
     norm = @norm(path)
     apart = @apart(norm, path)
     overall = @prevailing(@copies, path)
+    rules = @rules(path)
     for at, record in @copies {
-      if reason(record, path, norm, apart, overall) is some(why) {
+      if reason(record, path, norm, apart, overall) is some(first) {
+        why = unless_spared(first, record, path, rules)
         recorded = if @keeps(path, why) { Reason.kept_extra } else { why }
         differences[at].push((path, Difference { value: held(record, path), reason: recorded }))
       }
@@ -247,6 +279,8 @@ fn expect_agreement(copies: [Record], options: Options, declarations: [Declarati
     if finding.norm is :declared_unique(sharing) { expect sharing.shared.keys().is_sorted() }
     expect finding.majority_value == model.prevailing(model.copies, path)
     expect finding.apart == model.apart(norm, path)
+    expect finding.rivals == model.rivals(norm, path)
+    expect finding.rivals.all(rival => rival.usual.keys().is_sorted())
     expect finding.counts.size == counts(model.copies, path).size
     for value, count in counts(model.copies, path) { expect finding.counts.get(value) == count }
 
@@ -276,6 +310,13 @@ test "the whole report agrees with the model" (seed: u64) {
   set_time_limit(120s)
   var rng = random.new(seed)
   copies = draw_fleet(edit rng)
+  expect_agreement(copies, draw_options(edit rng))
+}
+
+test "the whole report agrees with the model, where several labels explain a path" (seed: u64) {
+  set_time_limit(120s)
+  var rng = random.new(seed)
+  copies = draw_fleet_with_rivals(edit rng)
   expect_agreement(copies, draw_options(edit rng))
 }
 

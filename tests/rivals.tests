@@ -1,7 +1,7 @@
 // Examples of paths that several labels explain, each on 400 copies.
 
-import oddones { Declaration, LabelRule, Options, Record }
-import ./examples { groups_of, machines }
+import oddones { Declaration, Difference, LabelRule, Options, Record, Rival, Value }
+import ./examples { expect_rebuilt, groups_of, machines, recorded_as }
 
 fn region_of(n: Int) -> Str {
   if n < 196 { "us" } else if n < 393 { "eu" } else { "ap" }
@@ -31,6 +31,34 @@ test "a copy that agrees with its region isn't patched, though the path follows 
     is :by_label(LabelRule { label: "role", exceptions: 3, .. })
 
   expect groups_of(report) == [`n398 | ntp: "bad" -> "ap"`]
+  expect report.comparisons[392].differences["ntp"]
+    == Difference { value: :present("eu"), reason: :usual_by("region") }
+
+  expect recorded_as(:no_majority, "ntp", report) == ["n399"]
+  expect report.baseline.findings["ntp"].rivals
+    == [Rival { label: "region", usual: Map<Text, Value>.of_pairs([("eu", :present("eu"))]) }]
+
+  expect_rebuilt(world(), report)
+}
+
+test "of several labels that spare a copy, the first by name is given" {
+  var copies = world()
+  for edit record in copies {
+    record.labels["zone"] = copy record.labels["region"]
+    record.labels["area"] = copy record.labels["region"]
+  }
+
+  expect recorded_as(:usual_by("area"), "ntp", oddones.compare(copies)) == ["n392"]
+}
+
+test "a spared difference splits no group" {
+  var copies = world()
+  for at, edit record in copies {
+    record.fields["log"] = if at is 391 | 392 { "debug" } else { "info" }
+  }
+
+  expect groups_of(oddones.compare(copies))
+    == [`n391 n392 | log: "debug" -> "info"`, `n398 | ntp: "bad" -> "ap"`]
 }
 
 test "a mistake in that region is still patched" {
@@ -38,6 +66,7 @@ test "a mistake in that region is still patched" {
   copies[200].fields["ntp"] = "bad"
   report = oddones.compare(copies)
   expect groups_of(report) == [`n200 | ntp: "bad" -> "eu"`, `n398 | ntp: "bad" -> "ap"`]
+  expect recorded_as(:usual_by("region"), "ntp", report) == ["n392"]
 }
 
 test "no other label spares a copy at a path that's declared the same" {
@@ -52,6 +81,18 @@ test "a field that's usual in a copy's region isn't extra, whether or not those 
 
   report = oddones.compare(copies, Options { keep_extra_fields: each(false, true) })
   expect groups_of(report) == [`n398 | ntp: "bad" -> "ap"`]
+  expect recorded_as(:usual_by("region"), "ntp", report) == ["n392"]
+  expect recorded_as(:kept_extra, "ntp", report) == []
+}
+
+test "a field that a copy's region usually lacks isn't added" {
+  var copies = world()
+  for edit record in copies[196..393] { record.fields.swap_remove("ntp") }
+
+  report = oddones.compare(copies)
+  expect groups_of(report) == [`n398 | ntp: "bad" -> "ap"`]
+  expect report.comparisons[392].differences["ntp"]
+    == Difference { value: :missing, reason: :usual_by("region") }
 }
 
 test "a rack's mistake isn't spread to the machines that agree with their region" {
@@ -65,4 +106,5 @@ test "a rack's mistake isn't spread to the machines that agree with their region
     is :by_label(LabelRule { label: "rack", exceptions: 2, .. })
 
   expect groups_of(report) == []
+  expect recorded_as(:usual_by("region"), "ntp", report) == ["n008", "n009"]
 }
