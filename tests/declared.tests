@@ -221,3 +221,44 @@ test "a repeated declaration is a slip, and one that a single copy bears out isn
   expect oddones.compare(copies, declarations: [once]).slips == []
   expect oddones.compare(copies, declarations: [once, once]).slips == [once]
 }
+
+fn one_allows_root(n: Int) -> Text {
+  if n == 7 { "root=yes" } else { "root=no" }
+}
+
+test "a misspelled label is a slip, until enough copies share it" {
+  typo = same("root", ["regoin"])
+  one = machines(n => if n < 1 { "regoin=us" } else { "region=us" }, one_allows_root)
+  report = oddones.compare(one, declarations: [typo])
+  expect report.slips == [typo] and groups_of(report) == []
+  expect recorded_as(:no_majority, "root", report) == names(0, 400)
+
+  two = machines(n => if n < 2 { "regoin=us" } else { "region=us" }, one_allows_root)
+  shared = oddones.compare(two, declarations: [typo])
+  expect shared.slips == [] and groups_of(shared) == []
+
+  too_few = oddones.compare(two, Options { min_cohort_size: 3 }, [typo])
+  expect too_few.slips == [typo] and groups_of(too_few) == []
+}
+
+test "labels that name each copy, or that no copy has together, are a slip" {
+  by_host = same("root", ["host"])
+  hosts = machines(n => "host={name_of(n)}", one_allows_root)
+  named = oddones.compare(hosts, declarations: [by_host])
+  expect named.slips == [by_host] and groups_of(named) == []
+
+  by_both = same("root", ["a", "b"])
+  halves = machines(n => if n < 200 { "a=1" } else { "b=1" }, one_allows_root)
+  split = oddones.compare(halves, declarations: [by_both])
+  expect split.slips == [by_both] and groups_of(split) == []
+}
+
+test "the same by no labels is a slip for one copy, and none for peers with no majority" {
+  by_none = same("root", [])
+  alone = oddones.compare(machines(no_labels, one_allows_root)[..1], declarations: [by_none])
+  expect alone.slips == [by_none] and groups_of(alone) == []
+
+  halves = machines(no_labels, n => if n < 200 { "root=yes" } else { "root=no" })
+  tied = oddones.compare(halves, declarations: [by_none])
+  expect tied.slips == [] and groups_of(tied) == []
+}
