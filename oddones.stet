@@ -349,6 +349,17 @@ pub fn compare(
     result.slips == slips_among(declarations, declarations.size, copies)
   }
 
+  // A declaration that gives no copy enough peers is a slip.
+  claim if succeeds {
+    every declaration in declarations {
+      if declaration.kind is :same_by(labels) and every record in copies {
+        peers_of(copies, labels, record.labels).size < options.min_cohort_size
+      } {
+        result.slips.has(declaration)
+      }
+    }
+  }
+
   // A field is only recorded as kept if the option is on, and it's an extra one at an undeclared
   // path.
   claim if succeeds {

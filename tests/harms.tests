@@ -187,6 +187,22 @@ test "where every path is declared, one round of patches leaves nothing to patch
   expect oddones.compare(after, options, declarations).groups.is_empty()
 }
 
+test "where all the copies agree, a declaration is a slip just if it checks none of them" (
+  seed: u64,
+) {
+  var rng = random.new(seed)
+  var copies = draw_fleet(edit rng)
+  options = draw_options(edit rng)
+  for edit record in copies { record.fields = Map.of_pairs([("root", "no")]) }
+
+  for drawn in draw_declarations(copies, edit rng) {
+    if drawn.kind is not :same_by(_) { continue }
+    report = oddones.compare(copies, options, [Declaration { ..drawn, pattern: "root" }])
+    is_checked = copies.any(record => report.baseline.fields(record.labels).has("root"))
+    expect report.slips.is_empty() == is_checked
+  }
+}
+
 fn writes_a_value(correction: Correction) -> Bool { correction.usual is :present(_) }
 
 test "keeping extra fields only spares them from removal, and they outlast the patches" (
