@@ -16,7 +16,7 @@ None.
 10. No patch touches a path that I ignore or declare unique.
 11. At a path declared the same, a copy is patched exactly when it lacks its peers' usual value, and to that value.
 12. A path that no declaration matches gets exactly the finding, differences and corrections that it gets with no declarations.
-13. A typo never passes for a clean fleet: a declaration is listed as a slip if no copy's path goes by it, or if it names a label that no copy has.
+13. A typo never passes for a clean fleet: a declaration is listed as a slip if no copy's path goes by it, or if its labels give none of my machines enough peers. Enough peers with no majority are no slip.
 14. With `keep_extra_fields` off, which is the default, no field is recorded as kept, and the option costs no time.
 15. Turning it on never adds a correction, and never drops or changes one that writes a value, even an empty one.
 16. After a copy's patch is applied, each field that was recorded as kept still has its value.
@@ -33,7 +33,7 @@ None.
 - An undeclared path that few copies have is usually missing, so their patches remove it, unless their cohort is set apart or `keep_extra_fields` is on. That includes a path whose name is particular to one machine.
 - A field is extra if a copy has it, even empty, where that copy's usual value is missing. With `keep_extra_fields` on, one that a patch would remove from an undeclared path is recorded as `:kept_extra`, and is no deviation. Every other difference keeps its reason.
 - The findings are the same with that option on or off. So a kept field still counts as an exception to a label's rule, and as departing when cohorts are set apart.
-- A single copy is its own baseline, except at declared paths, where it has no usual value. No copies give a report with no findings, in which every declaration is a slip.
+- A single copy is its own baseline, except at declared paths, where it has no usual value, and each declaration that paths are the same is a slip. No copies give a report with no findings, in which every declaration is a slip.
 - A path that no copy has gets no finding, even if a pattern spells it out. If it's undeclared, it's usually missing. If it's ignored or declared unique, it has no usual value. If it's declared the same, it's usually missing for each set of peers that's large enough, and has no usual value for other labels.
 - A finding gives the labels that it was declared the same by in byte order, without repeats, and lists its sets of peers in the byte order of their values for those. A slip is listed just as it was given.
 - If a declaration is given twice, no path goes by the second, so that one is a slip.

@@ -146,7 +146,7 @@ A pattern has to match the whole path. `*` matches any run of characters, includ
 - Copies are *peers* if they have all of the labels, with equal values. With no labels, all the copies are. If there are at least `min_cohort_size` peers, the value that has their `majority` is usual for them, and it may be `:missing`. `rule.usual` lists those, by the peers' values for `rule.labels`, which are in byte order.
 - At a path that's declared the same, no cohort is set apart, and holding the majority value of all the copies spares nobody. So a patch can change a whole role, if you leave out a label that matters.
 - `sharing.shared` has each value that several copies hold, with their names, and `sharing.lacking` names the copies that lack the path. Neither makes a group.
-- **Always look at `report.slips`,** or a typo can pass for a clean fleet. It lists each declaration that no copy's path goes by, perhaps because an earlier one took them all, or that names a label which no copy has. Those still apply.
+- **Always look at `report.slips`,** or a typo can pass for a clean fleet. It lists each declaration that no copy's path goes by, perhaps because an earlier one took them all, and each that paths are the same by labels which give no set of at least `min_cohort_size` peers. Those still apply. Enough peers with no majority are no slip, and nor is a misspelled label that enough copies share.
 
 ## Limits
 
@@ -317,7 +317,7 @@ These hold for any copies, options and declarations. The claims are on `compare`
 - A path that's ignored or declared unique has no usual value, and no patch touches it.
 - At a path that's declared the same, the finding gives each set of peers its usual value, if it has one. A copy is patched exactly when it lacks that value, and to that value.
 - A unique path's finding lists exactly the values that are shared, with their copies' names, and the copies that lack it, all in byte order.
-- The slips are exactly the declarations that no copy's path goes by, or that name a label which no copy has, each once and in the order given.
+- The slips are exactly the declarations that no copy's path goes by, or that declare paths the same by labels which give no copy enough peers, each once and in the order given.
 
 **Extra fields**
 - With `keep_extra_fields` off, no field is recorded as kept. With it on, a field is recorded as kept exactly when its path is undeclared and its copy's patch would otherwise remove it.

@@ -63,8 +63,8 @@ pub data Report {
   comparisons: List<Comparison>,
   // The copies that deviate, with the largest group first. The rest need no correction.
   groups: List<Group>,
-  // The declarations that may have a typo, in the order given: no copy's path goes by them, or they
-  // name a label that no copy has. They still apply.
+  // The declarations that may have a typo, in the order given: no copy's path goes by them, or
+  // their labels give no copy enough peers. They still apply.
   slips: List<Declaration> = [],
 }
 
@@ -344,9 +344,9 @@ pub fn compare(
     }
   }
 
-  // The slips are just the declarations that no path goes by, or that name an unknown label.
+  // The slips are just the declarations that no path goes by, or that give no copy enough peers.
   claim if succeeds {
-    result.slips == slips_among(declarations, declarations.size, copies)
+    result.slips == slips_among(declarations, declarations.size, copies, options.min_cohort_size)
   }
 
   // A declaration that gives no copy enough peers is a slip.
@@ -448,7 +448,8 @@ pub fn compare(
     }
   }
 
-  Report { baseline, comparisons, groups, slips: find_slips(declarations, copies) }
+  slips = find_slips(baseline, copies, proof_only(options.min_cohort_size))
+  Report { baseline, comparisons, groups, slips }
 }
 
 fn check_names(copies: [Record]) fails DuplicateName {

@@ -6,7 +6,9 @@ import ./cohorts {
 }
 import ./declarations { Declaration, Kind, find_declaration, kind_of }
 import ./label_rules { Column, LabelRule, best_rule, find_rules, two_shared_values }
-import ./peers { PeerKey, PeerRule, is_usual_among, peer_key, peer_rule, peer_sets, peers_of }
+import ./peers {
+  PeerKey, PeerRule, has_enough_peers, is_usual_among, peer_key, peer_rule, peer_sets, peers_of,
+}
 import ./records { Fields, Labels, Record, Value, is_ascending, is_held, value_at }
 import ./rivals { Rival, find_rivals }
 import ./sharing { Sharing, find_sharing }
@@ -117,6 +119,11 @@ pub fn Baseline.fields(self, labels: Labels = Map()) -> Fields {
   fields
 }
 
+// Whether these labels, which a declaration gave, make any set of peers that's large enough.
+pub fn Baseline.has_peers_by(self, declared: [Text]) -> Bool {
+  @peers.get(declared) is some(sets) and not sets.is_empty()
+}
+
 pub fn derive_baseline(
   records: [Record],
   options: Options,
@@ -172,6 +179,7 @@ pub fn derive_baseline(
 
   claim is_ascending(result.findings.keys())
   claim result.declarations == declarations
+  claim result.lists_peers(records, options.min_cohort_size)
 
   divisions = divide(records, options.min_cohort_size)
   var findings = Map<Text, Finding>()
@@ -373,6 +381,14 @@ fn commonest_first(take counts: Tally) -> Tally {
   claim every value: Value { result.get(value) == (old counts).get(value) }
 
   Map.of_pairs(counts.into_list().sorted_by(((value, count)) => (-count, "{value}")))
+}
+
+pub spec fn Baseline.lists_peers(self, records: [Record], min_size: Int) -> Bool {
+  every declaration in @declarations {
+    if declaration.kind is :same_by(labels) {
+      @has_peers_by(labels) == has_enough_peers(labels, records, min_size)
+    }
+  }
 }
 
 // Whether the copies alone bear a norm out. It's counted afresh from the records, and not from a

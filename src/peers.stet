@@ -33,8 +33,45 @@ pub fn peer_key(declared: [Text], labels: Labels) -> PeerKey? {
 // Returns the sets of peers that are large enough to have a usual value, in the order of their
 // keys.
 pub fn peer_sets(declared: [Text], records: [Record], min_size: CohortSize) -> Set<PeerKey> {
-  keys = records.filter_map(record => peer_key(declared, record.labels))
-  Set.of(keys.group_by(key => key).filter((_, peers) => peers.size >= min_size).keys().sorted())
+  claim result.is_empty() == not has_enough_peers(declared, records, min_size)
+
+  var sizes = Map<PeerKey, Size>()
+  for at, record in records {
+    invariant every key: PeerKey {
+      (sizes.get(key) else 0) == with_key(records[..at], declared, key).size
+    }
+
+    invariant sizes.all((_, size) => size <= at)
+
+    if peer_key(declared, record.labels) is some(key) {
+      edit size = sizes.get_or_insert(key, 0)
+      size = 1 + size
+    }
+  }
+
+  sets = Set.of(sizes.filter((_, size) => size >= min_size).keys().sorted())
+  prove every key: PeerKey {
+    sets.has(key) == (with_key(records, declared, key).size >= min_size)
+  }
+
+  prove every record in records {
+    if peers_of(records, declared, record.labels).size >= min_size { not sets.is_empty() }
+  } by {
+    if peer_key(declared, record.labels) is some(key) {
+      peers_share_key(records, declared, declared, record.labels, key)
+      prove sets.has(key)
+    } else {
+      prove peers_of(records, declared, record.labels).size == 0
+    }
+  }
+
+  prove every key in sets { has_enough_peers(declared, records, min_size) } by {
+    if with_key(records, declared, key).first() is some(peer) {
+      peers_share_key(records, declared, declared, peer.labels, key)
+    }
+  }
+
+  sets
 }
 
 pub fn peer_rule(
@@ -143,6 +180,10 @@ fn values_by_key(labels: [Text], records: [Record], path: Str) -> Map<PeerKey, L
 // The copies that have all of the declared labels, with the same values as `own` has.
 pub spec fn peers_of(records: [Record], declared: [Text], own: Labels) -> [Record] {
   records.filter(record => are_peers(declared, own, record.labels))
+}
+
+pub spec fn has_enough_peers(declared: [Text], records: [Record], min_size: Int) -> Bool {
+  any record in records { peers_of(records, declared, record.labels).size >= min_size }
 }
 
 pub spec fn are_peers(declared: [Text], one: Labels, other: Labels) -> Bool {

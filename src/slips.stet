@@ -1,31 +1,37 @@
 // Finds the declarations that may have a typo, so that one can't pass for a clean fleet.
 
-import ./baselines { all_paths }
+import ./baselines { Baseline, all_paths }
 import ./declarations { Declaration, find_declaration, goes_by }
+import ./peers { has_enough_peers }
 import ./records { Record, is_held }
 
-// Returns each declaration that no copy's path goes by, or that names a label which no copy has.
-pub fn find_slips(declarations: [Declaration], records: [Record]) -> List<Declaration> {
-  claim result == slips_among(declarations, declarations.size, records)
+// Returns each declaration that no copy's path goes by, or whose labels give no copy enough peers.
+pub fn find_slips(
+  baseline: Baseline,
+  records: [Record],
+  min_size: ProofOnly<Int>,
+) -> List<Declaration> {
+  claim if baseline.lists_peers(records, min_size) {
+    result == slips_among(baseline.declarations, baseline.declarations.size, records, min_size)
+  }
 
   // This spares a caller with no declarations the cost of listing the paths.
+  declarations = baseline.declarations
   if declarations.is_empty() { return [] }
 
   used = Set.of(all_paths(records).filter_map(path => find_declaration(declarations, path)))
   var slips = List<Declaration>()
   for at, declaration in declarations {
+    invariant if baseline.lists_peers(records, min_size) {
+      slips == slips_among(declarations, at, records, min_size)
+    }
+
     prove used.has(at) == is_used(declarations, at, records)
-    if not used.has(at) or names_unknown_label(declaration, records) { slips.push(declaration) }
+    is_peerless = declaration.kind is :same_by(labels) and not baseline.has_peers_by(labels)
+    if not used.has(at) or is_peerless { slips.push(declaration) }
   }
 
   slips
-}
-
-fn names_unknown_label(declaration: Declaration, records: [Record]) -> Bool {
-  claim result == has_unknown_label(declaration, records)
-
-  :same_by(labels) = declaration.kind else return false
-  labels.any(label => not records.any(record => record.labels.has(label)))
 }
 
 // The slips among the first `count` declarations.
@@ -33,12 +39,18 @@ pub spec fn slips_among(
   declarations: [Declaration],
   count: Int,
   records: [Record],
+  min_size: Int,
 ) -> [Declaration] {
   decreases count
+  claim every at, declaration in declarations {
+    if at < count <= declarations.size and lacks_peers(declaration, records, min_size) {
+      result.has(declaration)
+    }
+  }
 
   last = declarations.get(count - 1) else return []
-  earlier = slips_among(declarations, count - 1, records)
-  is_sound = is_used(declarations, count - 1, records) and not has_unknown_label(last, records)
+  earlier = slips_among(declarations, count - 1, records, min_size)
+  is_sound = is_used(declarations, count - 1, records) and not lacks_peers(last, records, min_size)
   if is_sound { earlier } else { earlier + [last] }
 }
 
@@ -48,8 +60,6 @@ pub spec fn is_used(declarations: [Declaration], at: Int, records: [Record]) -> 
   }
 }
 
-pub spec fn has_unknown_label(declaration: Declaration, records: [Record]) -> Bool {
-  declaration.kind is :same_by(labels) and any label in labels {
-    every record in records { not record.labels.has(label) }
-  }
+pub spec fn lacks_peers(declaration: Declaration, records: [Record], min_size: Int) -> Bool {
+  declaration.kind is :same_by(labels) and not has_enough_peers(labels, records, min_size)
 }

@@ -215,8 +215,8 @@ test "a slip is listed once, as it was given, however much is wrong with it" {
   expect oddones.compare([], declarations: [ignored("*"), slip]).slips == [ignored("*"), slip]
 }
 
-test "a repeated declaration is a slip, and one that a single copy bears out isn't" {
-  copies = machines(n => if n == 9 { "gpu=" } else { "" }, n => if n == 7 { "x=" } else { "" })
+test "a repeated declaration is a slip, and one that a single copy's path goes by isn't" {
+  copies = machines(n => if n is 8 | 9 { "gpu=" } else { "" }, n => if n == 7 { "x=" } else { "" })
   once = same("x", ["gpu"])
   expect oddones.compare(copies, declarations: [once]).slips == []
   expect oddones.compare(copies, declarations: [once, once]).slips == [once]

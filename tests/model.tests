@@ -105,14 +105,20 @@ fn has_values(record: Record, labels: [Text], values: [Text]) -> Bool {
   true
 }
 
-fn Model.peer_rule(self, declared: [Text], path: Str) -> PeerRule {
-  labels = in_order(declared)
+// The values that enough copies have for these labels.
+fn Model.peer_sets(self, labels: [Text]) -> List<List<Text>> {
   labelled = @copies.filter(record => labels.all(label => record.labels.has(label)))
   sets = Set.of(labelled.map(record => labels.map(label => copy record.labels[label])))
+  sets.keys().sorted().filter(values => {
+    @copies.count(record => has_values(record, labels, values)) >= @options.min_cohort_size
+  })
+}
+
+fn Model.peer_rule(self, declared: [Text], path: Str) -> PeerRule {
+  labels = in_order(declared)
   var usual = Map<List<Text>, Value>()
-  for values in sets.keys().sorted() {
+  for values in @peer_sets(labels) {
     peers = @copies.filter(record => has_values(record, labels, values))
-    if peers.size < @options.min_cohort_size { continue }
     if @prevailing(peers, path) is some(value) { usual[values] = value }
   }
 
@@ -256,8 +262,7 @@ fn Model.slips(self) -> List<Declaration> {
   for declaration in @declarations {
     is_used = unmatched.any(path => fits(declaration.pattern, path))
     unmatched.retain(path => not fits(declaration.pattern, path))
-    has_typo =
-      declaration.kind is :same_by(labels) and not Set.of(@labels()).has_all(Set.of(labels))
+    has_typo = declaration.kind is :same_by(labels) and @peer_sets(labels).is_empty()
     if has_typo or not is_used { slips.push(declaration) }
   }
 
