@@ -71,3 +71,23 @@ test "any correction's path is shown safely, as one word or else in quotes" (pie
     expect shown == path and not path.is_empty() and not path.chars.any(char => char.is_space())
   }
 }
+
+test "a correction shows an invisible character in its value or its path" {
+  stray = Correction { path: "log", found: :present("info\u{200b}"), usual: :present("info") }
+  expect "{stray}" == `log: "info\u200b" -> "info"`
+
+  marked = Correction { path: "\u{feff}log", found: :present("1"), usual: :missing }
+  expect "{marked}" == `"\ufefflog": "1" -> missing`
+}
+
+test "odd spaces and tags are escaped, and other text isn't" {
+  expect "{Value.present("a\u{a0}b")}" == `"a\u00a0b"`
+  expect "{Value.present("\u{e0041}")}" == `"\udb40\udc41"`
+  expect "{Value.present("é 東京 😀")}" == `"é 東京 😀"`
+}
+
+test "a refused name and a conflict's path show an invisible character" {
+  expect "{DuplicateName { name: "n007\u{200b}" }}" == `more than one copy is named "n007\u200b"`
+  expect "{Conflict { path: "\u{feff}log" }}"
+    == `"\ufefflog" doesn't hold the value that the patch was made for`
+}
