@@ -91,3 +91,43 @@ test "a refused name and a conflict's path show an invisible character" {
   expect "{Conflict { path: "\u{feff}log" }}"
     == `"\ufefflog" doesn't hold the value that the patch was made for`
 }
+
+// The invisible characters, and then the odd spaces, as the owner listed them.
+const unseen = """
+  00AD 034F 061C 115F-1160 17B4-17B5 180B-180F 200B-200F 202A-202E 2060-206F 3164 FE00-FE0F FEFF
+  FFA0 FFF0-FFF8 1BCA0-1BCA3 1D173-1D17A E0000-E0FFF
+  00A0 1680 2000-200A 202F 205F 3000
+  """
+
+fn unseen_codes() -> Set<Int> {
+  var codes = Set<Int>()
+  for range in unseen.words() {
+    ends = range.split('-').map(digits => Int(digits.parse_digits(16) else panic("it isn't hex")))
+    for code in ends[0]..=ends[ends.size - 1] { codes.add(code) }
+  }
+
+  codes
+}
+
+test "a character is escaped just if it can't be seen, is unsafe or would end the quotes" {
+  codes = unseen_codes()
+  for code in 0..=0x10ffff {
+    char = Char.of(u32(code)) else continue
+    text = "a{char}"
+    shown = "{Value.present(text)}"
+    is_escaped = codes.has(code) or char.is_unsafe_to_print() or char is '"' | '\\'
+    if is_escaped {
+      expect shown.starts_with("\"a\\") and shown.bytes.is_ascii()
+      expect json.try_decode<Text>(shown) == text
+    } else {
+      expect shown == "\"{text}\""
+    }
+
+    path = if is_escaped or char == ' ' { shown } else { text }
+    expect "{Correction { path: text, found: :present(text), usual: :missing }}"
+      == "{path}: {shown} -> missing"
+
+    expect "{Conflict { path: text }}".starts_with(shown)
+    expect "{DuplicateName { name: text }}".ends_with(shown)
+  }
+}
