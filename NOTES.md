@@ -41,4 +41,4 @@ None.
 - Paths, labels and a group's names are listed in byte order, and groups of the same size by their names. Comparisons are in the order that the copies were given. A rebuilt copy's fields may be in another order than the original's.
 - The cohorts that are set apart are listed by label and then by value, in byte order. A copy that's in several has the first one's label as its reason.
 - A patch can be applied twice.
-- When a value, a correction or a failure is printed, its text is quoted as in JSON, with line breaks, control characters and direction marks escaped. A correction's path has no quotes if it's one word with nothing to escape.
+- When a value, a correction or a failure is printed, its text is quoted as in JSON, with line breaks, control characters, direction marks, invisible characters and odd spaces escaped. src/quoting.stet lists the last two, which include an emoji's joiners and variation selectors. A correction's path has no quotes if it's one word with nothing to escape.

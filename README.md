@@ -55,7 +55,7 @@ This prints `d | log: "debug" -> "info"`. The region explains `ntp`, and `host` 
 | `report.slips` | The [declarations](#declare-what-you-know) that may have a typo. |
 | `patch.apply(edit fields)` | Corrects a copy. If a field holds neither the value that was found nor the usual one, it fails with `Conflict` and changes nothing. |
 
-Paths and values are text, compared byte for byte. A `Value` is `:missing` or `:present(text)`, so a missing field is never an empty one.
+Paths and values are text, compared byte for byte. A `Value` is `:missing` or `:present(text)`, so a missing field is never an empty one. A value is printed in quotes, with anything that's invisible or an odd space escaped as in JSON, such as `"info\u200b"`. So is a path that has one.
 
 ## How an undeclared path is judged
 
@@ -347,7 +347,7 @@ These have tests of their own:
 
 - The default options, including that `keep_extra_fields` is off.
 - That the order of the input doesn't change what's found.
-- How values, corrections and failures are printed, including that no text can break a line or pass for another, and which name or path a failure gives.
+- How values, corrections and failures are printed, including that no text can break a line or pass for another, which characters are escaped, and which name or path a failure gives.
 - Size. Comparing 400 machines with 5,000 settings each, and 20,000 stray paths among them, takes about 1.5 seconds, whether or not those are kept. The time grows with the number of copies times the number of different paths among them. So if each of the 400 has 3,000 paths that no other has, it takes about a minute. Ignore those, and it takes under a second, since an ignored path costs only the copies that have it. Don't declare them unique, or each finding names the 399 that lack it.
 
 Declarations have costs too, which were measured by hand. With every one of the 25,000 paths declared the same, that first comparison takes from 1.5 seconds, by no labels, to about 7, by two. Each path is also tried against the patterns in turn, so 200 of those ahead of the one that ignores 1.2 million paths add about 9 seconds.

@@ -9,6 +9,7 @@ import ./label_rules { Column, LabelRule, best_rule, find_rules, two_shared_valu
 import ./peers {
   PeerKey, PeerRule, has_enough_peers, is_usual_among, peer_key, peer_rule, peer_sets, peers_of,
 }
+import ./quoting { sort_key }
 import ./records { Fields, Labels, Record, Value, is_ascending, is_held, value_at }
 import ./rivals { Rival, find_rivals }
 import ./sharing { Sharing, find_sharing }
@@ -380,7 +381,12 @@ fn set_apart(
 fn commonest_first(take counts: Tally) -> Tally {
   claim every value: Value { result.get(value) == (old counts).get(value) }
 
-  Map.of_pairs(counts.into_list().sorted_by(((value, count)) => (-count, "{value}")))
+  Map.of_pairs(counts.into_list().sorted_by(((value, count)) => (-count, tie_key(value))))
+}
+
+// A text's key begins with a quote, so `:missing` comes last.
+fn tie_key(value: Value) -> Text {
+  if value is :present(text) { sort_key(text) } else { "missing" }
 }
 
 pub spec fn Baseline.lists_peers(self, records: [Record], min_size: Int) -> Bool {

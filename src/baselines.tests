@@ -44,6 +44,12 @@ test "a path's counts have the commonest value first" {
     == [(:present("c"), 2), (:present("a"), 1), (:present("b"), 1), (:missing, 1)]
 }
 
+test "values with equal counts aren't ordered by whether they can be seen" {
+  records = fleet([(1, "", "x=a\u{200b}"), (1, "", "x=az"), (1, "", "x=a\u{e9}"), (1, "", "x=a")])
+  expect derive_baseline(records, Options {}).findings["x"].counts.keys()
+    == [:present("a"), :present("az"), :present("a\u{e9}"), :present("a\u{200b}")]
+}
+
 // The label that "x" follows and its number of exceptions, if it follows one.
 fn label_of(rows: [(Int, Str, Str)], options: Options = Options {}) -> (Text, Size)? {
   :by_label(rule) = norm_of(rows, options) else return none
