@@ -1,0 +1,74 @@
+// A patch can be approved now, saved as JSON, and applied later.
+
+import json
+import oddones { Conflict, Group, Patch, Record }
+import ./examples { machines, no_labels }
+
+// n007 differs in each of the ways that missing, empty and "missing" could be confused.
+fn drifted() -> List<Record> {
+  machines(no_labels, n => if n == 7 { "b= log=debug" } else { "a= c=missing log=info" })
+}
+
+fn only_group() -> Group {
+  groups = oddones.compare(drifted()).groups
+  expect groups.size == 1
+  groups[0]
+}
+
+test "a group and its patch are read back equal" {
+  group = only_group()
+  expect json.decode<Group>(json.encode(group)) == group
+  expect json.decode<Patch>(json.encode(group.patch)) == group.patch
+}
+
+test "a patch that's read back corrects its copy" {
+  var copies = drifted()
+  json.decode<Group>(json.encode(only_group())).patch.apply(edit copies[7].fields)
+  expect copies[7].fields == copies[0].fields
+}
+
+test "a patch that's read back changes nothing if a field has been edited since" {
+  var fields = copy drifted()[7].fields
+  fields["log"] = "trace"
+  before = copy fields
+  patch = json.decode<Group>(json.encode(only_group())).patch
+  expect patch.apply(edit fields) fails Conflict { path: "log" }
+  expect fields == before
+}
+
+// Users keep these files, so a later version has to read this text too.
+const saved = `{"names":["n007"],"patch":{"corrections":[`
+  + `{"path":"a","found":"missing","usual":{"present":""}},`
+  + `{"path":"b","found":{"present":""},"usual":"missing"},`
+  + `{"path":"c","found":"missing","usual":{"present":"missing"}},`
+  + `{"path":"log","found":{"present":"debug"},"usual":{"present":"info"}}]}}`
+
+test "a group is saved in this form" {
+  expect json.encode(only_group()) == saved
+  expect json.decode<Group>(saved) == only_group()
+}
+
+test "JSON that's cut short is refused" {
+  for size in 0..saved.size {
+    expect json.decode<Group>(saved[..size]) fails json.Error { .. }
+  }
+}
+
+test "JSON of the wrong shape is refused, and no value is taken for a missing one" {
+  (part, wrong) = each(
+    (`,"usual":{"present":"info"}`, ""),
+    (`,"usual":"missing"`, ""),
+    (`"found":"missing",`, ""),
+    (`"path":"a",`, ""),
+    (`"names":["n007"],`, ""),
+    (`"corrections"`, `"correction"`),
+    (`{"present":"info"}`, "null"),
+    (`{"present":"info"}`, `"info"`),
+    (`{"present":"info"}`, `"present"`),
+    (`{"present":"info"}`, `{}`),
+    (`{"present":"info"}`, `{"present":null}`),
+    (`{"present":"info"}`, `{"present":1}`),
+  )
+
+  expect json.decode<Group>(saved.replace(part, wrong)) fails json.Error { .. }
+}
