@@ -21,6 +21,7 @@ None.
 15. Turning it on never adds a correction, and never drops or changes one that writes a value, even an empty one.
 16. After a copy's patch is applied, each field that was recorded as kept still has its value.
 17. At an undeclared path, no patch changes a copy's value if that's its cohort's usual one, by any label that explains the path. That value may be missing.
+18. A patch that I save and read back does exactly what the original does, and missing stays distinct from empty.
 
 ## Other rules
 - A copy that lacks a label is in no cohort for it, and an empty label is a value like any other. To use a flag as a label, give it to every copy, as "yes" or "no".

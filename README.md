@@ -280,6 +280,40 @@ m7 | keeps "" at "trace.file"
 
 The option lifts one of the [limits](#limits): a path that only one machine has, or only a few, is no longer removed, and you needn't know it in advance. The other wrong patches remain where they write a value. It can't tell a tool's setting from a leftover or a misspelled path, so read the list of what was kept.
 
+## Save a patch
+
+A `Group` or a `Patch` can be written as JSON and read back, so you can approve it now and apply it later. The rest of a report can't.
+
+```stet
+import json
+import local/oddones { Fields, Group, Record }
+
+fn main() {
+  var machines = List.filled_by(4, n => Record {
+    name: "m{n}",
+    fields: Fields.of_pairs(if n == 3 { [("debug", "1")] } else { [("proxy", "")] }),
+  })
+
+  saved = json.encode(oddones.compare(machines).groups[0])
+  Console.print(saved)
+
+  group = json.decode_strict<Group>(saved)
+  for edit record in machines {
+    if group.names.has(record.name) { group.patch.apply(edit record.fields) }
+  }
+}
+```
+
+This prints:
+
+```text
+{"names":["m3"],"patch":{"corrections":[{"path":"debug","found":{"present":"1"},"usual":"missing"},{"path":"proxy","found":"missing","usual":{"present":""}}]}}
+```
+
+- JSON of the wrong shape fails with `json.Error`. No part has a default, so a value that's left out is never taken for a missing one.
+- **A patch doesn't check which machine it's applied to,** only what its paths hold. So save the group, and go by its `names`.
+- The JSON leaves invisible characters as they are. To approve a patch, print its corrections.
+
 ## What's proved
 
 These hold for any copies, options and declarations. The claims are on `compare` in [oddones.stet](oddones.stet), on `Patch.apply`, and in [proved.stet](proved.stet).

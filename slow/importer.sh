@@ -26,7 +26,7 @@ block stet 1 > src/main.stet
 test "$(stet run src/main.stet)" = 'd | log: "debug" -> "info"'
 stet prove
 
-for example in 2 3 4; do
+for example in 2 3 4 5; do
   block stet "$example" > src/main.stet
   stet run src/main.stet > listed.txt
   block text "$((example - 1))" | diff - listed.txt

@@ -1,12 +1,13 @@
 // Groups the copies that have the same deviations.
 
+import json { Json }
 import ./comparisons { Comparison }
 import ./patches { Patch, deviations_of, is_in_order, patch_for }
 import ./records { is_ascending }
 
 // The copies that deviate in exactly the same way, in the order of their names. The patch lists
 // those deviations, and corrects any one of the copies.
-pub data Group { names: List<Text>, patch: Patch }
+pub data Group is Json { names: List<Text>, patch: Patch }
 
 // Returns the largest group first, and breaks ties by name. A copy that doesn't deviate is in none.
 pub fn group_by_deviations(comparisons: [Comparison]) -> List<Group> {

@@ -1,18 +1,20 @@
 // Turns a copy's deviations into a patch, and applies one.
 
+import json { Json }
 import ./comparisons { Comparison }
 import ./quoting { quoted, quoted_unless_plain }
 import ./records { Fields, Value, is_ascending, value_at }
 
 // Replaces the value that was found with the usual one. If that's `:missing`, it removes the field.
-pub data Correction { path: Text, found: Value, usual: Value }
+// No field may have a default, or JSON that left one out would be read as another correction.
+pub data Correction is Json { path: Text, found: Value, usual: Value }
 
 pub Correction is Shown {
   fn text(self) -> Text { "{quoted_unless_plain(@path)}: {@found} -> {@usual}" }
 }
 
 // The corrections for a copy, in the order of their paths.
-pub data Patch { corrections: List<Correction> }
+pub data Patch is Json { corrections: List<Correction> }
 
 // The field at this path holds neither the value that was found nor the usual one. It has changed
 // since the comparison, or the patch is for another group, so applying it could undo someone's

@@ -1,5 +1,6 @@
 // The records that are compared, and what one of them holds at a path.
 
+import json { Json }
 import ./quoting { quoted }
 
 // A record's values, by path. Both are compared byte for byte, and a path has no structure.
@@ -13,6 +14,9 @@ pub data Record { name: Text, labels: Labels = Map(), fields: Fields }
 
 // What a copy holds at a path. An empty field is `:present("")`.
 pub type Value = missing | present(Text)
+
+// It's saved as `"missing"` or `{"present":text}`, and not as it's shown.
+pub Value is Json
 
 // Quotes and escapes a value that's present, so that no text can pass for a missing field or for
 // another line of a report.
