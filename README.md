@@ -336,6 +336,7 @@ These hold for any copies, options and declarations. The claims are on `compare`
 - A group's patch applies to each of its copies, as they were compared, with no conflict. It gives each deviation its usual value and changes nothing else, and applying it again changes nothing.
 - No path is patched where every copy has a value of its own.
 - Applying a patch either sets all of its paths and touches no others, or fails and changes nothing. It fails exactly when there's a conflict. The fields that stay keep their order, and new ones go last.
+- A group or a patch that's written as JSON is read back equal, so it does just what the original does, with missing values missing and empty ones empty.
 
 **At undeclared paths**
 - The finding, the differences and the corrections are exactly those of a comparison with no declarations.
@@ -382,6 +383,7 @@ These have tests of their own:
 - The default options, including that `keep_extra_fields` is off.
 - That the order of the input doesn't change what's found.
 - How values, corrections and failures are printed, including that no text can break a line or pass for another, which characters are escaped, and which name or path a failure gives.
+- The form of the JSON, and that JSON of the wrong shape is refused with no panic.
 - Size. Comparing 400 machines with 5,000 settings each, and 20,000 stray paths among them, takes about 1.5 seconds, whether or not those are kept. The time grows with the number of copies times the number of different paths among them. So if each of the 400 has 3,000 paths that no other has, it takes about a minute. Ignore those, and it takes under a second, since an ignored path costs only the copies that have it. Don't declare them unique, or each finding names the 399 that lack it.
 
 Declarations have costs too, which were measured by hand. With every one of the 25,000 paths declared the same, that first comparison takes from 1.5 seconds, by no labels, to about 7, by two. Each path is also tried against the patterns in turn, so 200 of those ahead of the one that ignores 1.2 million paths add about 9 seconds.

@@ -1,9 +1,10 @@
 // Rules that span several calls. Nothing runs these functions, and the prover shows that they
 // return true for every input.
 
+import json
 import ./oddones {
-  Baseline, Correction, Declaration, Difference, Fields, Options, Record, Report, Value, is_given,
-  is_needed, is_patch_for,
+  Baseline, Correction, Declaration, Difference, Fields, Group, Options, Patch, Record, Report,
+  Value, is_given, is_needed, is_patch_for,
 }
 import ./src/declarations { kind_of }
 import ./src/records { value_at }
@@ -149,6 +150,14 @@ pub fn keeping_only_drops_removals(
   }
 
   proof_only(same_finding and right_difference and right_correction)
+}
+
+// Any group or patch that's saved as JSON is read back equal, by either reader.
+pub proof fn what_is_saved_reads_back(group: Group, patch: Patch) {
+  claim json.decode<Group>(json.encode(group)) == group
+  claim json.decode<Patch>(json.encode(patch)) == patch
+  claim json.decode_strict<Group>(json.encode(group)) == group
+  claim json.decode_strict<Patch>(json.encode(patch)) == patch
 }
 
 proof fn given_as_needed(record: Record, path: Text, report: Report, options: Options) {

@@ -47,7 +47,8 @@ END
 
 # This one makes every call, with any arguments, and relies on each part of the report.
 release <<'END'
-import local/oddones { Declaration, Fields, Options, Record }
+import json
+import local/oddones { Declaration, Fields, Group, Options, Record }
 
 fn use_all(copies: [Record], options: Options, declarations: [Declaration]) -> List<Text> {
   claim never panics
@@ -82,5 +83,14 @@ fn is_sound(copies: [Record], options: Options, declarations: [Declaration], pat
     and (declarations.size > 0 or report.slips.is_empty())
 }
 
-fn main() { Console.print("{use_all([], Options {}, [])} {is_sound([], Options {}, [], "")}") }
+fn resaved(group: Group) -> Group? {
+  claim result == group
+
+  json.try_decode<Group>(json.encode(group))
+}
+
+fn main() {
+  Console.print("{use_all([], Options {}, [])} {is_sound([], Options {}, [], "")}")
+  for group in oddones.compare([]).groups { Console.print("{resaved(group) is none}") }
+}
 END

@@ -72,3 +72,7 @@ test "JSON of the wrong shape is refused, and no value is taken for a missing on
 
   expect json.decode<Group>(saved.replace(part, wrong)) fails json.Error { .. }
 }
+
+test "any group at all is read back equal" (group: Group) {
+  expect json.decode_strict<Group>(json.encode(group)) == group
+}
