@@ -146,11 +146,11 @@ A pattern has to match the whole path. `*` matches any run of characters, includ
 - Copies are *peers* if they have all of the labels, with equal values. With no labels, all the copies are. If there are at least `min_cohort_size` peers, the value that has their `majority` is usual for them, and it may be `:missing`. `rule.usual` lists those, by the peers' values for `rule.labels`, which are in byte order.
 - At a path that's declared the same, no cohort is set apart, and holding the majority value of all the copies spares nobody. So a patch can change a whole role, if you leave out a label that matters.
 - `sharing.shared` has each value that several copies hold, with their names, and `sharing.lacking` names the copies that lack the path. Neither makes a group.
-- **Always look at `report.slips`,** or a typo can pass for a clean fleet. It lists each declaration that no copy's path goes by, perhaps because an earlier one took them all, and each that paths are the same by labels which give no set of at least `min_cohort_size` peers. Those still apply. Enough peers with no majority are no slip, and nor is a misspelled label that enough copies share.
+- **Always look at `report.slips`,** or a typo can pass for a clean fleet. It lists each declaration that no copy's path goes by, perhaps because an earlier one took them all, and each that paths are the same by labels which give no set of at least `min_cohort_size` peers. Those still apply. Enough peers with no majority are no slip.
 
 ## Limits
 
-The copies alone can't show what was meant. Give only labels that may rightly affect the settings, and read the findings as well as the groups. These limits are of undeclared paths, and the table below says which a declaration lifts. The option `keep_extra_fields` lifts one too.
+The copies alone can't show what was meant. Give only labels that may rightly affect the settings, and read the findings as well as the groups. The first two lists are of undeclared paths, and the table below says which a declaration lifts. The option `keep_extra_fields` lifts one too.
 
 **Some mistakes get no patch.**
 - A mistake that a whole cohort shares gets none, even in a cohort of two. It may become that cohort's usual value, and then it shows only in the findings.
@@ -175,6 +175,13 @@ The copies alone can't show what was meant. Give only labels that may rightly af
 | Nothing points at a cloned host name. | Unique |
 
 No declaration says which value is right. So a mistake that has the majority of its peers still spreads to the rest, and so does their value to a few that rightly differ, unless a declared label tells those apart. Peers that are too few, or have no majority, get no patch.
+
+**There are other limits too.**
+- Leave out a machine that couldn't be read. Given with no fields, it votes to delete everyone else's.
+- A misspelled label that enough copies share is no slip.
+- A second comparison after patching may find more.
+- A patch doesn't check which machine it's applied to, so go by its group's `names`.
+- Labels multiply the time. With 50,000 paths that two of 400 copies have each, comparing took 0.4 seconds with no labels, and 6 with 40.
 
 ## List the copies that were left alone
 
@@ -311,7 +318,7 @@ This prints:
 ```
 
 - JSON of the wrong shape fails with `json.Error`. No part has a default, so a value that's left out is never taken for a missing one.
-- **A patch doesn't check which machine it's applied to,** only what its paths hold. So save the group, and go by its `names`.
+- Only the group says which machines a patch is for, so save that.
 - The JSON leaves invisible characters as they are. To approve a patch, print its corrections.
 
 ## What's proved

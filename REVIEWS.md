@@ -1,5 +1,7 @@
 # Reviews
 
+Each review is of the commit that it names. The bug below has since been fixed, and the owner has settled the other points. README.md says what holds today.
+
 ## 2027-01-07, of commit 2e255d2
 
 I found one bug, in proving a caller's code. I found no wrong report, lost data or panic.
