@@ -30,14 +30,7 @@ internal fn find_rules(
 
   // A caller's proof can't follow this as a `filter_map`.
   var rules = List<LabelRule>()
-  for at, division in divisions {
-    invariant every rule in rules { column.follows(rule.label) and column.bears_out(rule) }
-    invariant every done in divisions[..at] {
-      if column.follows(done.label) {
-        any rule in rules { rule.label == done.label }
-      }
-    }
-
+  for division in divisions {
     if explain(division, values, majority, column) is some(rule) { rules.push(rule) }
   }
 

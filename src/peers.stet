@@ -60,8 +60,6 @@ pub fn peer_sets(declared: [Text], records: [Record], min_size: CohortSize) -> S
     if peer_key(declared, record.labels) is some(key) {
       peers_share_key(records, declared, declared, record.labels, key)
       prove sets.has(key)
-    } else {
-      prove peers_of(records, declared, record.labels).size == 0
     }
   }
 

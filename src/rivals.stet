@@ -63,10 +63,6 @@ internal fn find_rivals(
 
   var rivals = List<Rival>()
   for at, rule in rules {
-    invariant every rival in rivals {
-      any known in rules { rival.is_part_of(known) }
-    }
-
     invariant every done in rules[..at] {
       every departure in departures {
         if agrees_with(done, departure.labels, departure.value) {

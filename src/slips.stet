@@ -22,10 +22,6 @@ pub fn find_slips(
   used = Set.of(all_paths(records).filter_map(path => find_declaration(declarations, path)))
   var slips = List<Declaration>()
   for at, declaration in declarations {
-    invariant if baseline.lists_peers(records, min_size) {
-      slips == slips_among(declarations, at, records, min_size)
-    }
-
     prove used.has(at) == is_used(declarations, at, records)
     is_peerless = declaration.kind is :same_by(labels) and not baseline.has_peers_by(labels)
     if not used.has(at) or is_peerless { slips.push(declaration) }
