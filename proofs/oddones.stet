@@ -107,6 +107,7 @@ proof fn vouched_values_are_kept(
   baseline: Baseline,
   options: Options,
 ) {
+  require copies.size <= Size.max_items(), path.size <= Size.max_items()
   require if baseline.findings.get(path) is some(finding) {
     lists_rivals(finding, copies, path, options)
   }

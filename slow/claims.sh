@@ -94,3 +94,46 @@ fn main() {
   for group in oddones.compare([]).groups { Console.print("{resaved(group) is none}") }
 }
 END
+
+# This one relies on the rules about what a patch may do, which need the package's lemmas.
+release <<'END'
+import local/oddones {
+  Cohort, Options, Record, Report, has_precedent, is_meant_to_differ, is_spared, spares_vouched,
+}
+
+fn checked(copies: [Record], options: Options) -> Report {
+  claim if succeeds {
+    every path: Text {
+      spares_vouched(path, copies, result.groups, options) and every cohort: Cohort {
+        is_spared(cohort, path, copies, result.groups, options)
+          and has_precedent(cohort, path, copies, result.baseline, result.groups, options)
+      }
+    }
+  }
+
+  claim if succeeds {
+    every group in result.groups {
+      every correction in group.patch.corrections {
+        not is_meant_to_differ(correction.path, copies, options)
+          and (correction.usual is :present(_) or not options.keep_extra_fields)
+      }
+    }
+  }
+
+  oddones.compare(copies, options)
+}
+
+fn applies(copies: [Record], options: Options) -> Bool {
+  claim result
+
+  report = oddones.compare(copies, options) catch _ { return true }
+  record = copies.first() else return true
+  group = report.groups.first() else return true
+  if not group.names.has(record.name) { return true }
+  var fields = copy record.fields
+  group.patch.apply(edit fields) catch _ { return false }
+  true
+}
+
+fn main() { Console.print("{checked([], Options {}).groups.size} {applies([], Options {})}") }
+END
