@@ -121,7 +121,7 @@ pub fn Baseline.fields(self, labels: Labels = Map()) -> Fields {
 }
 
 // Whether these labels, which a declaration gave, make any set of peers that's large enough.
-pub fn Baseline.has_peers_by(self, declared: [Text]) -> Bool {
+internal fn Baseline.has_peers_by(self, declared: [Text]) -> Bool {
   @peers.get(declared) is some(sets) and not sets.is_empty()
 }
 
