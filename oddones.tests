@@ -1,4 +1,5 @@
 import ./src/samples { fleet, pairs }
+import ./tests/helpers { expect_rebuilt, groups_of, machines, racks }
 
 test "each difference is recorded with its reason, and the copies can be rebuilt" {
   copies = fleet([
@@ -19,17 +20,7 @@ test "each difference is recorded with its reason, and the copies can be rebuilt
     ("theme", Difference { value: :present("light"), reason: :no_majority }),
   ]
 
-  for at, record in copies {
-    expect report.comparisons[at].rebuild(report.baseline) == record.fields
-  }
-}
-
-// Each group, as its names and then its corrections.
-fn groups_of(report: Report) -> List<Text> {
-  report.groups.map(group => {
-    corrections = group.patch.corrections.map(correction => "{correction}")
-    "{group.names.join(" ")} | {corrections.join(", ")}"
-  })
+  expect_rebuilt(copies, report)
 }
 
 test "copies share a group when they deviate alike, whatever else differs" {
@@ -90,16 +81,13 @@ test "a stray copy is corrected to its own region's value, unless its own has th
   expect simple.baseline.fields().is_empty()
 }
 
-// 40 racks of 10. The first `mistaken` machines of rack 0 allow root login, and no others do.
-fn racks(mistaken: Int) -> List<Record> {
-  var copies = fleet([(mistaken, "", "root=yes"), (400 - mistaken, "", "root=no")])
-  for at, edit record in copies { record.labels["rack"] = "{at / 10}" }
-
-  copies
+// The first `mistaken` machines of rack 0 allow root login, and no others do.
+fn with_bad_rack(mistaken: Int) -> List<Record> {
+  machines(racks, n => if n < mistaken { "root=yes" } else { "root=no" })
 }
 
 test "a rack's mistake isn't spread to its healthy machines" {
-  report = compare(racks(8))
+  report = compare(with_bad_rack(8))
   expect groups_of(report) == []
   expect report.baseline.findings["root"].norm
     is :by_label(LabelRule { label: "rack", exceptions: 2, .. })
@@ -224,7 +212,7 @@ test "more than half of a cohort sets it apart, and exactly half doesn't" {
 }
 
 test "a mistake on most of a rack is recorded, and gets no patch" {
-  report = compare(racks(6))
+  report = compare(with_bad_rack(6))
   expect groups_of(report) == []
   expect differences_of(report, each(0..6))
     == [("root", Difference { value: :present("yes"), reason: :set_apart_by("rack") })]

@@ -1,21 +1,15 @@
 // Examples of declared paths, each on 400 copies.
 
-import oddones { Declaration, Difference, Options, PeerRule, Report, Sharing }
+import oddones { Difference, Options, PeerRule, Report, Sharing }
 import /src/samples { pairs }
-import ./examples {
-  expect_rebuilt, groups_of, machines, name_of, names, no_labels, recorded_as, role_of,
+import ./helpers {
+  expect_rebuilt, groups_of, ignored, machines, name_of, names, no_labels, racks, recorded_as,
+  role_of, same, unique,
 }
 
-fn racks(n: Int) -> Text { "rack={n / 10}" }
-fn region_of(n: Int) -> Str { ["us", "us", "eu", "ap"][n % 4] }
-fn roles_and_regions(n: Int) -> Text { "role={role_of(n)} region={region_of(n)}" }
-
-fn ignored(pattern: Str) -> Declaration { Declaration { pattern, kind: :ignore } }
-fn unique(pattern: Str) -> Declaration { Declaration { pattern, kind: :unique } }
-
-fn same(pattern: Str, labels: [Text]) -> Declaration {
-  Declaration { pattern, kind: :same_by(labels) }
-}
+// Each role is spread over all three regions.
+fn mixed_region_of(n: Int) -> Str { ["us", "us", "eu", "ap"][n % 4] }
+fn roles_and_regions(n: Int) -> Text { "role={role_of(n)} region={mixed_region_of(n)}" }
 
 test "ignored paths have no finding and no patch, and each copy records its own" {
   copies = machines(no_labels, n => {
@@ -126,7 +120,7 @@ test "a database that missed its override is patched, though it holds the fleet'
 
 fn upstream_report(options: Options, labels: [Text] = ["role", "region"]) -> Report {
   var copies = machines(roles_and_regions, n => {
-    if n is 2 | 100 | 398 | 399 { "up=bad" } else { "up={region_of(n)}-{role_of(n)}" }
+    if n is 2 | 100 | 398 | 399 { "up=bad" } else { "up={mixed_region_of(n)}-{role_of(n)}" }
   })
 
   copies[398].labels.swap_remove("region")

@@ -6,6 +6,7 @@ import ./fleets {
   draw_declarations, draw_fleet, draw_fleet_with_overrides, draw_fleet_with_rivals, draw_options,
   paths_of,
 }
+import ./helpers { expect_rebuilt, same }
 
 // The copies, after each has had its group's patch.
 fn patched(copies: [Record], report: Report) -> List<Record> {
@@ -117,10 +118,7 @@ test "the order of the copies, their fields and their labels changes nothing" (s
 
 test "any records at all are rebuilt exactly" (drawn: List<Record>) {
   copies = List.filled_by(drawn.size, at => Record { ..drawn[at], name: "m{at}" })
-  report = oddones.compare(copies)
-  for at, record in copies {
-    expect report.comparisons[at].rebuild(report.baseline) == record.fields
-  }
+  expect_rebuilt(copies, oddones.compare(copies))
 }
 
 test "any records at all are rebuilt exactly, whatever is declared" (
@@ -133,9 +131,7 @@ test "any records at all are rebuilt exactly, whatever is declared" (
     copies,
     declarations: declarations + [Declaration { pattern: "*", kind: otherwise }],
   )
-  for at, record in copies {
-    expect report.comparisons[at].rebuild(report.baseline) == record.fields
-  }
+  expect_rebuilt(copies, report)
 }
 
 // Drawn declarations, which only match paths that begin with "a".
@@ -181,8 +177,7 @@ test "where every path is declared, one round of patches leaves nothing to patch
   var rng = random.new(seed)
   copies = draw_fleet_with_overrides(edit rng)
   options = draw_options(edit rng)
-  declarations =
-    draw_declarations(copies, edit rng) + [Declaration { pattern: "*", kind: :same_by([]) }]
+  declarations = draw_declarations(copies, edit rng) + [same("*", [])]
   after = patched(copies, oddones.compare(copies, options, declarations))
   expect oddones.compare(after, options, declarations).groups.is_empty()
 }

@@ -1,14 +1,12 @@
 // Examples of keeping extra fields, each on 400 copies.
 
-import oddones { Declaration, Options, Record, Report }
+import oddones { Options, Record, Report }
 import /src/samples { pairs }
-import ./examples {
-  expect_rebuilt, groups_of, machines, name_of, names, no_labels, recorded_as, role_of,
+import ./helpers {
+  expect_rebuilt, groups_of, ignored, machines, name_of, names, no_labels, recorded_as, roles, same,
 }
 
 const keeping = Options { keep_extra_fields: true }
-
-fn roles(n: Int) -> Text { "role={role_of(n)}" }
 
 // Each kept field, after its copy's name.
 fn kept_in(report: Report) -> List<Text> {
@@ -93,7 +91,7 @@ test "a field that's set apart or ignored keeps that reason" {
     else => "log=info"
   })
 
-  report = oddones.compare(copies, keeping, [Declaration { pattern: "nic.*", kind: :ignore }])
+  report = oddones.compare(copies, keeping, [ignored("nic.*")])
   expect groups_of(report) == []
   expect recorded_as(:set_apart_by("role"), "replica", report) == names(0, 16)
   expect recorded_as(:ignored, "nic.a", report) == ["n021"]
@@ -125,8 +123,7 @@ test "a field is only extra while the chosen majority lack it" {
 test "an extra field is still removed at a path that's declared the same" {
   var copies = backed_up_machines()
   copies[20].fields["tool"] = "1"
-  report =
-    oddones.compare(copies, keeping, [Declaration { pattern: "backup", kind: :same_by(["role"]) }])
+  report = oddones.compare(copies, keeping, [same("backup", ["role"])])
   expect groups_of(report) == [`n001 | backup: "off" -> "on"`, `n020 | backup: "on" -> missing`]
   expect kept_in(report) == [`n020 | tool: "1"`]
 }

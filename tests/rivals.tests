@@ -1,14 +1,16 @@
 // Examples of paths that several labels explain, each on 400 copies.
 
-import oddones { Declaration, Difference, LabelRule, Options, Record, Rival, Value }
-import ./examples { expect_rebuilt, groups_of, machines, recorded_as }
+import oddones { Difference, LabelRule, Options, Record, Rival, Value }
+import ./helpers {
+  expect_rebuilt, groups_of, machines, racks, recorded_as, region_of, regions, same,
+}
 
-fn region_of(n: Int) -> Str {
+fn world_region_of(n: Int) -> Str {
   if n < 196 { "us" } else if n < 393 { "eu" } else { "ap" }
 }
 
 // n392 is the only web server outside us.
-fn role_of(n: Int) -> Str {
+fn world_role_of(n: Int) -> Str {
   match n {
     196..=391 => "db"
     393..=398 => "cache"
@@ -20,8 +22,8 @@ fn role_of(n: Int) -> Str {
 // `ntp` is each copy's region, but two mistakes leave ap with no majority.
 fn world() -> List<Record> {
   machines(
-    n => "region={region_of(n)} role={role_of(n)}",
-    n => if n >= 398 { "ntp=bad" } else { "ntp={region_of(n)}" },
+    n => "region={world_region_of(n)} role={world_role_of(n)}",
+    n => if n >= 398 { "ntp=bad" } else { "ntp={world_region_of(n)}" },
   )
 }
 
@@ -70,8 +72,7 @@ test "a mistake in that region is still patched" {
 }
 
 test "no other label spares a copy at a path that's declared the same" {
-  by_role = Declaration { pattern: "ntp", kind: :same_by(["role"]) }
-  expect groups_of(oddones.compare(world(), declarations: [by_role]))
+  expect groups_of(oddones.compare(world(), declarations: [same("ntp", ["role"])]))
     == [`n392 | ntp: "eu" -> "us"`, `n398 | ntp: "bad" -> "ap"`]
 }
 
@@ -97,8 +98,8 @@ test "a field that a copy's region usually lacks isn't added" {
 
 test "a rack's mistake isn't spread to the machines that agree with their region" {
   copies = machines(
-    n => "region={if n < 200 { "us" } else { "eu" }} rack={n / 10}",
-    n => "ntp={if n < 8 { "bad" } else if n < 200 { "us" } else { "eu" }}",
+    n => "{regions(n)} {racks(n)}",
+    n => if n < 8 { "ntp=bad" } else { "ntp={region_of(n)}" },
   )
 
   report = oddones.compare(copies)

@@ -2,7 +2,7 @@
 
 import json
 import oddones { Conflict, Group, Patch, Record }
-import ./examples { machines, no_labels }
+import ./helpers { machines, no_labels }
 
 // n007 differs in each of the ways that missing, empty and "missing" could be confused.
 fn drifted() -> List<Record> {

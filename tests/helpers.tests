@@ -1,6 +1,6 @@
-// Builds the examples that have 400 copies, and reads their reports.
+// What the tests share, to build fleets of 400 copies, declare their paths and read a report.
 
-import oddones { Reason, Record, Report }
+import oddones { Declaration, Reason, Record, Report }
 import /src/samples { pairs }
 
 pub fn name_of(n: Int) -> Text { "n{n.zero_pad(3)}" }
@@ -15,10 +15,25 @@ pub fn machines(labels: fn(Int) -> Text, fields: fn(Int) -> Text) -> List<Record
   })
 }
 
-pub fn no_labels(_n: Int) -> Text { "" }
-
 pub fn role_of(n: Int) -> Str {
   if n < 16 { "db" } else { "web" }
+}
+
+pub fn region_of(n: Int) -> Str {
+  if n < 200 { "us" } else { "eu" }
+}
+
+// These give `machines` its labels. There are 40 racks of 10.
+pub fn no_labels(_n: Int) -> Text { "" }
+pub fn roles(n: Int) -> Text { "role={role_of(n)}" }
+pub fn regions(n: Int) -> Text { "region={region_of(n)}" }
+pub fn racks(n: Int) -> Text { "rack={n / 10}" }
+
+pub fn ignored(pattern: Str) -> Declaration { Declaration { pattern, kind: :ignore } }
+pub fn unique(pattern: Str) -> Declaration { Declaration { pattern, kind: :unique } }
+
+pub fn same(pattern: Str, labels: [Text]) -> Declaration {
+  Declaration { pattern, kind: :same_by(labels) }
 }
 
 // Each group, as its names and then its corrections.
