@@ -331,9 +331,4 @@ test "no copies give an empty report" {
 test "a name that's used twice is refused" {
   copies = fleet([(3, "", "x=1")])
   expect compare(copies + [copies[1]]) fails DuplicateName { name: "m01" }
-  expect "{DuplicateName { name: "m01" }}" == `more than one copy is named "m01"`
-}
-
-test "a refused name is shown on one line" {
-  expect "{DuplicateName { name: "a\nb" }}" == `more than one copy is named "a\nb"`
 }

@@ -27,19 +27,3 @@ test "a patch changes nothing if a field has been edited since" {
   expect sample.apply(edit fields) fails Conflict { path: "proxy" }
   expect fields == pairs("debug=1 ntp=old proxy=squid")
 }
-
-test "corrections and conflicts can be printed" {
-  expect sample.corrections.map(correction => "{correction}")
-    == [`debug: "1" -> missing`, `ntp: "old" -> "pool"`, `proxy: missing -> ""`]
-
-  expect "{Conflict { path: "ntp" }}" == `"ntp" doesn't hold the value that the patch was made for`
-}
-
-test "a path can't pass for another line of a report" {
-  path = "motd\nssh.root_login"
-  expect "{Correction { path, found: :present("no"), usual: :missing }}"
-    == `"motd\nssh.root_login": "no" -> missing`
-
-  expect "{Conflict { path }}"
-    == `"motd\nssh.root_login" doesn't hold the value that the patch was made for`
-}

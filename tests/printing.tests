@@ -1,7 +1,68 @@
-// Paths, values and names come from the machines, so none of them may change how a report reads.
+// Every test of printing is here. Paths, values and names come from the machines, so none of them
+// may change how a report reads.
 
 import json
 import oddones { Conflict, Correction, DuplicateName, Value }
+import /src/quoting { quoted, quoted_unless_plain }
+
+test "a missing field and an empty one are shown differently" {
+  expect "{Value.missing}" == "missing"
+  expect "{Value.present("")}" == `""`
+}
+
+test "corrections, conflicts and refused names can be printed" {
+  corrections = [
+    Correction { path: "debug", found: :present("1"), usual: :missing },
+    Correction { path: "ntp", found: :present("old"), usual: :present("pool") },
+    Correction { path: "proxy", found: :missing, usual: :present("") },
+  ]
+
+  expect corrections.map(correction => "{correction}")
+    == [`debug: "1" -> missing`, `ntp: "old" -> "pool"`, `proxy: missing -> ""`]
+
+  expect "{Conflict { path: "ntp" }}" == `"ntp" doesn't hold the value that the patch was made for`
+  expect "{DuplicateName { name: "m01" }}" == `more than one copy is named "m01"`
+}
+
+test "a value is shown on one line" {
+  expect "{Value.present("say \"hi\"\nmissing")}" == `"say \"hi\"\nmissing"`
+}
+
+test "a value can't break a line or turn it around with characters that aren't ASCII" {
+  expect "{Value.present("a\u{85}b\u{2028}c\u{202e}é")}" == `"a\u0085b\u2028c\u202eé"`
+}
+
+test "a refused name is shown on one line" {
+  expect "{DuplicateName { name: "a\nb" }}" == `more than one copy is named "a\nb"`
+}
+
+test "a path can't pass for another line of a report" {
+  path = "motd\nssh.root_login"
+  expect "{Correction { path, found: :present("no"), usual: :missing }}"
+    == `"motd\nssh.root_login": "no" -> missing`
+
+  expect "{Conflict { path }}"
+    == `"motd\nssh.root_login" doesn't hold the value that the patch was made for`
+}
+
+test quoted_unless_plain {
+  "ssh.root_login" => "ssh.root_login"
+  "東京"           => "東京"
+  ""               => `""`
+  "log level"      => `"log level"`
+  `"log"`          => `"\"log\""`
+  `a\nb`           => `"a\\nb"`
+}
+
+test "every character is quoted safely, and can be read back" {
+  var text = ""
+  for code in 0..=0x10ffff {
+    if Char.of(u32(code)) is some(char) { text.push_char(char) }
+  }
+
+  expect not quoted(text).chars.any(char => char.is_unsafe_to_print())
+  expect json.try_decode<Text>(quoted(text)) == text
+}
 
 // Text that looks like a part of a report, or that a terminal would act on.
 const tricky: List<Text> = [
