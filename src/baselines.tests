@@ -44,6 +44,14 @@ test "a path's counts have the commonest value first" {
     == [(:present("c"), 2), (:present("a"), 1), (:present("b"), 1), (:missing, 1)]
 }
 
+test "values with equal counts are ordered as quoted text, closing quote and all" {
+  var records = fleet([(80, "", ""), (80, "", "x=z"), (80, "", "x=a#"), (160, "", "x=a")])
+  for edit record in records[320..] { record.fields["x"] = "a b" }
+
+  expect derive_baseline(records, Options {}).findings["x"].counts.keys()
+    == [:present("a b"), :present("a"), :present("a#"), :present("z"), :missing]
+}
+
 test "values with equal counts aren't ordered by whether they can be seen" {
   records = fleet([(1, "", "x=a\u{200b}"), (1, "", "x=az"), (1, "", "x=a\u{e9}"), (1, "", "x=a")])
   expect derive_baseline(records, Options {}).findings["x"].counts.keys()

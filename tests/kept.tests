@@ -65,6 +65,16 @@ test "a wrong value is still corrected and a lacking field added, even to an emp
     == [`n005 | motd: "hi" -> ""`, `n006 | motd: missing -> ""`, `n007 | log: missing -> "info"`]
 }
 
+test "a misspelled path is kept like any other extra field" {
+  copies = machines(no_labels, n => if n == 3 { "lgo=info" } else { "log=info" })
+  expect groups_of(oddones.compare(copies))
+    == [`n003 | lgo: "info" -> missing, log: missing -> "info"`]
+
+  report = oddones.compare(copies, keeping)
+  expect groups_of(report) == [`n003 | log: missing -> "info"`]
+  expect kept_in(report) == [`n003 | lgo: "info"`]
+}
+
 fn backed_up_machines() -> List<Record> {
   machines(roles, n => match n {
     1 => "log=info backup=off"

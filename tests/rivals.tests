@@ -43,6 +43,20 @@ test "a copy that agrees with its region isn't patched, though the path follows 
   expect_rebuilt(world(), report)
 }
 
+test "a second comparison finds a mistake that the first had no usual value for" {
+  var copies = world()
+  first = oddones.compare(copies)
+  expect groups_of(first) == [`n398 | ntp: "bad" -> "ap"`]
+
+  first.groups[0].patch.apply(edit copies[398].fields)
+  second = oddones.compare(copies)
+  expect second.baseline.findings["ntp"].norm is :by_label(LabelRule { label: "region", .. })
+  expect groups_of(second) == [`n399 | ntp: "bad" -> "ap"`]
+
+  second.groups[0].patch.apply(edit copies[399].fields)
+  expect groups_of(oddones.compare(copies)) == []
+}
+
 test "of several labels that spare a copy, the first by name is given" {
   var copies = world()
   for edit record in copies {

@@ -48,6 +48,22 @@ test "a group is saved in this form" {
   expect json.decode<Group>(saved) == only_group()
 }
 
+test "an invisible character is saved as it is" {
+  copies = machines(no_labels, n => if n == 7 { "log=info\u{200b}" } else { "log=info" })
+  groups = oddones.compare(copies).groups
+  expect groups.size == 1
+
+  text = json.encode(groups[0])
+  expect text.contains("\"info\u{200b}\"") and not text.contains("\\")
+  expect json.decode<Group>(text) == groups[0]
+}
+
+test "only the strict reader refuses a field that a group doesn't have" {
+  noted = saved.replace(`"names"`, `"note":"ok","names"`)
+  expect json.decode<Group>(noted) == only_group()
+  expect json.decode_strict<Group>(noted) fails json.Error { .. }
+}
+
 test "JSON that's cut short is refused" {
   for size in 0..saved.size {
     expect json.decode<Group>(saved[..size]) fails json.Error { .. }
