@@ -125,7 +125,9 @@ fn Model.peer_rule(self, declared: [Text], path: Str) -> PeerRule {
   PeerRule { labels, usual }
 }
 
+// An ignored path has no finding, and is given a norm by which no value is usual.
 fn Model.norm(self, path: Str) -> Norm {
+  if @kind(path) == :ignore { return :contested }
   if @kind(path) is some(:same_by(labels)) { return :declared_same(@peer_rule(labels, path)) }
   if @kind(path) == :unique { return :declared_unique(@sharing(path)) }
   ranked = @rules(path).sorted_by(rule => (rule.exceptions, rule.usual.size, rule.label[..]))
@@ -174,64 +176,56 @@ fn Model.rivals(self, norm: Norm, path: Str) -> List<Rival> {
   })
 }
 
-// Why this copy's value has to be recorded, if it does. `overall` has the majority of all the
-// copies.
-fn reason(record: Record, path: Str, norm: Norm, apart: [Cohort], overall: Value?) -> Reason? {
-  if held(record, path) == (expected(norm, record) else :missing) { return none }
-  if norm is :unique_everywhere { return :unique_everywhere }
-  if norm is :declared_unique(_) { return :declared_unique }
-  usual = expected(norm, record) else return :no_majority
-  if norm is :declared_same(_) { return :deviates_from(usual) }
-  own = apart.filter(cohort => is_in(record, cohort)).map(cohort => cohort.label)
-  if own.min() is some(label) { return :set_apart_by(label) }
-  if overall != held(record, path) { return :deviates_from(usual) }
-  :by_label(rule) = norm else panic("only a label can make another value usual")
-  :holds_majority_value(label: rule.label, usual)
+// What all the copies show at a path. `overall` has the majority of them.
+data Verdict {
+  path: Text,
+  kind: Kind?,
+  norm: Norm,
+  overall: Value?,
+  apart: List<Cohort>,
+  rules: List<LabelRule>,
 }
 
-// A copy that would be corrected is spared by any of the path's rules that it agrees with.
-fn unless_spared(why: Reason, record: Record, path: Str, rules: [LabelRule]) -> Reason {
-  if why is not :deviates_from(_) { return why }
-  labels = rules.filter(rule => agrees_with(rule, record, path)).map(rule => rule.label)
-  if labels.min() is some(label) { :usual_by(label) } else { why }
+fn Model.verdict(self, path: Str) -> Verdict {
+  (kind, norm, overall) = (@kind(path), @norm(path), @prevailing(@copies, path))
+  Verdict { path, kind, norm, overall, apart: @apart(norm, path), rules: @rules(path) }
 }
 
-// Whether the option keeps a field that a patch would remove. A declaration outranks it.
-fn Model.keeps(self, path: Str, why: Reason) -> Bool {
-  @options.keep_extra_fields and why == :deviates_from(:missing) and @kind(path) is none
+// Why this copy's value has to be recorded, if it does. The first reason that applies is given.
+fn Model.reason(self, record: Record, verdict: Verdict) -> Reason? {
+  value = held(record, verdict.path)
+  if value == (expected(verdict.norm, record) else :missing) { return none }
+
+  if verdict.kind == :ignore { return :ignored }
+  if verdict.kind == :unique { return :declared_unique }
+  if verdict.norm is :unique_everywhere { return :unique_everywhere }
+  usual = expected(verdict.norm, record) else return :no_majority
+  if verdict.kind is some(:same_by(_)) { return :deviates_from(usual) }
+
+  apart = verdict.apart.filter(cohort => is_in(record, cohort))
+  if apart.map(cohort => cohort.label).min() is some(label) { return :set_apart_by(label) }
+
+  if verdict.overall == value {
+    :by_label(rule) = verdict.norm else panic("only a label can make another value usual")
+    return :holds_majority_value(label: rule.label, usual)
+  }
+
+  backers = verdict.rules.filter(rule => agrees_with(rule, record, verdict.path))
+  if backers.map(rule => rule.label).min() is some(label) { return :usual_by(label) }
+
+  if @options.keep_extra_fields and usual == :missing { return :kept_extra }
+  :deviates_from(usual)
 }
 
 // A copy's differences, in the order of their paths.
 type Differences = List<(Text, Difference)>
 
 fn Model.differences(self) -> List<Differences> {
-  var differences = List.filled(@copies.size, Differences())
-  for path in @paths() {
-    if @kind(path) == :ignore {
-      for at, record in @copies {
-        value = held(record, path)
-        if value != :missing {
-          differences[at].push((path, Difference { value, reason: :ignored }))
-        }
-      }
-
-      continue
-    }
-
-    norm = @norm(path)
-    apart = @apart(norm, path)
-    overall = @prevailing(@copies, path)
-    rules = @rules(path)
-    for at, record in @copies {
-      if reason(record, path, norm, apart, overall) is some(first) {
-        why = unless_spared(first, record, path, rules)
-        recorded = if @keeps(path, why) { Reason.kept_extra } else { why }
-        differences[at].push((path, Difference { value: held(record, path), reason: recorded }))
-      }
-    }
-  }
-
-  differences
+  verdicts = @paths().map(path => @verdict(path))
+  @copies.map(record => verdicts.filter_map(verdict => {
+    reason = try @reason(record, verdict)
+    (verdict.path, Difference { value: held(record, verdict.path), reason })
+  }))
 }
 
 fn corrections(differences: Differences) -> List<Correction> {
@@ -294,7 +288,7 @@ fn expect_agreement(copies: [Record], options: Options, declarations: [Declarati
 
   // These include paths that no copy has.
   for path in texts {
-    norm = if model.kind(path) == :ignore { Norm.contested } else { model.norm(path) }
+    norm = model.norm(path)
     for record in copies {
       expect report.baseline.usual_value(path, record.labels) == expected(norm, record)
     }
