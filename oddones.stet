@@ -13,15 +13,15 @@ must be proved
 part proofs/oddones
 
 import ./src/baselines {
-  column_at, departs_from, derive_baseline, heeds_labels, is_as_declared, is_backed, is_counted,
-  is_declared_finding, is_same_by, is_undeclared_finding, is_unique, lists_apart, lists_rivals,
-  names_majority,
+  column_at, departs_from, derive_baseline, follows_best_label, is_as_declared, is_borne_out,
+  is_counted, is_declared_finding, is_same_by, is_undeclared_finding, is_unique, lists_apart,
+  lists_rivals, names_majority,
 }
 import ./src/cohorts { cohort_of }
 import ./src/comparisons { compare_with }
 import ./src/declarations as declared { kind_of }
 import ./src/groups { group_by_deviations, is_grouping }
-import ./src/label_rules { Column, is_shared }
+import ./src/label_rules { Column, usual_has_two_holders }
 import ./src/patches { deviations_of, is_in_order }
 import ./src/peers { is_usual_among, peers_of }
 import ./src/quoting { quoted }
@@ -121,7 +121,7 @@ pub fn compare(
   // does, the path is called unique exactly when every copy has a value of its own.
   claim if succeeds {
     every path, finding in result.baseline.findings {
-      if kind_of(declarations, path) is none { is_backed(finding.norm, copies, path, options) }
+      if kind_of(declarations, path) is none { is_borne_out(finding.norm, copies, path, options) }
     }
   }
 
@@ -129,7 +129,9 @@ pub fn compare(
   // exceptions. The rule lists every cohort's usual value.
   claim if succeeds {
     every path, finding in result.baseline.findings {
-      if kind_of(declarations, path) is none { heeds_labels(finding.norm, copies, path, options) }
+      if kind_of(declarations, path) is none {
+        follows_best_label(finding.norm, copies, path, options)
+      }
     }
   }
 
@@ -434,7 +436,7 @@ pub fn compare(
     }
   } by {
     if kind_of(declarations, correction.path) is some(:same_by(labels)) {
-      usual_is_shared(correction, record, copies, labels, options)
+      peers_usual_is_not_unique(correction, record, copies, labels, options)
     }
   }
 

@@ -10,7 +10,7 @@ proof fn usual_has_support(
   options: Options,
 ) {
   require is_needed(correction, record, baseline, options)
-  require is_backed(baseline.findings[correction.path].norm, copies, correction.path, options)
+  require is_borne_out(baseline.findings[correction.path].norm, copies, correction.path, options)
 
   claim has_support(correction, record, copies, options.majority)
 }
@@ -81,7 +81,7 @@ proof fn majority_is_kept(
 ) {
   require every path, finding in baseline.findings {
     if kind_of(declarations, path) is none {
-      is_backed(finding.norm, copies, path, options)
+      is_borne_out(finding.norm, copies, path, options)
         and names_majority(finding, copies, path, options)
     }
   }
@@ -228,8 +228,13 @@ proof fn deviation_is_unexplained(
 ) {
   require copies.size <= Size.max_items()
   require copies.has(record), is_needed(correction, record, baseline, options)
-  require is_backed(baseline.findings[correction.path].norm, copies, correction.path, options)
-  require heeds_labels(baseline.findings[correction.path].norm, copies, correction.path, options)
+  require is_borne_out(baseline.findings[correction.path].norm, copies, correction.path, options)
+  require follows_best_label(
+    baseline.findings[correction.path].norm,
+    copies,
+    correction.path,
+    options,
+  )
 
   claim not is_meant_to_differ(correction.path, copies, options)
 
@@ -240,9 +245,9 @@ proof fn deviation_is_unexplained(
   prove holders < copies.size
   if norm is :by_label(rule) {
     own = record.labels[rule.label]
-    is_shared(column, rule.label, own, correction.usual)
-    count_misses(copies, record, other => column.matches(rule.label, other))
-    prove column.matched(rule.label) < copies.size
+    usual_has_two_holders(column, rule.label, own, correction.usual)
+    count_misses(copies, record, other => column.backs(rule.label, other))
+    prove column.backed(rule.label) < copies.size
   }
 
   prove holders >= 2
@@ -253,7 +258,7 @@ proof fn deviation_is_unexplained(
     not explains_fully(label, path, copies, options.min_cohort_size)
   } by {
     if explains_fully(label, path, copies, options.min_cohort_size) {
-      full_explanation_is_followed(column, label)
+      full_explanation_backs_all(column, label)
     }
   }
 }
@@ -316,7 +321,7 @@ proof fn peers_are_followed(
 }
 
 // There are at least two peers, so a majority of them is at least two copies.
-proof fn usual_is_shared(
+proof fn peers_usual_is_not_unique(
   correction: Correction,
   record: Record,
   copies: [Record],
@@ -354,16 +359,16 @@ proof fn unique_has_one_holder(copies: [Record], path: Str, value: Value) {
   }
 }
 
-proof fn full_explanation_is_followed(column: Column, label: Str) {
+proof fn full_explanation_backs_all(column: Column, label: Str) {
   require explains_fully(label, column.path, column.records, column.min_size)
   require every value: Value {
     any record in column.records { value_at(record.fields, column.path) != value }
   }
 
-  claim column.follows(label) and column.matched(label) == column.records.size
+  claim column.is_explained_by(label) and column.backed(label) == column.records.size
 
   prove any record in column.records { value_at(record.fields, column.path) != :missing }
-  prove every record in column.records { column.matches(label, record) } by {
+  prove every record in column.records { column.backs(label, record) } by {
     cohort = cohort_of(column.records, label, record.labels[label])
     prove cohort.count(
       peer => value_at(peer.fields, column.path) == value_at(record.fields, column.path)

@@ -5,7 +5,7 @@ import ./cohorts {
   count_by_position, divide,
 }
 import ./declarations { Declaration, Kind, find_declaration, kind_of }
-import ./label_rules { Column, LabelRule, best_rule, find_rules, two_shared_values }
+import ./label_rules { Column, LabelRule, best_rule, find_rules, two_repeated_values }
 import ./peers {
   PeerKey, PeerRule, has_enough_peers, is_usual_among, peer_key, peer_rule, peer_sets, peers_of,
 }
@@ -135,11 +135,13 @@ pub fn derive_baseline(
   }
 
   claim every path, finding in result.findings {
-    if kind_of(declarations, path) is none { is_backed(finding.norm, records, path, options) }
+    if kind_of(declarations, path) is none { is_borne_out(finding.norm, records, path, options) }
   }
 
   claim every path, finding in result.findings {
-    if kind_of(declarations, path) is none { heeds_labels(finding.norm, records, path, options) }
+    if kind_of(declarations, path) is none {
+      follows_best_label(finding.norm, records, path, options)
+    }
   }
 
   claim every path, finding in result.findings { is_counted(finding, records, path) }
@@ -200,7 +202,7 @@ pub fn derive_baseline(
           declared_finding(:declared_unique(find_sharing(records, path)), records, path, options)
       }
     } else {
-      examine(records, divisions, path, options)
+      undeclared_finding(records, divisions, path, options)
     }
   }
 
@@ -243,11 +245,16 @@ pub fn all_paths(records: [Record]) -> List<Text> {
   paths.keys().sorted()
 }
 
-fn examine(records: [Record], divisions: [Division], path: Str, options: Options) -> Finding {
+fn undeclared_finding(
+  records: [Record],
+  divisions: [Division],
+  path: Str,
+  options: Options,
+) -> Finding {
   proved require are_divisions_of(divisions, records, options.min_cohort_size)
 
-  claim is_backed(result.norm, records, path, options)
-  claim heeds_labels(result.norm, records, path, options)
+  claim is_borne_out(result.norm, records, path, options)
+  claim follows_best_label(result.norm, records, path, options)
   claim is_counted(result, records, path)
   claim names_majority(result, records, path, options)
   claim lists_apart(result, records, path, options)
@@ -271,13 +278,13 @@ fn examine(records: [Record], divisions: [Division], path: Str, options: Options
   }
 
   // A label is tried first, or a large region's value would be forced on a small one. It takes two
-  // shared values for cohorts to differ, which spares most paths the search.
+  // repeated values for cohorts to differ, which spares most paths the search.
   may_follow_label = counts.count((_, count) => count >= 2) >= 2
   spec column = column_at(records, path, options)
   prove every label: Text {
-    if column.follows(label) { may_follow_label }
+    if column.is_explained_by(label) { may_follow_label }
   } by {
-    two_shared_values(column, label, counts)
+    two_repeated_values(column, label, counts)
   }
 
   rules = if may_follow_label {
@@ -399,7 +406,7 @@ pub spec fn Baseline.lists_peers(self, records: [Record], min_size: Int) -> Bool
 
 // Whether the copies alone bear a norm out. It's counted afresh from the records, and not from a
 // tally.
-pub spec fn is_backed(norm: Norm, records: [Record], path: Str, options: Options) -> Bool {
+pub spec fn is_borne_out(norm: Norm, records: [Record], path: Str, options: Options) -> Bool {
   match norm {
     :usual(value) => prevails(value, records, path, options.majority)
     :by_label(rule) => every label_value, value in rule.usual {
@@ -427,8 +434,8 @@ pub spec fn is_undeclared_finding(
   if not is_divided { return false }
 
   divisions = divide(records, options.min_cohort_size)
-  examine(records, divisions, path, options) returns _
-    and identical(finding, examine(records, divisions, path, options))
+  undeclared_finding(records, divisions, path, options) returns _
+    and identical(finding, undeclared_finding(records, divisions, path, options))
 }
 
 // Whether this is just what's found at a path of this kind, down to its order.
@@ -484,9 +491,9 @@ pub spec fn is_same_by(
 }
 
 // Whether the path follows the label that explains it best, or no label explains it.
-pub spec fn heeds_labels(norm: Norm, records: [Record], path: Str, options: Options) -> Bool {
+pub spec fn follows_best_label(norm: Norm, records: [Record], path: Str, options: Options) -> Bool {
   column = column_at(records, path, options)
-  if norm is :by_label(rule) { column.is_best(rule) } else { column.follows_no_label() }
+  if norm is :by_label(rule) { column.is_best(rule) } else { column.is_unexplained() }
 }
 
 pub spec fn column_at(records: [Record], path: Str, options: Options) -> Column {
@@ -548,7 +555,7 @@ pub spec fn is_apart(
 pub spec fn lists_rivals(finding: Finding, records: [Record], path: Str, options: Options) -> Bool {
   column = column_at(records, path, options)
   every rival in finding.rivals {
-    column.follows(rival.label)
+    column.is_explained_by(rival.label)
       and every own, value in rival.usual { column.is_usual(rival.label, own, value) }
   }
     and every record in records {

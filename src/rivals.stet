@@ -4,7 +4,7 @@ import ./cohorts { Standing }
 import ./label_rules { LabelRule }
 import ./records { Labels, Record, Value, in_order }
 
-// A label that explains a path, and by which some copy that departs from the baseline is right.
+// A label that explains a path, and backs some copy that departs from the baseline.
 pub data Rival {
   label: Text,
   // The usual value for each value of the label that such a copy has, in byte order. The other
@@ -12,7 +12,8 @@ pub data Rival {
   usual: Map<Text, Value>,
 }
 
-// Whether this value is usual for a copy with these labels.
+// Whether this value is the usual one in the cohort of a copy with these labels. A rival only knows
+// the cohorts that it lists.
 pub fn Rival.backs(self, labels: Labels, value: Value) -> Bool {
   labels.get(@label) is some(own) and @usual.get(own) == value
 }
@@ -35,7 +36,7 @@ internal fn find_rivals(
 
   claim every rule in rules {
     every at, record in records {
-      if standings[at] == :departs and agrees_with(rule, record.labels, values[at]) {
+      if standings[at] == :departs and rule.backs(record.labels, values[at]) {
         any rival in result {
           rival.label == rule.label and rival.backs(record.labels, values[at])
         }
@@ -65,7 +66,7 @@ internal fn find_rivals(
   for at, rule in rules {
     invariant every done in rules[..at] {
       every departure in departures {
-        if agrees_with(done, departure.labels, departure.value) {
+        if done.backs(departure.labels, departure.value) {
           any rival in rivals {
             rival.label == done.label and rival.backs(departure.labels, departure.value)
           }
@@ -73,7 +74,7 @@ internal fn find_rivals(
       }
     }
 
-    usual = usual_among(departures, rule)
+    usual = backing_values(departures, rule)
     if not usual.is_empty() {
       rivals.push(Rival { label: rule.label, usual: in_order(usual) })
     }
@@ -83,10 +84,10 @@ internal fn find_rivals(
 }
 
 // Returns those of the rule's usual values that one of these copies holds in its own cohort.
-fn usual_among(departures: [Departure], rule: LabelRule) -> Map<Text, Value> {
+fn backing_values(departures: [Departure], rule: LabelRule) -> Map<Text, Value> {
   claim every own, value in result { rule.usual.get(own) == value }
   claim every departure in departures {
-    if agrees_with(rule, departure.labels, departure.value) {
+    if rule.backs(departure.labels, departure.value) {
       result.get(departure.labels[rule.label]) == departure.value
     }
   }
@@ -102,8 +103,4 @@ fn usual_among(departures: [Departure], rule: LabelRule) -> Map<Text, Value> {
 
 pub spec fn Rival.is_part_of(self, rule: LabelRule) -> Bool {
   @label == rule.label and every own, value in @usual { rule.usual.get(own) == value }
-}
-
-pub spec fn agrees_with(rule: LabelRule, labels: Labels, value: Value) -> Bool {
-  labels.get(rule.label) is some(own) and rule.usual.get(own) == value
 }

@@ -72,11 +72,11 @@ fn Model.rule(self, label: Str, path: Str) -> LabelRule? {
     covered.append(members)
   }
 
-  matching = covered.count(record => usual.get(record.labels[label]) == held(record, path))
+  backed = covered.count(record => usual.get(record.labels[label]) == held(record, path))
   commonest = try counts(covered, path).values().max()
   if not @is_enough(covered.size, @copies.size) { return none }
-  if not @is_enough(matching - commonest, covered.size - commonest) { return none }
-  LabelRule { label, usual, exceptions: @copies.size - matching }
+  if not @is_enough(backed - commonest, covered.size - commonest) { return none }
+  LabelRule { label, usual, exceptions: @copies.size - backed }
 }
 
 fn Model.rules(self, path: Str) -> List<LabelRule> {
@@ -159,7 +159,7 @@ fn Model.apart(self, norm: Norm, path: Str) -> List<Cohort> {
   })
 }
 
-fn agrees_with(rule: LabelRule, record: Record, path: Str) -> Bool {
+fn backs(rule: LabelRule, record: Record, path: Str) -> Bool {
   record.labels.has(rule.label) and rule.usual.get(record.labels[rule.label]) == held(record, path)
 }
 
@@ -169,9 +169,9 @@ fn Model.rivals(self, norm: Norm, path: Str) -> List<Rival> {
   })
 
   @rules(path).filter_map(rule => {
-    agreeing = departing.filter(record => agrees_with(rule, record, path))
-    if agreeing.is_empty() { return none }
-    usual = rule.usual.filter((own, _) => agreeing.any(record => record.labels[rule.label] == own))
+    backed = departing.filter(record => backs(rule, record, path))
+    if backed.is_empty() { return none }
+    usual = rule.usual.filter((own, _) => backed.any(record => record.labels[rule.label] == own))
     Rival { label: rule.label, usual }
   })
 }
@@ -210,7 +210,7 @@ fn Model.reason(self, record: Record, verdict: Verdict) -> Reason? {
     return :holds_majority_value(label: rule.label, usual)
   }
 
-  backers = verdict.rules.filter(rule => agrees_with(rule, record, verdict.path))
+  backers = verdict.rules.filter(rule => backs(rule, record, verdict.path))
   if backers.map(rule => rule.label).min() is some(label) { return :usual_by(label) }
 
   if @options.keep_extra_fields and usual == :missing { return :kept_extra }

@@ -10,8 +10,8 @@ spec fn Column.covered_in(self, label: Str, done: SpecSet<Text>) -> Int {
   @records.count(record => is_among(record, label, done))
 }
 
-spec fn Column.matched_in(self, label: Str, done: SpecSet<Text>) -> Int {
-  @records.count(record => is_among(record, label, done) and @matches(label, record))
+spec fn Column.backed_in(self, label: Str, done: SpecSet<Text>) -> Int {
+  @records.count(record => is_among(record, label, done) and @backs(label, record))
 }
 
 spec fn Column.holders_in(self, label: Str, done: SpecSet<Text>, value: Value) -> Int {
@@ -28,10 +28,10 @@ spec fn Column.is_summed(
   usual: Map<Text, Value>,
   pooled: Tally,
   covered: Int,
-  matched: Int,
+  backed: Int,
 ) -> Bool {
   covered == @covered_in(label, done)
-    and matched == @matched_in(label, done)
+    and backed == @backed_in(label, done)
     and every value: Value {
       (pooled.get(value) else 0) == @holders_in(label, done, value)
     }
@@ -47,8 +47,8 @@ spec fn Column.cohort_holders(self, label: Str, label_value: Str, value: Value) 
   cohort_of(@records, label, label_value).count(record => value_at(record.fields, @path) == value)
 }
 
-spec fn Column.cohort_matched(self, label: Str, label_value: Str) -> Int {
-  cohort_of(@records, label, label_value).count(record => @matches(label, record))
+spec fn Column.cohort_backed(self, label: Str, label_value: Str) -> Int {
+  cohort_of(@records, label, label_value).count(record => @backs(label, record))
 }
 
 proof fn tally_of_cohort(
@@ -88,9 +88,9 @@ proof fn count_one_more(column: Column, label: Str, done: SpecSet<Text>, next: T
   claim column.covered_in(label, done.with_key(next))
     == column.covered_in(label, done) + cohort_of(column.records, label, next).size
 
-  claim column.matched_in(label, done.with_key(next))
-      == column.matched_in(label, done) + column.cohort_matched(label, next) by {
-    count_splits(column.records, label, done, next, record => column.matches(label, record))
+  claim column.backed_in(label, done.with_key(next))
+      == column.backed_in(label, done) + column.cohort_backed(label, next) by {
+    count_splits(column.records, label, done, next, record => column.backs(label, record))
   }
 
   claim every value: Value {
@@ -125,7 +125,7 @@ proof fn count_splits(
   }
 }
 
-// Two values can't both have a majority, so those who match are just this one's holders.
+// Two values can't both have a majority, so the copies that are backed are just this one's holders.
 proof fn with_majority(column: Column, label: Str, label_value: Str, value: Value) {
   require column.is_usual(label, label_value, value)
 
@@ -133,14 +133,13 @@ proof fn with_majority(column: Column, label: Str, label_value: Str, value: Valu
     column.is_usual(label, label_value, other) == (other == value)
   }
 
-  claim column.cohort_matched(label, label_value)
-    == column.cohort_holders(label, label_value, value)
+  claim column.cohort_backed(label, label_value) == column.cohort_holders(label, label_value, value)
 }
 
 proof fn without_majority(column: Column, label: Str, label_value: Str) {
   require every value: Value { not column.is_usual(label, label_value, value) }
 
-  claim column.cohort_matched(label, label_value) == 0
+  claim column.cohort_backed(label, label_value) == 0
 }
 
 proof fn count_all(column: Column, division: Division, done: SpecSet<Text>) {
@@ -152,7 +151,7 @@ proof fn count_all(column: Column, division: Division, done: SpecSet<Text>) {
   }
 
   claim column.covered_in(division.label, done) == column.covered(division.label)
-  claim column.matched_in(division.label, done) == column.matched(division.label)
+  claim column.backed_in(division.label, done) == column.backed(division.label)
   claim every value: Value {
     column.holders_in(division.label, done, value) == column.holders(division.label, value)
   }
@@ -170,11 +169,11 @@ proof fn commonest_decides(column: Column, label: Str, pooled: Tally, commonest:
   require every _, count in pooled { count <= commonest }
   require any _, count in pooled { count == commonest }
 
-  claim column.matched(label) <= column.covered(label)
-  claim column.follows(label)
+  claim column.backed(label) <= column.covered(label)
+  claim column.is_explained_by(label)
     == (is_majority(column.covered(label), column.records.size, column.majority)
       and is_majority(
-        column.matched(label) - commonest,
+        column.backed(label) - commonest,
         column.covered(label) - commonest,
         column.majority,
       ))
@@ -187,8 +186,8 @@ proof fn commonest_decides(column: Column, label: Str, pooled: Tally, commonest:
 
 // A label only explains a path if two of its cohorts have different usual values, and each of those
 // has at least two holders.
-pub proof fn two_shared_values(column: Column, label: Str, counts: Tally) {
-  require column.follows(label)
+pub proof fn two_repeated_values(column: Column, label: Str, counts: Tally) {
+  require column.is_explained_by(label)
   require every value: Value {
     (counts.get(value) else 0)
       == column.records.count(record => value_at(record.fields, column.path) == value)
@@ -197,33 +196,33 @@ pub proof fn two_shared_values(column: Column, label: Str, counts: Tally) {
   claim counts.entry_list().count(entry => entry.value >= 2) >= 2
 
   prove every record in column.records {
-    if column.matches(label, record) {
+    if column.backs(label, record) {
       (counts.get(value_at(record.fields, column.path)) else 0) >= 2
     }
   } by {
-    is_shared(column, label, record.labels[label], value_at(record.fields, column.path))
+    usual_has_two_holders(column, label, record.labels[label], value_at(record.fields, column.path))
   }
 
-  one = matched_value_besides(column, label, :missing)
-  other = matched_value_besides(column, label, one)
+  one = backed_value_besides(column, label, :missing)
+  other = backed_value_besides(column, label, one)
   prove one != other and counts[one] >= 2 and counts[other] >= 2
 }
 
-pub proof fn is_shared(column: Column, label: Str, label_value: Str, value: Value) {
+pub proof fn usual_has_two_holders(column: Column, label: Str, label_value: Str, value: Value) {
   require column.is_usual(label, label_value, value)
 
   claim column.records.count(record => value_at(record.fields, column.path) == value) >= 2
 }
 
-spec fn matched_value_besides(column: Column, label: Str, given: Value) -> Value {
-  claim if column.follows(label) {
+spec fn backed_value_besides(column: Column, label: Str, given: Value) -> Value {
+  claim if column.is_explained_by(label) {
     result != given and any each in column.records {
-      column.matches(label, each) and value_at(each.fields, column.path) == result
+      column.backs(label, each) and value_at(each.fields, column.path) == result
     }
   }
 
   record = column.records.first_where(
-    each => column.matches(label, each) and value_at(each.fields, column.path) != given
+    each => column.backs(label, each) and value_at(each.fields, column.path) != given
   ) else return given
   value_at(record.fields, column.path)
 }
