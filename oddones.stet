@@ -12,16 +12,19 @@ must be proved
 
 part proofs/oddones
 
-import ./src/baselines {
-  column_at, departs_from, derive_baseline, follows_best_label, is_as_declared, is_borne_out,
-  is_counted, is_declared_finding, is_same_by, is_undeclared_finding, is_unique, lists_apart,
-  lists_rivals, names_majority,
-}
+import ./src/baselines
 import ./src/cohorts { cohort_of }
 import ./src/comparisons { compare_with }
 import ./src/declarations as declared { kind_of }
+import ./src/deriving { derive_baseline, is_declared_finding, is_undeclared_finding }
+import ./src/finding_specs {
+  column_at, departs_from, follows_best_label, is_as_declared, is_borne_out, is_counted, is_same_by,
+  is_unique, lists_apart, lists_rivals, names_majority,
+}
+import ./src/findings
 import ./src/groups { group_by_deviations, is_grouping }
 import ./src/label_rules { Column, usual_has_two_holders }
+import ./src/options
 import ./src/patches { deviations_of, is_in_order }
 import ./src/peers { is_usual_among, peers_of }
 import ./src/quoting { quoted }
@@ -35,15 +38,15 @@ pub type Record = records.Record
 pub type Fields = records.Fields
 pub type Labels = records.Labels
 pub type Value = records.Value
-pub type Options = baselines.Options
+pub type Options = options.Options
 pub type Majority = votes.Majority
 pub type CohortSize = cohorts.CohortSize
 pub type Declaration = declared.Declaration
 pub type Kind = declared.Kind
 
 pub type Baseline = baselines.Baseline
-pub type Finding = baselines.Finding
-pub type Norm = baselines.Norm
+pub type Finding = findings.Finding
+pub type Norm = findings.Norm
 pub type Cohort = cohorts.Cohort
 pub type LabelRule = label_rules.LabelRule
 pub type Rival = rivals.Rival

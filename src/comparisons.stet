@@ -1,7 +1,9 @@
 // Records how one copy differs from the baseline, and rebuilds the copy from that.
 
-import ./baselines { Baseline, Finding, Options }
+import ./baselines { Baseline }
 import ./declarations { kind_of }
+import ./findings { Finding }
+import ./options { Options }
 import ./records { Fields, Labels, Record, Value, in_order, is_ascending, set_value, value_at }
 
 // Why a copy differs from the baseline. Only a deviation is corrected.

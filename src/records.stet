@@ -49,6 +49,36 @@ pub fn set_value(edit fields: Fields, path: Str, value: Value) {
   }
 }
 
+// Returns each path that any copy has, in byte order.
+pub fn all_paths(records: [Record]) -> List<Text> {
+  claim every record in records {
+    every path, _ in record.fields { result.has(path) }
+  }
+
+  claim every path in result { is_held(records, path) }
+  claim is_ascending(result)
+
+  var paths = Set<Text>()
+  for at, record in records {
+    invariant every done in records[..at] {
+      every path, _ in done.fields { paths.has(path) }
+    }
+
+    invariant every known in paths { is_held(records, known) }
+
+    spec before = paths
+    for path, _ in record.fields {
+      invariant every known in before { paths.has(known) }
+      invariant every known in paths { is_held(records, known) }
+      invariant every known, _ in record.fields { _rest.has(known) or paths.has(known) }
+
+      paths.add(path)
+    }
+  }
+
+  paths.keys().sorted()
+}
+
 // Returns the same entries, in the order of their keys.
 pub fn in_order<K: Key + Ordered, V: Equal>(take map: Map<K, V>) -> Map<K, V> {
   claim every key: K { result.get(key) == (old map).get(key) }

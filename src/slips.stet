@@ -1,9 +1,9 @@
 // Finds the declarations that may have a typo, so that one can't pass for a clean fleet.
 
-import ./baselines { Baseline, all_paths }
+import ./baselines { Baseline }
 import ./declarations { Declaration, find_declaration, goes_by }
 import ./peers { has_enough_peers }
-import ./records { Record, is_held }
+import ./records { Record, all_paths }
 
 // Returns each declaration that no copy's path goes by, or whose labels give no copy enough peers.
 pub fn find_slips(

@@ -1,3 +1,4 @@
+import ./label_rules { LabelRule }
 import ./samples { fleet, pairs }
 
 // What's found at the path "x".

@@ -1,0 +1,307 @@
+// Derives the baseline, by working out a finding for each path.
+
+import ./baselines { Baseline }
+import ./cohorts {
+  Cohort, Division, Standing, are_divisions_of, cohort_of, cohorts_apart, count_by_position, divide,
+}
+import ./declarations { Declaration, Kind, find_declaration, kind_of }
+import ./finding_specs {
+  column_at, departs_from, follows_best_label, is_apart, is_as_declared, is_borne_out, is_counted,
+  is_unique, lists_apart, lists_rivals, names_majority,
+}
+import ./findings { Finding, Norm }
+import ./label_rules { best_rule, find_rules, two_repeated_values }
+import ./options { Options }
+import ./peers { PeerKey, peer_rule, peer_sets }
+import ./quoting { sort_key }
+import ./records { Record, Value, all_paths, is_ascending, is_held, value_at }
+import ./rivals { find_rivals }
+import ./sharing { find_sharing }
+import ./votes { Tally, prevails, tally, usual_value }
+
+pub fn derive_baseline(
+  records: [Record],
+  options: Options,
+  declarations: [Declaration] = [],
+) -> Baseline {
+  claim every path: Text {
+    result.findings.has(path) == (is_held(records, path) and kind_of(declarations, path) != :ignore)
+  }
+
+  claim every path, finding in result.findings {
+    if kind_of(declarations, path) is none { is_borne_out(finding.norm, records, path, options) }
+  }
+
+  claim every path, finding in result.findings {
+    if kind_of(declarations, path) is none {
+      follows_best_label(finding.norm, records, path, options)
+    }
+  }
+
+  claim every path, finding in result.findings { is_counted(finding, records, path) }
+  claim every path, finding in result.findings { names_majority(finding, records, path, options) }
+  claim every path, finding in result.findings {
+    if kind_of(declarations, path) is none {
+      lists_apart(finding, records, path, options)
+    } else {
+      finding.apart.is_empty()
+    }
+  }
+
+  claim every path, finding in result.findings {
+    if kind_of(declarations, path) is none {
+      lists_rivals(finding, records, path, options)
+    } else {
+      finding.rivals.is_empty()
+    }
+  }
+
+  claim every path, finding in result.findings {
+    if kind_of(declarations, path) is some(kind) {
+      is_as_declared(finding.norm, kind, records, path, options)
+    }
+  }
+
+  claim every path, finding in result.findings {
+    if kind_of(declarations, path) is none {
+      is_undeclared_finding(finding, records, path, options)
+    }
+  }
+
+  claim every path, finding in result.findings {
+    if kind_of(declarations, path) is some(kind) {
+      is_declared_finding(finding, kind, records, path, options)
+    }
+  }
+
+  claim is_ascending(result.findings.keys())
+  claim result.declarations == declarations
+  claim result.lists_peers(records, options.min_cohort_size)
+
+  divisions = divide(records, options.min_cohort_size)
+  var findings = Map<Text, Finding>()
+  paths = all_paths(records)
+  for done, path in paths {
+    invariant is_ascending(findings.keys())
+    invariant every known, _ in findings { paths[..done].has(known) }
+
+    findings[path] = if find_declaration(declarations, path) is some(at) {
+      match declarations[at].kind {
+        :ignore => continue
+        :same_by(labels) => {
+          rule = peer_rule(labels, records, path, options.min_cohort_size, options.majority)
+          declared_finding(:declared_same(rule), records, path, options)
+        }
+        :unique =>
+          declared_finding(:declared_unique(find_sharing(records, path)), records, path, options)
+      }
+    } else {
+      undeclared_finding(records, divisions, path, options)
+    }
+  }
+
+  var peers = Map<List<Text>, Set<PeerKey>>()
+  for declaration in declarations {
+    if declaration.kind is :same_by(labels) {
+      peers[labels] = peer_sets(labels, records, options.min_cohort_size)
+    }
+  }
+
+  Baseline { findings, declarations, peers }
+}
+
+fn undeclared_finding(
+  records: [Record],
+  divisions: [Division],
+  path: Str,
+  options: Options,
+) -> Finding {
+  proved require are_divisions_of(divisions, records, options.min_cohort_size)
+
+  claim is_borne_out(result.norm, records, path, options)
+  claim follows_best_label(result.norm, records, path, options)
+  claim is_counted(result, records, path)
+  claim names_majority(result, records, path, options)
+  claim lists_apart(result, records, path, options)
+  claim lists_rivals(result, records, path, options)
+
+  values = records.map(record => value_at(record.fields, path))
+  counts = tally(values)
+  majority_value = usual_value(counts, records.size, options.majority)
+
+  // Two values can't both have a majority.
+  prove every value: Value {
+    (majority_value == value) == prevails(value, records, path, options.majority)
+  } by {
+    prove (counts.get(value) else 0)
+      == records.count(record => value_at(record.fields, path) == value)
+  }
+
+  prove (counts.size == records.size and not counts.has(:missing)) == is_unique(records, path) by {
+    prove every at, record in records { values[at] == value_at(record.fields, path) }
+    prove counts.has(:missing) == values.has(:missing)
+  }
+
+  // A label is tried first, or a large region's value would be forced on a small one. It takes two
+  // repeated values for cohorts to differ, which spares most paths the search.
+  may_follow_label = counts.count((_, count) => count >= 2) >= 2
+  spec column = column_at(records, path, options)
+  prove every label: Text {
+    if column.is_explained_by(label) { may_follow_label }
+  } by {
+    two_repeated_values(column, label, counts)
+  }
+
+  rules = if may_follow_label {
+    find_rules(divisions, values, options.majority, proof_only(column))
+  } else {
+    []
+  }
+
+  norm: Norm = if best_rule(rules, proof_only(column)) is some(rule) {
+    :by_label(rule)
+  } else if majority_value is some(value) {
+    :usual(value)
+  } else if counts.size == records.size and not counts.has(:missing) {
+    :unique_everywhere
+  } else {
+    :contested
+  }
+
+  standings = List.filled_by(records.size, at => {
+    usual = norm.usual_value(records[at].labels) else return Standing.unjudged
+    if values[at] == usual { :conforms } else { :departs }
+  })
+
+  apart = set_apart(records, divisions, standings, norm, path, options)
+  rivals = find_rivals(rules, records, values, standings)
+  Finding { norm, counts: commonest_first(counts), majority_value, apart, rivals }
+}
+
+// At a declared path, no cohort is set apart and no label is a rival.
+fn declared_finding(take norm: Norm, records: [Record], path: Str, options: Options) -> Finding {
+  claim identical(result.norm, old norm) and result.apart.is_empty() and result.rivals.is_empty()
+  claim is_counted(result, records, path)
+  claim names_majority(result, records, path, options)
+
+  counts = tally(records.map(record => value_at(record.fields, path)))
+  majority_value = usual_value(counts, records.size, options.majority)
+  prove every value: Value {
+    (majority_value == value) == prevails(value, records, path, options.majority)
+  } by {
+    prove (counts.get(value) else 0)
+      == records.count(record => value_at(record.fields, path) == value)
+  }
+
+  Finding { norm, counts: commonest_first(counts), majority_value, apart: [] }
+}
+
+fn set_apart(
+  records: [Record],
+  divisions: [Division],
+  standings: [Standing],
+  norm: Norm,
+  path: Str,
+  options: Options,
+) -> List<Cohort> {
+  proved require are_divisions_of(divisions, records, options.min_cohort_size)
+  proved require are_standings_of(standings, norm, records, path)
+
+  claim every cohort: Cohort {
+    result.has(cohort) == is_apart(cohort, norm, records, path, options)
+  }
+
+  apart = cohorts_apart(divisions, standings, options.min_cohort_size)
+  prove every cohort: Cohort {
+    apart.has(cohort) == is_apart(cohort, norm, records, path, options)
+  } by {
+    count_by_position(
+      records,
+      cohort.label,
+      cohort.value,
+      at => standings.get(at) == :departs,
+      record => departs_from(norm, record, path),
+    )
+
+    count_by_position(
+      records,
+      cohort.label,
+      cohort.value,
+      at => standings.get(at) != :unjudged,
+      record => norm.usual_value(record.labels) is not none,
+    )
+
+    prove every division in divisions {
+      if division.label == cohort.label {
+        division.sets_apart(cohort, standings, options.min_cohort_size)
+          == is_apart(cohort, norm, records, path, options)
+      }
+    } by {
+      if division.label == cohort.label and division.cohorts.get(cohort.value) is some(members) {
+        own = cohort_of(records, cohort.label, cohort.value)
+        prove members.count(at => standings.get(at) == :departs)
+          == own.count(record => departs_from(norm, record, path))
+        prove members.count(at => standings.get(at) != :unjudged)
+          == own.count(record => norm.usual_value(record.labels) is not none)
+      }
+    }
+  }
+
+  apart
+}
+
+fn commonest_first(take counts: Tally) -> Tally {
+  claim every value: Value { result.get(value) == (old counts).get(value) }
+
+  Map.of_pairs(counts.into_list().sorted_by(((value, count)) => (-count, tie_key(value))))
+}
+
+// A text's key begins with a quote, so `:missing` comes last.
+fn tie_key(value: Value) -> Text {
+  if value is :present(text) { sort_key(text) } else { "missing" }
+}
+
+// Whether this is just what's found with no declarations, down to its ties and its order. A
+// caller's proof doesn't suppose that code returns, so this and the next function ask that of each
+// call.
+pub spec fn is_undeclared_finding(
+  finding: Finding,
+  records: [Record],
+  path: Str,
+  options: Options,
+) -> Bool {
+  is_divided = divide(records, options.min_cohort_size) returns _
+  if not is_divided { return false }
+
+  divisions = divide(records, options.min_cohort_size)
+  undeclared_finding(records, divisions, path, options) returns _
+    and identical(finding, undeclared_finding(records, divisions, path, options))
+}
+
+// Whether this is just what's found at a path of this kind, down to its order.
+pub spec fn is_declared_finding(
+  finding: Finding,
+  kind: Kind,
+  records: [Record],
+  path: Str,
+  options: Options,
+) -> Bool {
+  (min_size, majority) = (options.min_cohort_size, options.majority)
+  norm: Norm = match kind {
+    :same_by(labels) if peer_rule(labels, records, path, min_size, majority) returns _ =>
+      :declared_same(peer_rule(labels, records, path, min_size, majority))
+    :unique if find_sharing(records, path) returns _ =>
+      :declared_unique(find_sharing(records, path))
+    else => return false
+  }
+
+  declared_finding(norm, records, path, options) returns _
+    and identical(finding, declared_finding(norm, records, path, options))
+}
+
+spec fn are_standings_of(standings: [Standing], norm: Norm, records: [Record], path: Str) -> Bool {
+  standings.size == records.size and every at, record in records {
+    (standings[at] == :departs) == departs_from(norm, record, path)
+      and (standings[at] == :unjudged) == (norm.usual_value(record.labels) is none)
+  }
+}
