@@ -7,17 +7,16 @@ import ./cohorts {
 import ./declarations { Declaration, Kind, find_declaration, kind_of }
 import ./finding_specs {
   column_at, departs_from, follows_best_label, is_apart, is_as_declared, is_borne_out, is_counted,
-  is_unique, lists_apart, lists_rivals, names_majority,
+  lists_apart, lists_rivals, names_majority,
 }
 import ./findings { Finding, Norm }
 import ./label_rules { best_rule, find_rules, two_repeated_values }
 import ./options { Options }
 import ./peers { PeerKey, peer_rule, peer_sets }
-import ./quoting { sort_key }
-import ./records { Record, Value, all_paths, is_ascending, is_held, value_at }
+import ./polls { take_poll }
+import ./records { Record, all_paths, is_ascending, is_held, value_at }
 import ./rivals { find_rivals }
 import ./sharing { find_sharing }
-import ./votes { Tally, prevails, tally, usual_value }
 
 pub fn derive_baseline(
   records: [Record],
@@ -125,44 +124,29 @@ fn undeclared_finding(
   claim lists_apart(result, records, path, options)
   claim lists_rivals(result, records, path, options)
 
-  values = records.map(record => value_at(record.fields, path))
-  counts = tally(values)
-  majority_value = usual_value(counts, records.size, options.majority)
-
-  // Two values can't both have a majority.
-  prove every value: Value {
-    (majority_value == value) == prevails(value, records, path, options.majority)
-  } by {
-    prove (counts.get(value) else 0)
-      == records.count(record => value_at(record.fields, path) == value)
-  }
-
-  prove (counts.size == records.size and not counts.has(:missing)) == is_unique(records, path) by {
-    prove every at, record in records { values[at] == value_at(record.fields, path) }
-    prove counts.has(:missing) == values.has(:missing)
-  }
+  poll = take_poll(records, path, options.majority)
 
   // A label is tried first, or a large region's value would be forced on a small one. It takes two
   // repeated values for cohorts to differ, which spares most paths the search.
-  may_follow_label = counts.count((_, count) => count >= 2) >= 2
+  may_follow_label = poll.counts.count((_, count) => count >= 2) >= 2
   spec column = column_at(records, path, options)
   prove every label: Text {
     if column.is_explained_by(label) { may_follow_label }
   } by {
-    two_repeated_values(column, label, counts)
+    two_repeated_values(column, label, poll.counts)
   }
 
   rules = if may_follow_label {
-    find_rules(divisions, values, options.majority, proof_only(column))
+    find_rules(divisions, poll.values, options.majority, proof_only(column))
   } else {
     []
   }
 
   norm: Norm = if best_rule(rules, proof_only(column)) is some(rule) {
     :by_label(rule)
-  } else if majority_value is some(value) {
+  } else if poll.majority_value is some(value) {
     :usual(value)
-  } else if counts.size == records.size and not counts.has(:missing) {
+  } else if poll.is_unique {
     :unique_everywhere
   } else {
     :contested
@@ -170,12 +154,12 @@ fn undeclared_finding(
 
   standings = List.filled_by(records.size, at => {
     usual = norm.usual_value(records[at].labels) else return Standing.unjudged
-    if values[at] == usual { :conforms } else { :departs }
+    if poll.values[at] == usual { :conforms } else { :departs }
   })
 
   apart = set_apart(records, divisions, standings, norm, path, options)
-  rivals = find_rivals(rules, records, values, standings)
-  Finding { norm, counts: commonest_first(counts), majority_value, apart, rivals }
+  rivals = find_rivals(rules, records, poll.values, standings)
+  Finding { norm, counts: poll.counts, majority_value: poll.majority_value, apart, rivals }
 }
 
 // At a declared path, no cohort is set apart and no label is a rival.
@@ -184,16 +168,8 @@ fn declared_finding(take norm: Norm, records: [Record], path: Str, options: Opti
   claim is_counted(result, records, path)
   claim names_majority(result, records, path, options)
 
-  counts = tally(records.map(record => value_at(record.fields, path)))
-  majority_value = usual_value(counts, records.size, options.majority)
-  prove every value: Value {
-    (majority_value == value) == prevails(value, records, path, options.majority)
-  } by {
-    prove (counts.get(value) else 0)
-      == records.count(record => value_at(record.fields, path) == value)
-  }
-
-  Finding { norm, counts: commonest_first(counts), majority_value, apart: [] }
+  poll = take_poll(records, path, options.majority)
+  Finding { norm, counts: poll.counts, majority_value: poll.majority_value, apart: [] }
 }
 
 fn set_apart(
@@ -248,17 +224,6 @@ fn set_apart(
   }
 
   apart
-}
-
-fn commonest_first(take counts: Tally) -> Tally {
-  claim every value: Value { result.get(value) == (old counts).get(value) }
-
-  Map.of_pairs(counts.into_list().sorted_by(((value, count)) => (-count, tie_key(value))))
-}
-
-// A text's key begins with a quote, so `:missing` comes last.
-fn tie_key(value: Value) -> Text {
-  if value is :present(text) { sort_key(text) } else { "missing" }
 }
 
 // Whether this is just what's found with no declarations, down to its ties and its order. A

@@ -1,4 +1,5 @@
 import ./label_rules { LabelRule }
+import ./records { Value }
 import ./samples { fleet, pairs }
 
 // What's found at the path "x".

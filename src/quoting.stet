@@ -7,11 +7,8 @@ import json
 // see.
 pub fn quoted(text: Str) -> Text { quoted_escaping(text, needs_escape) }
 
-// What to sort text by. It leaves unseen characters as they are, so that a change to that list
-// doesn't reorder a report.
-pub fn sort_key(text: Str) -> Text { quoted_escaping(text, char => char.is_unsafe_to_print()) }
-
-fn quoted_escaping(text: Str, is_escaped: fn(Char) -> Bool) -> Text {
+// Returns the text as a JSON string, in which these characters are escaped too.
+pub fn quoted_escaping(text: Str, is_escaped: fn(Char) -> Bool) -> Text {
   var shown = ""
   for char in json.quote(text).chars {
     code = Int(char)
