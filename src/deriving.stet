@@ -1,5 +1,7 @@
 // Derives the baseline, by working out a finding for each path.
 
+part proofs/deriving
+
 import ./baselines { Baseline }
 import ./cohorts {
   Cohort, Division, Standing, are_divisions_of, cohort_of, cohorts_apart, count_by_position, divide,
@@ -157,7 +159,8 @@ fn undeclared_finding(
     if poll.values[at] == usual { :conforms } else { :departs }
   })
 
-  apart = set_apart(records, divisions, standings, norm, path, options)
+  apart = cohorts_apart(divisions, standings, options.min_cohort_size)
+  proof apart_by_records(apart, records, divisions, standings, norm, path, options)
   rivals = find_rivals(rules, records, poll.values, standings)
   Finding { norm, counts: poll.counts, majority_value: poll.majority_value, apart, rivals }
 }
@@ -170,60 +173,6 @@ fn declared_finding(take norm: Norm, records: [Record], path: Str, options: Opti
 
   poll = take_poll(records, path, options.majority)
   Finding { norm, counts: poll.counts, majority_value: poll.majority_value, apart: [] }
-}
-
-fn set_apart(
-  records: [Record],
-  divisions: [Division],
-  standings: [Standing],
-  norm: Norm,
-  path: Str,
-  options: Options,
-) -> List<Cohort> {
-  proved require are_divisions_of(divisions, records, options.min_cohort_size)
-  proved require are_standings_of(standings, norm, records, path)
-
-  claim every cohort: Cohort {
-    result.has(cohort) == is_apart(cohort, norm, records, path, options)
-  }
-
-  apart = cohorts_apart(divisions, standings, options.min_cohort_size)
-  prove every cohort: Cohort {
-    apart.has(cohort) == is_apart(cohort, norm, records, path, options)
-  } by {
-    count_by_position(
-      records,
-      cohort.label,
-      cohort.value,
-      at => standings.get(at) == :departs,
-      record => departs_from(norm, record, path),
-    )
-
-    count_by_position(
-      records,
-      cohort.label,
-      cohort.value,
-      at => standings.get(at) != :unjudged,
-      record => norm.usual_value(record.labels) is not none,
-    )
-
-    prove every division in divisions {
-      if division.label == cohort.label {
-        division.sets_apart(cohort, standings, options.min_cohort_size)
-          == is_apart(cohort, norm, records, path, options)
-      }
-    } by {
-      if division.label == cohort.label and division.cohorts.get(cohort.value) is some(members) {
-        own = cohort_of(records, cohort.label, cohort.value)
-        prove members.count(at => standings.get(at) == :departs)
-          == own.count(record => departs_from(norm, record, path))
-        prove members.count(at => standings.get(at) != :unjudged)
-          == own.count(record => norm.usual_value(record.labels) is not none)
-      }
-    }
-  }
-
-  apart
 }
 
 // Whether this is just what's found with no declarations, down to its ties and its order. A
@@ -262,11 +211,4 @@ pub spec fn is_declared_finding(
 
   declared_finding(norm, records, path, options) returns _
     and identical(finding, declared_finding(norm, records, path, options))
-}
-
-spec fn are_standings_of(standings: [Standing], norm: Norm, records: [Record], path: Str) -> Bool {
-  standings.size == records.size and every at, record in records {
-    (standings[at] == :departs) == departs_from(norm, record, path)
-      and (standings[at] == :unjudged) == (norm.usual_value(record.labels) is none)
-  }
 }
