@@ -453,7 +453,7 @@ pub fn compare(
     }
   }
 
-  slips = find_slips(baseline, copies, proof_only(options.min_cohort_size))
+  slips = find_slips(baseline, copies)
   Report { baseline, comparisons, groups, slips }
 }
 

@@ -11,7 +11,8 @@ pub data Baseline {
   // These say what's usual at a path that has no finding.
   declarations: List<Declaration> = [],
   // The sets of peers that are large enough, for each list of labels that a declaration gives. A
-  // path that no copy has is usually missing for them.
+  // path that no copy has is usually missing for them. Unlike a finding's, these labels are just as
+  // they were given, since they're looked up by their declaration.
   peers: Map<List<Text>, Set<PeerKey>> = Map(),
 }
 
@@ -51,15 +52,12 @@ pub fn Baseline.fields(self, labels: Labels = Map()) -> Fields {
   fields
 }
 
-// Whether these labels, which a declaration gave, make any set of peers that's large enough.
-internal fn Baseline.has_peers_by(self, declared: [Text]) -> Bool {
-  @peers.get(declared) is some(sets) and not sets.is_empty()
-}
-
+// Whether it has a set of peers for just those declarations that give some copy enough.
 pub spec fn Baseline.lists_peers(self, records: [Record], min_size: Int) -> Bool {
   every declaration in @declarations {
     if declaration.kind is :same_by(labels) {
-      @has_peers_by(labels) == has_enough_peers(labels, records, min_size)
+      (@peers.get(labels) is some(sets) and not sets.is_empty())
+        == has_enough_peers(labels, records, min_size)
     }
   }
 }

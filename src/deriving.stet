@@ -4,7 +4,8 @@ part proofs/deriving
 
 import ./baselines { Baseline }
 import ./cohorts {
-  Cohort, Division, Standing, are_divisions_of, cohort_of, cohorts_apart, count_by_position, divide,
+  Cohort, CohortSize, Division, Standing, are_divisions_of, cohort_of, cohorts_apart,
+  count_by_position, divide,
 }
 import ./declarations { Declaration, Kind, find_declaration, kind_of }
 import ./finding_specs {
@@ -14,7 +15,7 @@ import ./finding_specs {
 import ./findings { Finding, Norm }
 import ./label_rules { best_rule, find_rules, two_repeated_values }
 import ./options { Options }
-import ./peers { PeerKey, peer_rule, peer_sets }
+import ./peers { PeerKey, has_enough_peers, peer_rule, peer_sets }
 import ./polls { take_poll }
 import ./records { Record, all_paths, is_ascending, is_held, value_at }
 import ./rivals { find_rivals }
@@ -101,14 +102,32 @@ pub fn derive_baseline(
     }
   }
 
-  var peers = Map<List<Text>, Set<PeerKey>>()
+  peers = peer_keys(declarations, records, options.min_cohort_size)
+  Baseline { findings, declarations, peers }
+}
+
+// Returns the keys of the sets of peers, in order, for each list of labels that's declared.
+fn peer_keys(
+  declarations: [Declaration],
+  records: [Record],
+  min_size: CohortSize,
+) -> Map<List<Text>, Set<PeerKey>> {
+  claim every declaration in declarations {
+    if declaration.kind is :same_by(labels) { result.has(labels) }
+  }
+
+  claim every labels, keys in result {
+    keys.is_empty() == not has_enough_peers(labels, records, min_size)
+  }
+
+  var by_labels = Map<List<Text>, Set<PeerKey>>()
   for declaration in declarations {
-    if declaration.kind is :same_by(labels) {
-      peers[labels] = peer_sets(labels, records, options.min_cohort_size)
+    if declaration.kind is :same_by(labels) and not by_labels.has(labels) {
+      by_labels[labels] = Set.of(peer_sets(labels, records, min_size).keys().sorted())
     }
   }
 
-  Baseline { findings, declarations, peers }
+  by_labels
 }
 
 fn undeclared_finding(

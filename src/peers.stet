@@ -30,48 +30,54 @@ pub fn peer_key(declared: [Text], labels: Labels) -> PeerKey? {
   key
 }
 
-// Returns the sets of peers that are large enough to have a usual value, in the order of their
-// keys.
-pub fn peer_sets(declared: [Text], records: [Record], min_size: CohortSize) -> Set<PeerKey> {
-  claim result.is_empty() == not has_enough_peers(declared, records, min_size)
+// Returns the sets of peers that are large enough to have a usual value, in no special order.
+pub fn peer_sets(
+  labels: [Text],
+  records: [Record],
+  min_size: CohortSize,
+) -> Map<PeerKey, List<read Record>> {
+  claim result.is_empty() == not has_enough_peers(labels, records, min_size)
+  claim every key: PeerKey {
+    if result.get(key) is some(peers) {
+      peers.size >= min_size and identical(peers, with_key(records, labels, key))
+    } else {
+      with_key(records, labels, key).size < min_size
+    }
+  }
 
-  var sizes = Map<PeerKey, Size>()
+  var sets = Map<PeerKey, List<read Record>>()
   for at, record in records {
     invariant every key: PeerKey {
-      (sizes.get(key) else 0) == with_key(records[..at], declared, key).size
+      if sets.get(key) is some(peers) {
+        identical(peers, with_key(records[..at], labels, key))
+      } else {
+        with_key(records[..at], labels, key).size == 0
+      }
     }
 
-    invariant sizes.all((_, size) => size <= at)
-
-    if peer_key(declared, record.labels) is some(key) {
-      edit size = sizes.get_or_insert(key, 0)
-      size = 1 + size
-    }
+    if peer_key(labels, record.labels) is some(key) { sets.get_or_insert(key, []).push(record) }
   }
 
-  sets = Set.of(sizes.filter((_, size) => size >= min_size).keys().sorted())
-  prove every key: PeerKey {
-    sets.has(key) == (with_key(records, declared, key).size >= min_size)
-  }
-
+  sets.retain((_, peers) => peers.size >= min_size)
   prove every record in records {
-    if peers_of(records, declared, record.labels).size >= min_size { not sets.is_empty() }
+    if peers_of(records, labels, record.labels).size >= min_size { not sets.is_empty() }
   } by {
-    if peer_key(declared, record.labels) is some(key) {
-      peers_share_key(records, declared, declared, record.labels, key)
+    if peer_key(labels, record.labels) is some(key) {
+      peers_share_key(records, labels, labels, record.labels, key)
       prove sets.has(key)
     }
   }
 
-  prove every key in sets { has_enough_peers(declared, records, min_size) } by {
-    if with_key(records, declared, key).first() is some(peer) {
-      peers_share_key(records, declared, declared, peer.labels, key)
+  prove every key, _ in sets { has_enough_peers(labels, records, min_size) } by {
+    if with_key(records, labels, key).first() is some(peer) {
+      peers_share_key(records, labels, labels, peer.labels, key)
     }
   }
 
   sets
 }
 
+// The labels are sorted, so that a finding doesn't depend on the order in which they were declared.
 pub fn peer_rule(
   declared: [Text],
   records: [Record],
@@ -119,21 +125,18 @@ fn usual_by_key(
   }
 
   var usual = Map<PeerKey, Value>()
-  held = values_by_key(labels, records, path)
-  for key, values in held {
+  sets = peer_sets(labels, records, min_size)
+  for key, peers in sets {
     invariant every known: PeerKey {
       every value: Value {
         (usual.get(known) == value)
           == (not _rest.has(known)
-            and held.get(known) is some(own)
-            and own.size >= min_size
-            and is_majority(own.count(each => each == value), own.size, majority))
+            and is_usual_among(with_key(records, labels, known), value, path, min_size, majority))
       }
     }
 
-    if values.size >= min_size and majority_of(values, majority) is some(value) {
-      usual[key] = value
-    }
+    values = peers.map(peer => value_at(peer.fields, path))
+    if majority_of(values, majority) is some(value) { usual[key] = value }
   }
 
   in_order(usual)
@@ -145,34 +148,6 @@ fn majority_of(values: [Value], majority: Majority) -> Value? {
   }
 
   usual_value(tally(values), values.size, majority)
-}
-
-// What each set of peers holds at a path.
-fn values_by_key(labels: [Text], records: [Record], path: Str) -> Map<PeerKey, List<Value>> {
-  claim every key: PeerKey {
-    if result.get(key) is some(values) {
-      values == with_key(records, labels, key).map(peer => value_at(peer.fields, path))
-    } else {
-      with_key(records, labels, key).size == 0
-    }
-  }
-
-  var held = Map<PeerKey, List<Value>>()
-  for at, record in records {
-    invariant every key: PeerKey {
-      if held.get(key) is some(values) {
-        values == with_key(records[..at], labels, key).map(peer => value_at(peer.fields, path))
-      } else {
-        with_key(records[..at], labels, key).size == 0
-      }
-    }
-
-    if peer_key(labels, record.labels) is some(key) {
-      held.get_or_insert(key, []).push(value_at(record.fields, path))
-    }
-  }
-
-  held
 }
 
 // The copies that have all of the declared labels, with the same values as `own` has.

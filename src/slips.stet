@@ -6,13 +6,11 @@ import ./peers { has_enough_peers }
 import ./records { Record, all_paths }
 
 // Returns each declaration that no copy's path goes by, or whose labels give no copy enough peers.
-pub fn find_slips(
-  baseline: Baseline,
-  records: [Record],
-  min_size: ProofOnly<Int>,
-) -> List<Declaration> {
-  claim if baseline.lists_peers(records, min_size) {
-    result == slips_among(baseline.declarations, baseline.declarations.size, records, min_size)
+pub fn find_slips(baseline: Baseline, records: [Record]) -> List<Declaration> {
+  claim every min_size: Int {
+    if baseline.lists_peers(records, min_size) {
+      result == slips_among(baseline.declarations, baseline.declarations.size, records, min_size)
+    }
   }
 
   // This spares a caller with no declarations the cost of listing the paths.
@@ -22,8 +20,15 @@ pub fn find_slips(
   used = Set.of(all_paths(records).filter_map(path => find_declaration(declarations, path)))
   var slips = List<Declaration>()
   for at, declaration in declarations {
+    invariant every min_size: Int {
+      if baseline.lists_peers(records, min_size) {
+        slips == slips_among(declarations, at, records, min_size)
+      }
+    }
+
     prove used.has(at) == is_used(declarations, at, records)
-    is_peerless = declaration.kind is :same_by(labels) and not baseline.has_peers_by(labels)
+    is_peerless =
+      declaration.kind is :same_by(labels) and (baseline.peers.get(labels)?.size else 0) == 0
     if not used.has(at) or is_peerless { slips.push(declaration) }
   }
 
