@@ -18,8 +18,8 @@ import ./src/comparisons { compare_with }
 import ./src/declarations as declared { kind_of }
 import ./src/deriving { derive_baseline, is_declared_finding, is_undeclared_finding }
 import ./src/finding_specs {
-  column_at, departs_from, follows_best_label, is_as_declared, is_borne_out, is_counted, is_same_by,
-  is_unique, lists_apart, lists_rivals, names_majority,
+  column_at, departs_from, follows_best_label, is_apart, is_as_declared, is_borne_out, is_counted,
+  is_same_by, is_unique, lists_apart, lists_rivals, names_majority,
 }
 import ./src/findings
 import ./src/groups { group_by_deviations, is_grouping }
@@ -394,66 +394,12 @@ pub fn compare(
   baseline = derive_baseline(copies, options, declarations)
   comparisons = copies.map(record => compare_with(baseline, record, options))
   groups = group_by_deviations(comparisons)
-  proof groups_are_exact(groups, comparisons, copies, baseline, options)
-  prove every cohort: Cohort {
-    every path: Text {
-      if kind_of(declarations, path) is none { is_spared(cohort, path, copies, groups, options) }
-    }
-  } by {
-    cohort_is_spared(cohort, path, copies, groups, baseline, options)
-  }
-
-  prove every cohort: Cohort {
-    every path: Text {
-      if kind_of(declarations, path) is none {
-        has_precedent(cohort, path, copies, baseline, groups, options)
-      }
-    }
-  } by {
-    cohort_has_precedent(cohort, path, copies, groups, baseline, options)
-  }
-
-  prove every path: Text {
-    if kind_of(declarations, path) is none { spares_vouched(path, copies, groups, options) }
-  } by {
-    vouched_values_are_kept(path, copies, groups, baseline, options)
-  }
-
-  proof majority_is_kept(copies, groups, baseline, options, declarations)
-  prove every record in copies {
-    every correction: Correction {
-      if is_needed(correction, record, baseline, options)
-          and kind_of(declarations, correction.path) is none {
-        not is_meant_to_differ(correction.path, copies, options)
-          and has_support(correction, record, copies, options.majority)
-      }
-    }
-  } by {
-    deviation_is_unexplained(correction, record, copies, baseline, options)
-    usual_has_support(correction, record, copies, baseline, options)
-  }
-
-  prove every record in copies {
-    every correction: Correction {
-      if is_needed(correction, record, baseline, options) { not is_unique(copies, correction.path) }
-    }
-  } by {
-    if kind_of(declarations, correction.path) is some(:same_by(labels)) {
-      peers_usual_is_not_unique(correction, record, copies, labels, options)
-    }
-  }
-
-  prove every path: Text {
-    if kind_of(declarations, path) is some(:same_by(labels)) {
-      every record in copies { follows_peers(record, path, labels, copies, groups, options) }
-    }
-  } by {
-    if kind_of(declarations, path) is some(:same_by(named)) {
-      peers_are_followed(path, named, copies, groups, baseline, options)
-    }
-  }
-
   slips = find_slips(baseline, copies)
+
+  proof groups_are_exact(groups, comparisons, copies, baseline, options)
+  proof undeclared_paths_are_safe(copies, groups, baseline, options, declarations)
+  proof declared_paths_are_safe(copies, groups, baseline, options, declarations)
+  proof majority_is_kept(copies, groups, baseline, options, declarations)
   Report { baseline, comparisons, groups, slips }
 }
 

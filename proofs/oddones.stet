@@ -2,17 +2,26 @@
 
 part of oddones
 
-proof fn usual_has_support(
-  correction: Correction,
-  record: Record,
+// Whether each group has exactly the copies that need its patch, and each copy that needs one is in
+// a group.
+spec fn are_groups_for(
+  groups: [Group],
   copies: [Record],
   baseline: Baseline,
   options: Options,
-) {
-  require is_needed(correction, record, baseline, options)
-  require is_borne_out(baseline.findings[correction.path].norm, copies, correction.path, options)
-
-  claim has_support(correction, record, copies, options.majority)
+) -> Bool {
+  every group in groups {
+    every record in copies {
+      group.names.has(record.name) == is_patch_for(group.patch, record, baseline, options)
+    }
+  }
+    and every record in copies {
+      every correction: Correction {
+        if is_needed(correction, record, baseline, options) {
+          any group in groups { group.names.has(record.name) }
+        }
+      }
+    }
 }
 
 // The groups are made from the comparisons. This restates them by the copies themselves.
@@ -27,19 +36,7 @@ proof fn groups_are_exact(
   require comparisons.size == copies.size
   require every at, record in copies { comparisons[at].describes(record, baseline, options) }
 
-  claim every record in copies {
-    every correction: Correction {
-      if is_needed(correction, record, baseline, options) {
-        any group in groups { group.names.has(record.name) }
-      }
-    }
-  }
-
-  claim every group in groups {
-    every record in copies {
-      group.names.has(record.name) == is_patch_for(group.patch, record, baseline, options)
-    }
-  }
+  claim are_groups_for(groups, copies, baseline, options)
 
   claim every group in groups {
     every name in group.names {
@@ -69,6 +66,101 @@ proof fn same_corrections(a: [Correction], b: [Correction]) {
   require every correction: Correction { a.has(correction) == b.has(correction) }
 
   claim a == b
+}
+
+// Draws the rules about patches at undeclared paths from the findings there.
+proof fn undeclared_paths_are_safe(
+  copies: [Record],
+  groups: [Group],
+  baseline: Baseline,
+  options: Options,
+  declarations: [Declaration],
+) {
+  require copies.size <= Size.max_items(), are_groups_for(groups, copies, baseline, options)
+  require every path, finding in baseline.findings {
+    if kind_of(declarations, path) is none {
+      is_borne_out(finding.norm, copies, path, options)
+        and follows_best_label(finding.norm, copies, path, options)
+        and lists_apart(finding, copies, path, options)
+        and lists_rivals(finding, copies, path, options)
+    }
+  }
+
+  claim every cohort: Cohort {
+    every path: Text {
+      if kind_of(declarations, path) is none {
+        is_spared(cohort, path, copies, groups, options)
+          and has_precedent(cohort, path, copies, baseline, groups, options)
+      }
+    }
+  } by {
+    cohort_is_respected(cohort, path, copies, groups, baseline, options)
+  }
+
+  claim every path: Text {
+    if kind_of(declarations, path) is none { spares_vouched(path, copies, groups, options) }
+  } by {
+    vouched_values_are_kept(path, copies, groups, baseline, options)
+  }
+
+  claim every record in copies {
+    every correction: Correction {
+      if is_needed(correction, record, baseline, options)
+          and kind_of(declarations, correction.path) is none {
+        not is_meant_to_differ(correction.path, copies, options)
+          and has_support(correction, record, copies, options.majority)
+      }
+    }
+  } by {
+    deviation_is_unexplained(correction, record, copies, baseline, options)
+    usual_has_support(correction, record, copies, baseline, options)
+  }
+}
+
+// The same, for declared paths.
+proof fn declared_paths_are_safe(
+  copies: [Record],
+  groups: [Group],
+  baseline: Baseline,
+  options: Options,
+  declarations: [Declaration],
+) {
+  require copies.size <= Size.max_items(), are_groups_for(groups, copies, baseline, options)
+  require every path: Text {
+    baseline.findings.has(path)
+      == (is_held(copies, path) and kind_of(declarations, path) != :ignore)
+  }
+
+  require every path, finding in baseline.findings {
+    if kind_of(declarations, path) is some(kind) {
+      is_as_declared(finding.norm, kind, copies, path, options)
+        and finding.apart.is_empty()
+        and finding.rivals.is_empty()
+    }
+  }
+
+  claim every record in copies {
+    every correction: Correction {
+      if is_needed(correction, record, baseline, options)
+          and kind_of(declarations, correction.path) is not none {
+        not is_unique(copies, correction.path)
+      }
+    }
+  } by {
+    if kind_of(declarations, correction.path) is some(:same_by(labels)) {
+      peers_usual_is_not_unique(correction, record, copies, labels, options)
+    }
+  }
+
+  claim every path: Text {
+    if kind_of(declarations, path) is some(:same_by(labels)) {
+      every record in copies { follows_peers(record, path, labels, copies, groups, options) }
+    }
+  } by {
+    if kind_of(declarations, path) is some(:same_by(named)) {
+      peers_are_followed(path, named, copies, groups, baseline, options)
+    }
+  }
 }
 
 // Unless a path follows a label, its majority value is the usual one, so no copy deviates by it.
@@ -112,11 +204,7 @@ proof fn vouched_values_are_kept(
     lists_rivals(finding, copies, path, options)
   }
 
-  require every group in groups {
-    every record in copies {
-      group.names.has(record.name) == is_patch_for(group.patch, record, baseline, options)
-    }
-  }
+  require are_groups_for(groups, copies, baseline, options)
 
   claim spares_vouched(path, copies, groups, options)
 
@@ -131,8 +219,9 @@ proof fn vouched_values_are_kept(
   }
 }
 
-// If over half of a cohort were patched, as many would depart from the baseline, and set it apart.
-proof fn cohort_is_spared(
+// Each patched copy departs from the baseline, and its cohort isn't set apart. But it would be, if
+// over half of it were patched, or if enough were and none of it held its usual value.
+proof fn cohort_is_respected(
   cohort: Cohort,
   path: Str,
   copies: [Record],
@@ -140,20 +229,17 @@ proof fn cohort_is_spared(
   baseline: Baseline,
   options: Options,
 ) {
+  require are_groups_for(groups, copies, baseline, options)
   require if baseline.findings.get(path) is some(finding) {
     lists_apart(finding, copies, path, options)
   }
 
-  require every group in groups {
-    every record in copies {
-      group.names.has(record.name) == is_patch_for(group.patch, record, baseline, options)
-    }
-  }
-
   claim is_spared(cohort, path, copies, groups, options)
+  claim has_precedent(cohort, path, copies, baseline, groups, options)
 
   members = cohort_of(copies, cohort.label, cohort.value)
-  if not is_spared(cohort, path, copies, groups, options) {
+  patched = members.count(record => is_patched(record, path, groups))
+  if patched > 0 {
     prove every record in members {
       if is_patched(record, path, groups) {
         baseline.findings.get(path) is some(finding)
@@ -166,57 +252,27 @@ proof fn cohort_is_spared(
     prove any record in members { is_patched(record, path, groups) }
     if baseline.findings.get(path) is some(finding) {
       departing = members.count(record => departs_from(finding.norm, record, path))
-
-      // Each patched copy departs, so over half of the cohort does.
-      prove departing >= members.count(record => is_patched(record, path, groups))
-
-      // That contradicts the above.
-      prove finding.apart.has(cohort)
+      judged = members.count(record => finding.norm.usual_value(record.labels) is not none)
+      prove departing >= patched
+      prove not is_apart(cohort, finding.norm, copies, path, options)
+      prove if not has_precedent(cohort, path, copies, baseline, groups, options) {
+        departing == judged
+      }
     }
   }
 }
 
-// If none of a cohort conformed, all of it that has a usual value would depart from that. Those
-// include the patched ones, so there would be enough to set it apart.
-proof fn cohort_has_precedent(
-  cohort: Cohort,
-  path: Str,
+proof fn usual_has_support(
+  correction: Correction,
+  record: Record,
   copies: [Record],
-  groups: [Group],
   baseline: Baseline,
   options: Options,
 ) {
-  require if baseline.findings.get(path) is some(finding) {
-    lists_apart(finding, copies, path, options)
-  }
+  require is_needed(correction, record, baseline, options)
+  require is_borne_out(baseline.findings[correction.path].norm, copies, correction.path, options)
 
-  require every group in groups {
-    every record in copies {
-      group.names.has(record.name) == is_patch_for(group.patch, record, baseline, options)
-    }
-  }
-
-  claim has_precedent(cohort, path, copies, baseline, groups, options)
-
-  members = cohort_of(copies, cohort.label, cohort.value)
-  if not has_precedent(cohort, path, copies, baseline, groups, options) {
-    prove every record in members {
-      if is_patched(record, path, groups) {
-        baseline.findings.get(path) is some(finding)
-          and departs_from(finding.norm, record, path)
-          and not finding.apart.has(cohort)
-      }
-    }
-
-    prove any record in members { is_patched(record, path, groups) }
-    if baseline.findings.get(path) is some(finding) {
-      departing = members.count(record => departs_from(finding.norm, record, path))
-      prove departing >= members.count(record => is_patched(record, path, groups))
-      prove departing
-        == members.count(record => finding.norm.usual_value(record.labels) is not none)
-      prove finding.apart.has(cohort)
-    }
-  }
+  claim has_support(correction, record, copies, options.majority)
 }
 
 proof fn deviation_is_unexplained(
@@ -281,19 +337,7 @@ proof fn peers_are_followed(
     not is_held(copies, path)
   }
 
-  require every group in groups {
-    every record in copies {
-      group.names.has(record.name) == is_patch_for(group.patch, record, baseline, options)
-    }
-  }
-
-  require every record in copies {
-    every correction: Correction {
-      if is_needed(correction, record, baseline, options) {
-        any group in groups { group.names.has(record.name) }
-      }
-    }
-  }
+  require are_groups_for(groups, copies, baseline, options)
 
   claim every record in copies { follows_peers(record, path, labels, copies, groups, options) }
 
