@@ -2,6 +2,9 @@
 //
 // `compare` derives the usual value for each path, and records how each copy differs from that.
 // It groups the copies that deviate in the same way, and gives each group a patch.
+//
+// Its claims come first, under headings, and its work is at the end of this file. terms.stet
+// defines the claims' terms, and proofs/oddones.stet has their lemmas.
 
 pub module
 
@@ -10,7 +13,7 @@ must not panic
 must terminate
 must be proved
 
-part proofs/oddones
+part terms, proofs/oddones
 
 import ./src/baselines
 import ./src/cohorts { cohort_of }
@@ -78,6 +81,15 @@ DuplicateName is Shown {
   fn text(self) -> Text { "more than one copy is named {quoted(@name)}" }
 }
 
+fn check_names(copies: [Record]) fails DuplicateName {
+  claim succeeds == has_distinct_names(copies)
+
+  var names = Set<Text>()
+  for record in copies {
+    if not names.add(record.name) { fail DuplicateName { name: record.name } }
+  }
+}
+
 // Derives the baseline, and compares each copy with it. Its time grows with the number of copies
 // times the number of paths that aren't ignored. A path goes by the first declaration that matches
 // it, if any does.
@@ -86,7 +98,18 @@ pub fn compare(
   options: Options = Options {},
   declarations: [Declaration] = [],
 ) -> Report fails DuplicateName {
+  // ## Promises about the call
+
+  // It fails exactly when two copies have the same name.
   claim succeeds == has_distinct_names(copies)
+
+  // Paths are listed in byte order.
+  claim if succeeds {
+    is_ascending(result.baseline.findings.keys())
+      and every comparison in result.comparisons { is_ascending(comparison.differences.keys()) }
+  }
+
+  // ## Promises about each copy's differences
 
   // The baseline plus a copy's differences rebuilds that copy.
   claim if succeeds {
@@ -102,10 +125,14 @@ pub fn compare(
     }
   }
 
-  // Paths are listed in byte order.
+  // ## Promises about the findings
+
+  // There's a finding for each path that a copy has, unless it's ignored, and for no other.
   claim if succeeds {
-    is_ascending(result.baseline.findings.keys())
-      and every comparison in result.comparisons { is_ascending(comparison.differences.keys()) }
+    every path: Text {
+      result.baseline.findings.has(path)
+        == (is_held(copies, path) and kind_of(declarations, path) != :ignore)
+    }
   }
 
   // The counts are right.
@@ -162,6 +189,8 @@ pub fn compare(
     }
   }
 
+  // ## Promises about the groups
+
   // A patch only replaces what its copies really hold, and only by the value that's usual for them.
   claim if succeeds {
     every group in result.groups {
@@ -207,8 +236,9 @@ pub fn compare(
     }
   }
 
-  // Whatever the baseline says, no patch writes a value that only a minority holds, at an
-  // undeclared path.
+  // ## Promises about what a patch never does, whatever the baseline says
+
+  // No patch writes a value that only a minority holds, at an undeclared path.
   claim if succeeds {
     every group in result.groups {
       every name in group.names {
@@ -223,8 +253,7 @@ pub fn compare(
     }
   }
 
-  // Whatever the baseline says, no patch changes a value that has the majority of all the copies,
-  // at an undeclared path.
+  // No patch changes a value that has the majority of all the copies, at an undeclared path.
   claim if succeeds {
     every group in result.groups {
       every correction in group.patch.corrections {
@@ -235,8 +264,8 @@ pub fn compare(
     }
   }
 
-  // Whatever the baseline says, no patch changes a value that's usual in the copy's cohort, by any
-  // label that explains an undeclared path.
+  // No patch changes a value that's usual in the copy's cohort, by any label that explains an
+  // undeclared path.
   claim if succeeds {
     every path: Text {
       if kind_of(declarations, path) is none {
@@ -245,7 +274,7 @@ pub fn compare(
     }
   }
 
-  // Whatever the baseline says, no undeclared path is patched on more than half of a cohort.
+  // No undeclared path is patched on more than half of a cohort.
   claim if succeeds {
     every cohort: Cohort {
       every path: Text {
@@ -268,8 +297,8 @@ pub fn compare(
     }
   }
 
-  // Whatever the baseline says, nothing is patched where every copy has a value of its own, or at
-  // an undeclared path that a label fully explains.
+  // Nothing is patched where every copy has a value of its own, or at an undeclared path that a
+  // label fully explains.
   claim if succeeds {
     every group in result.groups {
       every correction in group.patch.corrections {
@@ -281,13 +310,7 @@ pub fn compare(
     }
   }
 
-  // There's a finding for each path that a copy has, unless it's ignored, and for no other.
-  claim if succeeds {
-    every path: Text {
-      result.baseline.findings.has(path)
-        == (is_held(copies, path) and kind_of(declarations, path) != :ignore)
-    }
-  }
+  // ## Promises about declarations
 
   // A declared path's norm is of the kind that was declared, and is true of the copies.
   claim if succeeds {
@@ -328,27 +351,6 @@ pub fn compare(
     }
   }
 
-  // The declarations play no part in an undeclared path's finding, or in the reasons given there.
-  claim if succeeds {
-    every path, finding in result.baseline.findings {
-      if kind_of(declarations, path) is none {
-        is_undeclared_finding(finding, copies, path, options)
-      }
-    }
-      and every comparison in result.comparisons {
-        comparison.has_reasons_from(result.baseline, options)
-      }
-  }
-
-  // The other declarations play no part in a declared path's finding.
-  claim if succeeds {
-    every path, finding in result.baseline.findings {
-      if kind_of(declarations, path) is some(kind) {
-        is_declared_finding(finding, kind, copies, path, options)
-      }
-    }
-  }
-
   // The slips are just the declarations that no path goes by, or that give no copy enough peers.
   claim if succeeds {
     result.slips == slips_among(declarations, declarations.size, copies, options.min_cohort_size)
@@ -364,6 +366,8 @@ pub fn compare(
       }
     }
   }
+
+  // ## Promises about extra fields
 
   // A field is only recorded as kept if the option is on, and it's an extra one at an undeclared
   // path.
@@ -390,6 +394,31 @@ pub fn compare(
     }
   }
 
+  // ## Not promises: these only serve the proofs in proved.stet, which compare two calls
+
+  // The declarations play no part in an undeclared path's finding, or in the reasons given there.
+  claim if succeeds {
+    every path, finding in result.baseline.findings {
+      if kind_of(declarations, path) is none {
+        is_undeclared_finding(finding, copies, path, options)
+      }
+    }
+      and every comparison in result.comparisons {
+        comparison.has_reasons_from(result.baseline, options)
+      }
+  }
+
+  // The other declarations play no part in a declared path's finding.
+  claim if succeeds {
+    every path, finding in result.baseline.findings {
+      if kind_of(declarations, path) is some(kind) {
+        is_declared_finding(finding, kind, copies, path, options)
+      }
+    }
+  }
+
+  // ## The work
+
   check_names(copies)
   baseline = derive_baseline(copies, options, declarations)
   comparisons = copies.map(record => compare_with(baseline, record, options))
@@ -401,166 +430,4 @@ pub fn compare(
   proof declared_paths_are_safe(copies, groups, baseline, options, declarations)
   proof majority_is_kept(copies, groups, baseline, options, declarations)
   Report { baseline, comparisons, groups, slips }
-}
-
-fn check_names(copies: [Record]) fails DuplicateName {
-  claim succeeds == has_distinct_names(copies)
-
-  var names = Set<Text>()
-  for record in copies {
-    if not names.add(record.name) { fail DuplicateName { name: record.name } }
-  }
-}
-
-pub spec fn has_distinct_names(copies: [Record]) -> Bool {
-  every i in 0..copies.size {
-    every j in 0..i { copies[i].name != copies[j].name }
-  }
-}
-
-pub spec fn suits(patch: Patch, record: Record, baseline: Baseline) -> Bool {
-  every correction in patch.corrections {
-    correction.found == value_at(record.fields, correction.path)
-      and baseline.usual_value(correction.path, record.labels) == correction.usual
-      and correction.found != correction.usual
-  }
-}
-
-pub spec fn is_patch_for(
-  patch: Patch,
-  record: Record,
-  baseline: Baseline,
-  options: Options,
-) -> Bool {
-  every correction: Correction {
-    patch.corrections.has(correction) == is_needed(correction, record, baseline, options)
-  }
-}
-
-// Whether this is one of the copy's deviations: it lacks the value that's usual for it, none of
-// its cohorts is set apart at that path, a label isn't overruling the majority of all copies or
-// another label that explains the path, and it isn't an extra field that's kept.
-pub spec fn is_needed(
-  correction: Correction,
-  record: Record,
-  baseline: Baseline,
-  options: Options,
-) -> Bool {
-  correction.found == value_at(record.fields, correction.path)
-    and correction.found != correction.usual
-    and baseline.findings.get(correction.path) is some(finding)
-    and finding.norm.usual_value(record.labels) == correction.usual
-    and every cohort in finding.apart { not cohort.includes(record.labels) }
-    and not (finding.norm is :by_label(_) and finding.majority_value == correction.found)
-    and every rival in finding.rivals { not rival.backs(record.labels, correction.found) }
-    and if options.keep_extra_fields and correction.usual is :missing {
-      finding.norm is :declared_same(_)
-    }
-}
-
-// Whether the new value has the majority of all the copies, or of those that share a label with
-// this one.
-pub spec fn has_support(
-  correction: Correction,
-  record: Record,
-  copies: [Record],
-  majority: Int,
-) -> Bool {
-  prevails(correction.usual, copies, correction.path, majority)
-    or any label, value in record.labels {
-      prevails(correction.usual, cohort_of(copies, label, value), correction.path, majority)
-    }
-}
-
-// Whether at least half of the copies that share this label's value are left alone at a path, if
-// there are enough of them to be a cohort.
-pub spec fn is_spared(
-  cohort: Cohort,
-  path: Str,
-  copies: [Record],
-  groups: [Group],
-  options: Options,
-) -> Bool {
-  members = cohort_of(copies, cohort.label, cohort.value)
-  members.size < options.min_cohort_size
-    or members.count(record => is_patched(record, path, groups)) * 2 <= members.size
-}
-
-// Whether one of the copies that share this label's value already holds its usual value at a path,
-// if enough of them to be a cohort are patched there.
-pub spec fn has_precedent(
-  cohort: Cohort,
-  path: Str,
-  copies: [Record],
-  baseline: Baseline,
-  groups: [Group],
-  options: Options,
-) -> Bool {
-  members = cohort_of(copies, cohort.label, cohort.value)
-  members.count(record => is_patched(record, path, groups)) < options.min_cohort_size
-    or any record in members {
-      baseline.usual_value(path, record.labels) == value_at(record.fields, path)
-    }
-}
-
-// Whether a copy is left alone at a path if it holds its cohort's usual value, by any label that
-// explains the path.
-pub spec fn spares_vouched(path: Str, copies: [Record], groups: [Group], options: Options) -> Bool {
-  every record in copies {
-    every label: Text {
-      if column_at(copies, path, options).vouches_for(label, record) {
-        not is_patched(record, path, groups)
-      }
-    }
-  }
-}
-
-pub spec fn is_patched(record: Record, path: Str, groups: [Group]) -> Bool {
-  any group in groups {
-    group.names.has(record.name)
-      and any correction in group.patch.corrections { correction.path == path }
-  }
-}
-
-// Whether the copy is patched to a value at a path just if it lacks that value, and its peers by
-// these labels have it as their usual one.
-pub spec fn follows_peers(
-  record: Record,
-  path: Str,
-  labels: [Text],
-  copies: [Record],
-  groups: [Group],
-  options: Options,
-) -> Bool {
-  own = peers_of(copies, labels, record.labels)
-  every value: Value {
-    is_given(record, path, value, groups)
-      == (value != value_at(record.fields, path)
-        and is_usual_among(own, value, path, options.min_cohort_size, options.majority))
-  }
-}
-
-// Whether the copy's patch gives it this value at a path.
-pub spec fn is_given(record: Record, path: Str, value: Value, groups: [Group]) -> Bool {
-  any group in groups {
-    group.names.has(record.name) and any correction in group.patch.corrections {
-      correction.path == path and correction.usual == value
-    }
-  }
-}
-
-pub spec fn is_meant_to_differ(path: Str, copies: [Record], options: Options) -> Bool {
-  is_unique(copies, path)
-    or any label: Text { explains_fully(label, path, copies, options.min_cohort_size) }
-}
-
-// Whether every copy is in one of the label's cohorts, and agrees with all the rest of it.
-pub spec fn explains_fully(label: Str, path: Str, copies: [Record], min_size: Int) -> Bool {
-  every record in copies {
-    record.labels.get(label) is some(own)
-      and cohort_of(copies, label, own).size >= min_size
-      and every peer in cohort_of(copies, label, own) {
-        value_at(peer.fields, path) == value_at(record.fields, path)
-      }
-  }
 }
