@@ -355,12 +355,13 @@ proof fn peers_are_followed(
       }
     }
   } by {
-    prove is_needed(
-      Correction { path, found: value_at(record.fields, path), usual: value },
-      record,
-      baseline,
-      options,
-    )
+    correction = Correction { path, found: value_at(record.fields, path), usual: value }
+    prove is_needed(correction, record, baseline, options)
+
+    // Without this step, the proof takes a long search.
+    prove any group in groups {
+      group.names.has(record.name) and group.patch.corrections.has(correction)
+    }
   }
 }
 

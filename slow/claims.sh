@@ -137,3 +137,75 @@ fn applies(copies: [Record], options: Options) -> Bool {
 
 fn main() { Console.print("{checked([], Options {}).groups.size} {applies([], Options {})}") }
 END
+
+# This one names the rest of the terms that a caller can use, so that none is lost or renamed.
+release <<'END'
+import local/oddones {
+  Correction, Declaration, Options, Record, Report, explains_fully, follows_peers,
+  has_distinct_names, has_support, is_given, is_needed, is_patch_for, is_patched, suits,
+}
+
+fn checked(copies: [Record], options: Options) -> Report {
+  claim succeeds == has_distinct_names(copies)
+  claim if succeeds {
+    result.comparisons.size == copies.size and every at, record in copies {
+      result.comparisons[at].describes(record, result.baseline, options)
+        and result.comparisons[at].has_reasons_from(result.baseline, options)
+    }
+  }
+
+  claim if succeeds {
+    every group in result.groups {
+      every record in copies {
+        group.names.has(record.name) == is_patch_for(group.patch, record, result.baseline, options)
+      }
+    }
+  }
+
+  claim if succeeds {
+    every group in result.groups {
+      every name in group.names {
+        any record in copies {
+          record.name == name and every correction in group.patch.corrections {
+            has_support(correction, record, copies, options.majority)
+          }
+        }
+      }
+    }
+  }
+
+  oddones.compare(copies, options)
+}
+
+fn declared(copies: [Record], options: Options, labels: List<Text>) -> Report {
+  claim if succeeds {
+    every record in copies { follows_peers(record, "", labels, copies, result.groups, options) }
+  }
+
+  oddones.compare(copies, options, [Declaration { pattern: "", kind: :same_by(labels) }])
+}
+
+pub spec fn names_the_rest(report: Report, record: Record, correction: Correction) -> Bool {
+  is_needed(correction, record, report.baseline, Options {})
+    and is_patched(record, "", report.groups)
+    and is_given(record, "", :missing, report.groups)
+    and explains_fully("", "", [record], 2)
+    and report.baseline.lists_peers([record], 2)
+    and every group in report.groups { suits(group.patch, record, report.baseline) }
+    and every each in report.comparisons {
+      correction.is_recorded_in(each) and each.recorded_value(report.baseline, "") is :missing
+    }
+    and every _, finding in report.baseline.findings {
+      every cohort in finding.apart { cohort.includes(record.labels) }
+        and if finding.norm is :declared_unique(sharing) { sharing.is_of([record], "") }
+        and every rival in finding.rivals {
+          rival.backs(record.labels, :missing)
+            and if finding.norm is :by_label(rule) { rival.is_part_of(rule) }
+        }
+    }
+}
+
+fn main() {
+  Console.print("{checked([], Options {}).groups.size} {declared([], Options {}, []).groups.size}")
+}
+END

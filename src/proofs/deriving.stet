@@ -18,6 +18,7 @@ proof fn apart_by_records(
   path: Str,
   options: Options,
 ) {
+  require path.size <= Size.max_items()
   require are_divisions_of(divisions, records, options.min_cohort_size)
   require are_standings_of(standings, norm, records, path)
   require every cohort: Cohort {
