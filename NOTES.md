@@ -20,13 +20,12 @@ None.
 
 ## Other rules
 - A copy that lacks a label is in no cohort for it, and an empty label is a value like any other. To use a flag as a label, give it to every copy, as "yes" or "no".
-- Where a path follows a label, a copy has no usual value there if it's in no cohort, or if its cohort has no majority. Its value is recorded, and isn't corrected. If it has the path, the reason is `:no_majority`, even if it holds the majority value of all the copies.
 - A copy that lacks its usual value is one of a label's exceptions, and counts as departing when cohorts are set apart, even if it's left alone or its field is kept.
 - If labels that explain a path have equally few exceptions, it follows the one with the fewest usual values to list, and then the first by name.
 - A single copy is its own baseline, except at declared paths, where it has no usual value, and each declaration that paths are the same is a slip. No copies give a report with no findings, in which every declaration is a slip.
 - A path that no copy has gets no finding, even if a pattern spells it out. If it's undeclared, it's usually missing. If it's declared the same, it's usually missing for each set of peers that's large enough, and has no usual value for other labels.
 - A finding gives the labels that it was declared the same by in byte order, without repeats, and lists its sets of peers in the byte order of their values for those. A slip is listed just as it was given.
-- Paths, labels and a group's names are listed in byte order, and groups of the same size by their names. A rebuilt copy's fields may be in another order than the original's.
-- A finding's counts have the commonest value first. Values with equal counts are in the byte order of their quoted text, closing quote included, and a missing one is last. So "a b" is before "a", which is before "a#".
+- Labels are listed in byte order, and groups of the same size by their names. A rebuilt copy's fields may be in another order than the original's.
+- A finding's counts have the commonest value first. Values with equal counts are in the byte order of their quoted text, closing quote included, and a missing one is last. So "a b" is before "a", which is before "a#". src/polls.stet says how escapes sort.
 - The cohorts that are set apart are listed by label and then by value, in byte order. A copy that's in several has the first one's label as its reason.
 - What's escaped in printed text is line breaks, control characters, direction marks, invisible characters and odd spaces. src/quoting.stet lists the last two, which include an emoji's joiners and variation selectors. A correction's path has no quotes if it's one word with nothing to escape.

@@ -1,12 +1,16 @@
 # Odd Ones Out
 
-A Stet package that compares hundreds of supposedly identical records, such as machines' settings, when there's no master copy. It derives the usual value for each path, groups the copies by how they deviate, and gives each group a patch that corrects it.
+Suppose that you have the settings of four hundred machines that should all be alike, and no master copy to check them against. This Stet package works out the usual value of each setting from the machines themselves. It groups the machines that are wrong in the same way, and gives each group a patch that corrects it.
 
-## Use it
+It leaves alone the differences that look intended, such as a host name, or a time server that depends on the region. It can only judge by what most machines do, so read a patch before you apply it.
 
-Add the package to your project, where DIR is this folder:
+## Compare some machines and apply a patch
+
+Add the package to your project, where DIR is this folder. That can take a minute, since Stet proves it again.
 
     stet add DIR local/oddones
+
+Describe each machine as a `Record`, which this page calls a *copy*. A copy has a name, and its settings as *fields*, each of which is a *path* such as `log` with a value such as `info`. It may also have *labels*, such as its region or role, which say why it might rightly differ from the others.
 
 ```stet
 import local/oddones { Fields, Labels, Record }
@@ -24,7 +28,7 @@ fn main() {
     machine("d", "eu", "time.eu", "debug"),
   ]
 
-  report = oddones.compare(machines, oddones.Options { majority: 75 })
+  report = oddones.compare(machines)
   for group in report.groups {
     for correction in group.patch.corrections {
       Console.print("{group.names.join(", ")} | {correction}")
@@ -34,51 +38,244 @@ fn main() {
       if group.names.has(record.name) { group.patch.apply(edit record.fields) }
     }
   }
+
+  Console.print("d now logs at {machines[3].fields["log"]}")
 }
 ```
 
-This prints `d | log: "debug" -> "info"`. The region explains `ntp`, and `host` is unique everywhere, so neither is corrected.
+This prints:
+
+```text
+d | log: "debug" -> "info"
+d now logs at info
+```
+
+Three of the four machines log at `info`, so d is corrected. The region accounts for `ntp`, and every machine has its own `host`, so those are left alone.
 
 [demo/main.stet](demo/main.stet) does the same for 400 machines, and prints [a fuller report](demo/output.txt):
 
     stet build demo/main.stet -o tmp/demo && tmp/demo
 
-| Name | What it is |
-|-|-|
-| `compare(copies, options, declarations)` | Returns a report. The last two may be left out. It fails with `DuplicateName` if two copies have the same name. |
-| `Options { majority, min_cohort_size, keep_extra_fields }` | [How a path is judged](#how-an-undeclared-path-is-judged), and whether to [keep extra fields](#keep-extra-fields). Each may be left out. |
-| `report.baseline.findings[path]` | The path's `norm` (see below), the `counts` of its values, the `majority_value` of all the copies if there is one, the cohorts that are set `apart`, and its `rivals`, which are the other labels by which an exception is right. |
-| `report.baseline.fields(labels)` | The usual fields for a copy with these labels. `usual_value(path, labels)` looks up one. |
-| `report.comparisons[i].differences` | Where the i-th copy differs from the baseline, with its value and the reason. |
-| `report.comparisons[i].rebuild(report.baseline)` | That copy's fields. |
-| `report.groups` | The `names` of the copies that deviate alike, and their `patch`, with the largest group first. A copy that doesn't deviate is in none. |
-| `report.slips` | The [declarations](#declare-what-you-know) that may have a typo. |
-| `patch.apply(edit fields)` | Corrects a copy. If a field holds neither the value that was found nor the usual one, it fails with `Conflict` and changes nothing. |
+## What's proved, and what's only tested
 
-Paths and values are text, compared byte for byte. A `Value` is `:missing` or `:present(text)`, so a missing field is never an empty one. A value is printed in quotes, with anything that's invisible or an odd space escaped as in JSON, such as `"info\u200b"`. So is a path that has one.
+Stet proves these for every input:
 
-## How an undeclared path is judged
+- Nothing is lost. The usual values plus a copy's recorded differences give back exactly that copy's fields, and a missing field is never taken for an empty one.
+- At a path that any copy has, a value is only called usual if it reaches the majority that you chose. A patch only changes a field to its usual value.
+- Copies are in the same group exactly when they need the same corrections.
+- A group's patch applies to each of its copies as they were compared. It makes those corrections and changes nothing else, and applying it again changes nothing.
+- A group or a patch that you save as JSON is read back equal.
+- Every call ends, and none panics, unless memory runs out.
 
-`majority` is a percentage from 50 to 100, and is 75 by default. A majority is also always more than half. It's of all the copies, or of the cohort where the path follows a label, and copies that lack the path are counted. A *cohort* is the copies that have the same value for a label, if there are at least `min_cohort_size` of them, which is 2 by default. A path's norm is the first of these that fits:
+The rules in the sections below, up to [Limits](#limits), are proved too, except for these parts, which are only tested:
 
-| Norm | When | What's corrected |
+- The default options are only tested, and so is the rule that the order of your input doesn't change what's found.
+- So is how text is printed, and which name or path a failure gives.
+- So is the form of the JSON, and that wrong JSON is refused.
+- So is the choice of a label, where several fit equally well.
+- So is the order of the groups. The same goes for the order of the details that the report gives for a path, and that none of those is repeated or needless.
+- If you tell the package that a path depends only on some labels, it's only tested that the report repeats those labels, and what it calls usual there if no copy has the path.
+
+The tests also check whole reports against a plain model, on random sets of up to 450 copies. The claims that are proved are in [oddones.stet](oddones.stet), in [proved.stet](proved.stet) and on `Patch.apply`.
+
+## How the usual values are found
+
+`compare(copies, options, declarations)` returns a report. You can leave out the [options](#options), and the [declarations](#declare-what-you-know), which tell it what you know about some paths. The call fails with `DuplicateName` exactly when two copies have the same name. The rest of this section, and the next, say how it judges a path that you haven't declared.
+
+Paths and values are text, and are compared byte for byte. What a copy holds at a path is a `Value`, which is `:missing` or `:present(text)`. Copies that lack a path are counted like any others, so the usual value may be `:missing`.
+
+- A *majority* is at least 75% by default, and is always more than half.
+- A *cohort* is the copies that have the same value for a label, such as all those in one region, if there are enough of them. Two are enough by default. Its usual value is the one that a majority of it hold.
+- A label *explains* a path if its cohorts cover a majority of the copies, and their usual values account for a majority of the differences among those. Its *exceptions* are the copies that don't hold a usual value by that label.
+- A path *follows* the label that explains it with the fewest exceptions.
+
+Each path that any copy has gets a *finding*, and the findings together are the *baseline*. A finding's `norm` says what's usual at the path, and is the first of these that fits:
+
+| Norm | When | A copy's usual value |
 |-|-|-|
-| `:by_label(rule)` | A label's cohorts cover a majority of the copies, and their usual values account for a majority of the differences among those. `rule.exceptions` is 0 if the label explains the path fully. | A copy that lacks its own cohort's usual value, unless it holds the majority value of all the copies, or its usual value by another label that explains the path |
-| `:usual(value)` | One value, which may be `:missing`, has a majority of all the copies. | A copy that lacks it |
-| `:unique_everywhere` | Every copy has the path, and no two values are the same. | Nothing |
-| `:contested` | Otherwise. | Nothing |
+| `:by_label(rule)` | The path follows `rule.label`, with `rule.exceptions` exceptions. | Its cohort's, from `rule.usual`, if there is one |
+| `:usual(value)` | A majority of all the copies hold one value. | That value |
+| `:unique_everywhere` | Every copy has the path, and no two values are the same. | None |
+| `:contested` | Otherwise. | None |
 
-A copy is never corrected where it holds the value that has the majority of all the copies, which may be `:missing`. If its cohort's usual value is another, the difference is recorded as `:holds_majority_value(label, usual)`, with the label that the path follows and the cohort's usual value.
+A cohort is *set apart* at a path if more than half of it lacks its usual value there, whatever majority you chose. That's how the databases keep a replica id that no other machine has. Copies with no usual value are left out of that count, and if too few remain to be a cohort, it takes more than half of the number that a cohort needs.
 
-A label *explains* a path if it passes the test in the table's first row. Several may, and the path follows the one with the fewest exceptions, though the copies can't show which is meant. So a copy isn't corrected where it holds its cohort's usual value by any of them, which may be `:missing`. If nothing else spares it, the difference is recorded as `:usual_by(label)`, with the first such label by name, whether or not extra fields are kept.
+`report.baseline.findings[path]` also has the `counts` of the path's values, the `majority_value` of all the copies if there is one, and the cohorts that are set `apart`. Its `rivals` are the other labels that explain the path, where by those a copy that lacks its usual value is right. To look up what's usual for a copy, call `report.baseline.usual_value(path, labels)`, or `report.baseline.fields(labels)` for all of its fields.
 
-If more than half of any cohort lacks its usual value at a path, leaving out its copies that have none there, its label is taken to account for that, whatever `majority` is. The cohort is then listed as `apart`, and isn't corrected there. So the databases keep a replica id that no other machine has.
+## Which differences are corrected
 
-A correction to `:missing` removes the field. To have none of those at undeclared paths, [keep extra fields](#keep-extra-fields).
+`report.comparisons` has an entry for each copy, in the order that you gave them, and its `rebuild(report.baseline)` returns that copy's fields. Its `differences` are the paths where the copy lacks its usual value, or has a field with no usual value. Each has the copy's value, and the first of these reasons that fits. Only the last is corrected.
+
+| Reason | Why |
+|-|-|
+| `:unique_everywhere` | Every copy has a value of its own. |
+| `:no_majority` | No value is usual for this copy. |
+| `:set_apart_by(label)` | The copy's cohort by this label is set apart. |
+| `:holds_majority_value(label, usual)` | The copy's cohort has another usual value, but a majority of all the copies hold what this copy does. |
+| `:usual_by(label)` | Another label explains the path too, and by that one the copy holds its cohort's usual value. If several do, the first by name is given. |
+| `:kept_extra` | You chose to [keep extra fields](#keep-extra-fields), and a patch would remove this one. |
+| `:deviates_from(usual)` | Nothing excuses the difference, so it's a *deviation*. |
+
+So a path is never patched on more than half of a cohort, or where every copy is in one of a label's cohorts and agrees with the rest of it. If none of a cohort holds its usual value, too few of it are patched to make a cohort.
+
+You have to judge for yourself the copies that a label excuses. This program lists them:
+
+```stet
+import local/oddones { Fields, Labels, Record, Report, Value }
+
+fn print_left_alone(report: Report) {
+  for comparison in report.comparisons {
+    for path, difference in comparison.differences {
+      why = match difference.reason {
+        :holds_majority_value(label, usual) => "most copies agree, but its {label} has {usual}"
+        :set_apart_by(label) => "its {label} is set apart"
+        :usual_by(label) => "that's usual for its {label}"
+        :deviates_from(_) | :unique_everywhere | :no_majority => continue
+        :ignored | :declared_unique | :kept_extra => continue
+      }
+
+      // A Value is printed in quotes, so that a machine's own path can't forge a line.
+      Console.print("{comparison.name} | {Value.present(path)} is {difference.value}: {why}")
+    }
+  }
+}
+
+fn main() {
+  machines = List.filled_by(400, n => Record {
+    name: "m{n}",
+    labels: Labels.of_pairs([("rack", "{n / 10}"), ("region", "{n / 200}")]),
+    fields: Fields.of_pairs([
+      ("log", if 10 <= n < 16 { "debug" } else { "info" }),
+      ("ntp", if 20 <= n < 28 { "bad" } else { "time{n / 200}" }),
+      ("root", if n < 8 { "yes" } else { "no" }),
+    ]),
+  })
+
+  print_left_alone(oddones.compare(machines))
+}
+```
+
+This prints:
+
+```text
+m8 | "root" is "no": most copies agree, but its rack has "yes"
+m9 | "root" is "no": most copies agree, but its rack has "yes"
+m10 | "log" is "debug": its rack is set apart
+m11 | "log" is "debug": its rack is set apart
+m12 | "log" is "debug": its rack is set apart
+m13 | "log" is "debug": its rack is set apart
+m14 | "log" is "debug": its rack is set apart
+m15 | "log" is "debug": its rack is set apart
+m28 | "ntp" is "time0": that's usual for its region
+m29 | "ntp" is "time0": that's usual for its region
+```
+
+Look at the rest of a listed copy's cohort too. Here m8, m9, m28 and m29 are the healthy ones. The eight others in each of their racks aren't listed, since they hold their rack's usual value.
+
+## Groups and patches
+
+`report.groups` has the largest group first. A group has the `names` of its copies, and a `patch` with a correction for each of their deviations. A copy with no deviation is in no group. A group's names are in byte order, and so are the paths of the findings, the differences and a patch.
+
+`patch.apply(edit fields)` makes all of its corrections or none. It fails with `Conflict` exactly when a field holds neither the value that was found nor the usual one. A correction to `:missing` removes the field. The fields that stay keep their order, and new ones go last.
+
+A value is printed in quotes, with anything that's invisible or an odd space escaped as in JSON, such as `"info\u200b"`. So is a path that has one.
+
+### Save a patch
+
+A `Group` or a `Patch` can be written as JSON, so you can approve it now and apply it later. The rest of a report can't. Save the group, since only that says which machines the patch is for.
+
+```stet
+import json
+import local/oddones { Fields, Group, Record }
+
+fn main() {
+  var machines = List.filled_by(4, n => Record {
+    name: "m{n}",
+    fields: Fields.of_pairs(if n == 3 { [("debug", "1")] } else { [("proxy", "")] }),
+  })
+
+  saved = json.encode(oddones.compare(machines).groups[0])
+  Console.print(saved)
+
+  group = json.decode_strict<Group>(saved)
+  for edit record in machines {
+    if group.names.has(record.name) { group.patch.apply(edit record.fields) }
+  }
+}
+```
+
+This prints:
+
+```text
+{"names":["m3"],"patch":{"corrections":[{"path":"debug","found":{"present":"1"},"usual":"missing"},{"path":"proxy","found":"missing","usual":{"present":""}}]}}
+```
+
+JSON of the wrong shape fails with `json.Error`. No part has a default, so a value that's left out is never taken for a missing one. `json.decode_strict` also refuses a field that it doesn't know, which `json.decode` skips. The JSON leaves invisible characters as they are, so approve a patch from its printed corrections.
+
+## Options
+
+| Field of `Options` | Default | What it sets |
+|-|-|-|
+| `majority` | 75 | The percentage that makes a majority, from 50 to 100 |
+| `min_cohort_size` | 2 | The fewest copies that make a cohort, from 2 up |
+| `keep_extra_fields` | `false` | Whether to keep extra fields, as below |
+
+Making an `Options` with a number that's out of range panics in your code, so test a number from outside with `Majority.of` or `CohortSize.of`.
+
+### Keep extra fields
+
+A field is *extra* if a copy has it, even empty, where that copy's usual value is `:missing`, as with the settings of a tool that only a few machines have. With `keep_extra_fields` on, no patch removes one at an undeclared path:
+
+```stet
+import local/oddones { Fields, Options, Record, Value }
+
+fn main() {
+  var machines = List.filled_by(400, n => Record {
+    name: "m{n}",
+    fields: Fields.of_pairs([("log", if n < 2 { "debug" } else { "info" })]),
+  })
+
+  machines[1].fields["trace.level"] = "3"
+  machines[7].fields["trace.file"] = ""
+
+  report = oddones.compare(machines, Options { keep_extra_fields: true })
+  for group in report.groups {
+    for correction in group.patch.corrections {
+      Console.print("{group.names.join(", ")} | {correction}")
+    }
+  }
+
+  for comparison in report.comparisons {
+    for path, difference in comparison.differences {
+      if difference.reason is :kept_extra {
+        Console.print("{comparison.name} | keeps {difference.value} at {Value.present(path)}")
+      }
+    }
+  }
+}
+```
+
+This prints:
+
+```text
+m0, m1 | log: "debug" -> "info"
+m1 | keeps "3" at "trace.level"
+m7 | keeps "" at "trace.file"
+```
+
+A kept field is no deviation, so it doesn't split a group, and it still has its value after the copy's patch. The option changes no finding, and no other difference or correction.
 
 ## Declare what you know
 
-Give `compare` a list of declarations, for what the copies can't show:
+A declaration says what the copies can't show about the paths that match its pattern. A pattern has to match the whole path. `*` matches any run of characters, including dots or nothing. Everything else matches itself, and there's no escape. A path goes only by the first declaration that matches it, and a path that none matches is judged just as if there were no declarations.
+
+There are three kinds:
+
+- **`:ignore`** leaves the path out of the comparison. It has no finding, no usual value and no patch, and each copy that has it records its value as `:ignored`.
+- **`:unique`** says that each copy should have a value of its own. The path has no usual value and no patch, and each copy that has it records its value as `:declared_unique`. Its norm is `:declared_unique(sharing)`. `sharing.shared` has each value that several copies hold, with their names, and `sharing.lacking` names the copies that lack the path, all in byte order.
+- **`:same_by(labels)`** says that only those labels may affect the value. Copies are *peers* if they have all of those labels, with equal values, so with no labels all the copies are. If there are at least `min_cohort_size` peers, the value that a majority of them hold is usual for them. The norm is `:declared_same(rule)`, and `rule.usual` lists those values by the peers' values for `rule.labels`. A copy is patched exactly when it lacks its peers' usual value. Nothing excuses it, so an extra field is removed even if you keep those. A copy whose peers have no usual value records its field as `:no_majority`.
+
+A *slip* is a declaration that may have a typo. Either no copy's path goes by it, perhaps because an earlier one took them all, or its labels give no copy enough peers. A slip still applies. **Always look at `report.slips`,** which lists them in the order given, or a typo can pass for a clean result.
 
 ```stet
 import local/oddones { Declaration, Fields, Labels, Record, Value }
@@ -134,263 +331,42 @@ db3 | pool: "100" -> "500"
 db0, db1 | share "db0" at "host"
 ```
 
-A pattern has to match the whole path. `*` matches any run of characters, including dots or nothing. Everything else matches itself, byte for byte, and there's no escape. A path goes only by the first declaration that matches it.
-
-| Kind | The finding's norm | What a copy records | What's corrected |
-|-|-|-|-|
-| `:ignore` | There's no finding. | Its value, as `:ignored` | Nothing |
-| `:same_by(labels)` | `:declared_same(rule)` | A deviation, or its value as `:no_majority` if it has no usual one | Every copy that lacks its peers' usual value |
-| `:unique` | `:declared_unique(sharing)` | Its value, as `:declared_unique` | Nothing |
-
-- An ignored or unique path has no usual value, not even `:missing`.
-- Copies are *peers* if they have all of the labels, with equal values. With no labels, all the copies are. If there are at least `min_cohort_size` peers, the value that has their `majority` is usual for them, and it may be `:missing`. `rule.usual` lists those, by the peers' values for `rule.labels`, which are in byte order.
-- At a path that's declared the same, no cohort is set apart, and holding the majority value of all the copies spares nobody. So a patch can change a whole role, if you leave out a label that matters.
-- `sharing.shared` has each value that several copies hold, with their names, and `sharing.lacking` names the copies that lack the path. Neither makes a group.
-- **Always look at `report.slips`,** or a typo can pass for a clean fleet. It lists each declaration that no copy's path goes by, perhaps because an earlier one took them all, and each that paths are the same by labels which give no set of at least `min_cohort_size` peers. Those still apply. Enough peers with no majority are no slip.
-
 ## Limits
 
-The copies alone can't show what was meant. Give only labels that may rightly affect the settings, and read the findings as well as the groups. The first two lists are of undeclared paths, and the table below says which a declaration lifts. The option `keep_extra_fields` lifts one too.
+The copies alone can't show what was meant. Give only labels that may rightly affect the settings, and read the findings as well as the groups. The first two lists are about undeclared paths, and say which declaration helps.
 
 **Some mistakes get no patch.**
-- A mistake that a whole cohort shares gets none, even in a cohort of two. It may become that cohort's usual value, and then it shows only in the findings.
-- A mistake on 6 of a rack's 10 machines may get none, since that sets the rack apart if `rack` is a label.
-- A database that holds the web servers' value may get none, since that value can have the majority of all the copies. It looks just like a healthy machine in a rack where most are wrong.
-- A mistake gets none if it's the copy's usual value by another label that explains the path. So [list those copies](#list-the-copies-that-were-left-alone) with the others that were left alone.
+- A mistake that a whole cohort shares seldom gets one, even in a cohort of two. It sets the cohort apart, or becomes its usual value and shows only in the findings. But part of the cohort can be patched if the rest has no usual value there, or has the shared value as its usual one. Say that `ntp` follows the region, and both databases have the same wrong value. If one of them has no region, the other is patched.
+- Mistakes on more than half of a cohort can set it apart, even if they all differ. So 6 bad machines in a rack of 10 may get no patch, and two different mistakes in a cohort of two excuse each other. For this limit and the one above, declare the path the same by labels that leave that cohort's out.
+- A database that holds the web servers' value may get none, since that value can have the majority of all the copies. Declare the path the same by `role`.
+- A mistake gets none if it's usual by another label that explains the path. Declare the path the same by the label that's meant.
+- Nothing points at a cloned host name, unless you declare its path unique.
 
-**Some patches are wrong, so read one before you apply it.**
-- The only machine of a role is in no cohort for it, so it's patched like any other. So are several, if no more than half of their role differs.
-- A path follows one label. So databases that share a value at a path that follows the region can still be patched, if at least half of them are in a region where that value is the usual one.
-- A path that only one machine has, or only a few, is a deviation, and its patch removes it, unless you [keep extra fields](#keep-extra-fields).
-- A label may explain a path with exceptions, and those are patched to their cohort's usual value. If 8 of a rack's 10 machines share a mistake, that spreads it to the other two, unless their own value has the majority of all the copies, or another label that explains the path makes it usual. So raising `majority` can add such a patch.
+**Some patches are wrong.**
+- The only machine of a role is in no cohort for it, so it's patched like any other. So are several, if no more than half of their role differs. If you declare the path the same by `role`, a lone machine has no usual value.
+- A path follows one label. So databases that rightly share a value at a path that follows the region can still be patched, if at least half of them are in a region where that value is the usual one. Declare the path the same by `role` and `region`.
+- A path that only a few machines have is removed. Ignore it, or keep extra fields.
+- If 8 of a rack's 10 machines share a mistake, it can become the rack's usual value, and spread to the other two unless something excuses them. Raising `majority` can add such a patch. Declare the path the same by labels that leave out `rack`.
 
-| To lift this limit | Declare the path |
-|-|-|
-| A mistake on all or most of a rack gets no patch, or spreads to the rest of it. | The same, by labels that leave out `rack` |
-| A database that holds the web servers' value gets no patch. | The same by `role` |
-| A mistake that's usual by another label gets no patch. | The same, by the label that's meant |
-| The only machine of a role is patched. | The same by `role`. It then has no usual value. |
-| A path follows one label. | The same by `role` and `region` |
-| A path that only one machine has is removed. | Ignored. If you don't know the path, keep extra fields. |
-| Nothing points at a cloned host name. | Unique |
+**Declarations and options have limits too.**
+- No declaration says which value is right. A mistake that a majority of peers hold still spreads to the rest, and so does their value to a few that rightly differ. Leave out a label that matters, and a patch can change a whole role.
+- Peers that are too few, or have no majority, get no patch. Enough peers with no majority are no slip, and nor is a misspelled label that enough copies share.
+- Keeping extra fields also keeps a leftover or a misspelled path, so read the list of what was kept.
 
-No declaration says which value is right. So a mistake that has the majority of its peers still spreads to the rest, and so does their value to a few that rightly differ, unless a declared label tells those apart. Peers that are too few, or have no majority, get no patch.
-
-**There are other limits too.**
+**Take care with these as well.**
 - Leave out a machine that couldn't be read. Given with no fields, it votes to delete everyone else's.
-- A misspelled label that enough copies share is no slip.
 - A second comparison after patching may find more.
 - A patch doesn't check which machine it's applied to, so go by its group's `names`.
-- Labels multiply the time. With 50,000 paths that two of 400 copies have each, comparing took 0.4 seconds with no labels, and 6 with 40.
 
-## List the copies that were left alone
+## How long it takes
 
-At an undeclared path, a copy gets no patch if it's set apart, holds the majority value or holds its usual value by another label, so you have to judge it yourself. Its difference says why:
+The time grows with the number of copies times the number of different paths among them. These times are for 400 copies, and were measured by hand.
 
-```stet
-import local/oddones { Fields, Labels, Record, Report, Value }
+- With 5,000 settings each, and 20,000 stray paths among them, comparing takes about 1.5 seconds. With every path declared the same by two labels, it takes up to about 7.
+- If each has 3,000 paths that no other has, it takes about a minute. Ignore those, and it takes under a second. Don't declare them unique, or each finding names the 399 copies that lack it.
+- Labels multiply the time. With 50,000 paths that two copies have each, it took 0.4 seconds with no labels, and 6 with 40.
+- Each path is tried against the patterns in turn, so 200 of those ahead of the one that ignores 1.2 million paths add about 9 seconds.
 
-fn print_left_alone(report: Report) {
-  for comparison in report.comparisons {
-    for path, difference in comparison.differences {
-      why = match difference.reason {
-        :holds_majority_value(label, usual) => "most copies agree, but its {label} has {usual}"
-        :set_apart_by(label) => "its {label} is set apart"
-        :usual_by(label) => "that's usual for its {label}"
-        :deviates_from(_) | :unique_everywhere | :no_majority => continue
-        :ignored | :declared_unique | :kept_extra => continue
-      }
+## Use it in your own proofs
 
-      // A Value is printed in quotes, so that a machine's own path can't forge a line.
-      Console.print("{comparison.name} | {Value.present(path)} is {difference.value}: {why}")
-    }
-  }
-}
-
-fn main() {
-  machines = List.filled_by(400, n => Record {
-    name: "m{n}",
-    labels: Labels.of_pairs([("rack", "{n / 10}"), ("region", "{n / 200}")]),
-    fields: Fields.of_pairs([
-      ("log", if 10 <= n < 16 { "debug" } else { "info" }),
-      ("ntp", if 20 <= n < 28 { "bad" } else { "time{n / 200}" }),
-      ("root", if n < 8 { "yes" } else { "no" }),
-    ]),
-  })
-
-  print_left_alone(oddones.compare(machines))
-}
-```
-
-This prints:
-
-```text
-m8 | "root" is "no": most copies agree, but its rack has "yes"
-m9 | "root" is "no": most copies agree, but its rack has "yes"
-m10 | "log" is "debug": its rack is set apart
-m11 | "log" is "debug": its rack is set apart
-m12 | "log" is "debug": its rack is set apart
-m13 | "log" is "debug": its rack is set apart
-m14 | "log" is "debug": its rack is set apart
-m15 | "log" is "debug": its rack is set apart
-m28 | "ntp" is "time0": that's usual for its region
-m29 | "ntp" is "time0": that's usual for its region
-```
-
-Look at the rest of a listed copy's cohort too. Here m8, m9, m28 and m29 are the healthy ones. The eight others in each of their racks aren't listed, since they hold their rack's usual value.
-
-## Keep extra fields
-
-A field is *extra* if a copy has it, even empty, where that copy's usual value is `:missing`, as with the settings of a tool that only a few machines have. The option `keep_extra_fields` is off by default. With it on, an extra field that a patch would remove from an undeclared path is kept, and recorded as `:kept_extra`:
-
-```stet
-import local/oddones { Fields, Options, Record, Value }
-
-fn main() {
-  var machines = List.filled_by(400, n => Record {
-    name: "m{n}",
-    fields: Fields.of_pairs([("log", if n < 2 { "debug" } else { "info" })]),
-  })
-
-  machines[1].fields["trace.level"] = "3"
-  machines[7].fields["trace.file"] = ""
-
-  report = oddones.compare(machines, Options { keep_extra_fields: true })
-  for group in report.groups {
-    for correction in group.patch.corrections {
-      Console.print("{group.names.join(", ")} | {correction}")
-    }
-  }
-
-  for comparison in report.comparisons {
-    for path, difference in comparison.differences {
-      if difference.reason is :kept_extra {
-        Console.print("{comparison.name} | keeps {difference.value} at {Value.present(path)}")
-      }
-    }
-  }
-}
-```
-
-This prints:
-
-```text
-m0, m1 | log: "debug" -> "info"
-m1 | keeps "3" at "trace.level"
-m7 | keeps "" at "trace.file"
-```
-
-- A kept field is no deviation, so it doesn't split a group, and a copy with nothing else to correct is in none.
-- A wrong value is still corrected, and a field that a copy lacks is still added.
-- The findings are the same as with the option off. So is the reason of a difference that gets no correction anyway, such as one that's set apart or ignored.
-- **At a path that's declared the same, an extra field is still removed,** since every copy there gets its peers' usual value. So if you declare `*` the same, nothing is kept.
-
-The option lifts one of the [limits](#limits): a path that only one machine has, or only a few, is no longer removed, and you needn't know it in advance. The other wrong patches remain where they write a value. It can't tell a tool's setting from a leftover or a misspelled path, so read the list of what was kept.
-
-## Save a patch
-
-A `Group` or a `Patch` can be written as JSON and read back, so you can approve it now and apply it later. The rest of a report can't.
-
-```stet
-import json
-import local/oddones { Fields, Group, Record }
-
-fn main() {
-  var machines = List.filled_by(4, n => Record {
-    name: "m{n}",
-    fields: Fields.of_pairs(if n == 3 { [("debug", "1")] } else { [("proxy", "")] }),
-  })
-
-  saved = json.encode(oddones.compare(machines).groups[0])
-  Console.print(saved)
-
-  group = json.decode_strict<Group>(saved)
-  for edit record in machines {
-    if group.names.has(record.name) { group.patch.apply(edit record.fields) }
-  }
-}
-```
-
-This prints:
-
-```text
-{"names":["m3"],"patch":{"corrections":[{"path":"debug","found":{"present":"1"},"usual":"missing"},{"path":"proxy","found":"missing","usual":{"present":""}}]}}
-```
-
-- JSON of the wrong shape fails with `json.Error`. No part has a default, so a value that's left out is never taken for a missing one.
-- Only the group says which machines a patch is for, so save that.
-- The JSON leaves invisible characters as they are. To approve a patch, print its corrections.
-
-## What's proved
-
-These hold for any copies, options and declarations. The claims are on `compare` in [oddones.stet](oddones.stet), on `Patch.apply`, and in [proved.stet](proved.stet).
-
-**Rebuilding**
-- The baseline plus a copy's differences gives back exactly that copy's paths and values, with missing fields missing and empty ones empty.
-- A difference is recorded exactly where a copy lacks its usual value, or has a field for which it has no usual value. If it has neither the field nor a usual value, nothing is recorded, even if every other copy has that field.
-- Each difference's reason is true of its copy. `:set_apart_by` names the label of one of the copy's cohorts that's set apart at that path. `:holds_majority_value` is only given at an undeclared path, to a copy that's in no such cohort. `:usual_by` is only given where neither of those applies, and names a label that explains the path, by which the copy holds its cohort's usual value.
-
-**The baseline**
-- There's a finding for each path that a copy has, unless it's ignored, and for no other.
-- A finding only calls a value usual if it reaches the majority, of all the copies, a cohort or a set of peers. A finding has a `majority_value` exactly when a value reaches the majority of all the copies, and it's that value.
-- Each undeclared path gets the first norm in the table of norms that fits it. If it follows a label, no label that explains it has fewer exceptions, and the rule has every cohort's usual value and the right number of exceptions.
-- The counts are right.
-- A cohort is set apart exactly when the path is undeclared and more than half of its copies lack their usual value. Copies that have no usual value there are left out. If that leaves fewer than `min_cohort_size`, it takes more than half of that number.
-
-**Groups and patches**
-- A copy *deviates* wherever it lacks its usual value, unless one of its cohorts is set apart there, the field is kept, or the path is undeclared and it holds the majority value, or its cohort's usual value by a label that explains the path.
-- Every copy that deviates is in one group, and no other copy is in any. Copies share a group exactly when they have the same deviations, and its patch lists those and nothing else.
-- A group's patch applies to each of its copies, as they were compared, with no conflict. It gives each deviation its usual value and changes nothing else, and applying it again changes nothing.
-- No path is patched where every copy has a value of its own.
-- Applying a patch either sets all of its paths and touches no others, or fails and changes nothing. It fails exactly when there's a conflict. The fields that stay keep their order, and new ones go last.
-- A group or a patch that's written as JSON is read back equal, so it does just what the original does, with missing values missing and empty ones empty.
-
-**At undeclared paths**
-- The finding, the differences and the corrections are exactly those of a comparison with no declarations.
-- A patch only writes a value that has a majority, either of all the copies or of those that share a label's value with the patched copy.
-- No patch changes a value that has the majority of all the copies, whether it's present or missing.
-- No patch changes a value that's usual in the copy's cohort, by any label that explains the path.
-- No path is patched on more than half of a cohort.
-- No path is patched where every copy is in one of a label's cohorts and agrees with the rest of it.
-- If no copy in a cohort holds its usual value at a path, fewer than `min_cohort_size` of them are patched there.
-
-**Declarations**
-- A path goes by the first declaration whose pattern matches all of it.
-- A path that's ignored or declared unique has no usual value, and no patch touches it.
-- At a path that's declared the same, the finding gives each set of peers its usual value, if it has one. A copy is patched exactly when it lacks that value, and to that value.
-- A unique path's finding lists exactly the values that are shared, with their copies' names, and the copies that lack it, all in byte order.
-- The slips are exactly the declarations that no copy's path goes by, or that declare paths the same by labels which give no copy enough peers, each once and in the order given.
-
-**Extra fields**
-- With `keep_extra_fields` off, no field is recorded as kept. With it on, a field is recorded as kept exactly when its path is undeclared and its copy's patch would otherwise remove it.
-- Turning it on drops those removals, and adds, drops or changes no other correction. Every finding and every other difference stays the same.
-- After a copy's patch is applied, each field that was recorded as kept still has its value.
-
-**Calls**
-- `compare` refuses its input exactly when two copies have the same name.
-- The paths of the findings, the differences and the patches are in byte order, and so are a group's names.
-- Every call ends, and none panics, unless memory runs out. Making an `Options` whose numbers are out of range does panic, in your code, so test a number from outside with `Majority.of` or `CohortSize.of`.
-
-A few indexes and sums are still tested at run time, though they're proved never to fail. `stet add` proves that again, which can take a minute.
-
-**Your own proofs can rely on `compare`.** Stet proves `claim never panics` on the function that calls it, and claims about the report, such as that it has a comparison for each copy. It proves what those need of the package again in your project, which can take a minute or two. It doesn't accept `must not panic` in code that calls `compare`, so write that claim instead.
-
-## What's only tested
-
-The whole report is compared with a plain model, on drawn fleets of up to 450 copies, 24 paths and 6 declarations, whose text includes Unicode and near misses. That and the examples are the only checks of these:
-
-- Ties. That's which label wins among those with equally few exceptions, and which label a reason names if the copy is in several cohorts that are set apart, or several labels spare it.
-- The order of the groups, the counts, a rule's usual values, the cohorts that are set apart and the rivals, and that no cohort is listed twice.
-- That a finding has no rival, and a rival no usual value, that no exception agrees with.
-- That a finding gives the labels that it was declared the same by, in order and without repeats.
-- The usual value at a path that's declared the same, and that no copy has.
-
-These have tests of their own:
-
-- The default options, including that `keep_extra_fields` is off.
-- That the order of the input doesn't change what's found.
-- How values, corrections and failures are printed, including that no text can break a line or pass for another, which characters are escaped, and which name or path a failure gives.
-- The form of the JSON, and that JSON of the wrong shape is refused with no panic.
-- Size. Comparing 400 machines with 5,000 settings each, and 20,000 stray paths among them, takes about 1.5 seconds, whether or not those are kept. The time grows with the number of copies times the number of different paths among them. So if each of the 400 has 3,000 paths that no other has, it takes about a minute. Ignore those, and it takes under a second, since an ignored path costs only the copies that have it. Don't declare them unique, or each finding names the 399 that lack it.
-
-Declarations have costs too, which were measured by hand. With every one of the 25,000 paths declared the same, that first comparison takes from 1.5 seconds, by no labels, to about 7, by two. Each path is also tried against the patterns in turn, so 200 of those ahead of the one that ignores 1.2 million paths add about 9 seconds.
+Stet can prove `claim never panics` on a function that calls `compare`, and claims about the report, such as that it has a comparison for each copy. It proves what those need of the package again in your project, which can take a minute or two. It doesn't accept `must not panic` in code that calls `compare`, so write that claim instead. A few of the package's indexes and sums are still tested at run time, though they're proved never to fail.

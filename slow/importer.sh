@@ -1,6 +1,6 @@
 #!/bin/sh
 # Adds the package to a new project, as a user would. It has to come with no warning about guards,
-# and the README's examples have to run, and pass `stet prove` there.
+# and every program in the README has to print what's shown after it, and pass `stet prove` there.
 set -eu
 
 package=$(cd "$(dirname "$0")/.." && pwd)
@@ -22,13 +22,9 @@ block() {
 }
 
 rm -f src/main.tests
-block stet 1 > src/main.stet
-test "$(stet run src/main.stet)" = 'd | log: "debug" -> "info"'
-stet prove
-
-for example in 2 3 4 5; do
+for example in $(seq "$(grep -c '^```stet$' "$package/README.md")"); do
   block stet "$example" > src/main.stet
   stet run src/main.stet > listed.txt
-  block text "$((example - 1))" | diff - listed.txt
+  block text "$example" | diff - listed.txt
   stet prove
 done
