@@ -64,7 +64,6 @@ pub fn peer_sets(
   } by {
     if peer_key(labels, record.labels) is some(key) {
       peers_share_key(records, labels, labels, record.labels, key)
-      prove sets.has(key)
     }
   }
 
