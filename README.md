@@ -67,14 +67,14 @@ Stet proves these for every input:
 - A group or a patch that you save as JSON is read back equal.
 - Every call ends, and none panics, unless memory runs out.
 
-The rules in the sections below, up to [Limits](#limits), are proved too, except for these parts, which are only tested:
+The rules in the sections below, up to [Limits](#limits), are proved too, except for these parts:
 
-- The default options are only tested, and so is the rule that the order of your input doesn't change what's found.
-- So is how text is printed, and which name or path a failure gives.
-- So is the form of the JSON, and that wrong JSON is refused.
-- So is the choice of a label, where several fit equally well.
-- So is the order of the groups. The same goes for the order of the details that the report gives for a path, and that none of those is repeated or needless.
-- If you tell the package that a path depends only on some labels, it's only tested that the report repeats those labels, and what it calls usual there if no copy has the path.
+- The default options are only tested, and so is the choice of a label where several fit equally well.
+- How text is printed is only tested, including which name or path a failure gives.
+- The form of the JSON is only tested, and so is the refusal of wrong JSON.
+- It's only tested that the order of your input doesn't change what's found.
+- The order of the groups is only tested. So is the order of the details that the report gives for a path, and that none of those is repeated or needless.
+- You can tell the package that a path depends only on some labels. It's only tested that the report repeats those labels, and what it calls usual there if no copy has the path.
 
 The tests also check whole reports against a plain model, on random sets of up to 450 copies. The claims that are proved are in [oddones.stet](oddones.stet), in [proved.stet](proved.stet) and on `Patch.apply`.
 
