@@ -256,3 +256,32 @@ test "the same by no labels is a slip for one copy, and none for peers with no m
   tied = oddones.compare(halves, declarations: [by_none])
   expect tied.slips == [] and groups_of(tied) == []
 }
+
+// These make 20 sets of 20 peers.
+fn twenty_sets(n: Int) -> Text { "region={n % 4} role={n % 5}" }
+
+// The first few of n000's set of peers lack the field.
+fn proxy_report(lacking: Int) -> Report {
+  copies = machines(twenty_sets, n => if n % 20 == 0 and n / 20 < lacking { "" } else { "proxy=" })
+  oddones.compare(copies, declarations: [same("*", ["role", "region", "role"])])
+}
+
+test "an empty field is added if 15 of 20 peers have it, and not if 14 do" {
+  five = proxy_report(5)
+  expect rule_at("proxy", five).labels == ["region", "role"]
+  expect groups_of(five) == [`n000 n020 n040 n060 n080 | proxy: missing -> ""`]
+
+  six = proxy_report(6)
+  expect groups_of(six) == [] and six.slips == []
+  expect recorded_as(:no_majority, "proxy", six) == List.filled_by(14, n => name_of(120 + n * 20))
+}
+
+test "a copy that lacks a label is no peer of one whose label is empty" {
+  var copies = machines(twenty_sets, n => if n < 3 { "log=debug" } else { "log=info" })
+  copies[0].labels.swap_remove("role")
+  copies[1].labels["role"] = ""
+
+  report = oddones.compare(copies, declarations: [same("*", ["region", "role"])])
+  expect recorded_as(:no_majority, "log", report) == ["n000", "n001"]
+  expect groups_of(report) == [`n002 | log: "debug" -> "info"`]
+}
