@@ -362,7 +362,7 @@ The copies alone can't show what was meant. Give only labels that may rightly af
 
 The time grows with the number of copies times the number of different paths among them. These times are for 400 copies, and were measured by hand.
 
-- With 5,000 settings each, and 20,000 stray paths among them, comparing takes about 1.5 seconds. With every path declared the same by two labels, it takes up to about 7.
+- With 5,000 settings each, and 20,000 stray paths among them, comparing takes about 1.5 seconds. With every path declared the same by two labels, it takes about 6.
 - If each has 3,000 paths that no other has, it takes about a minute. Ignore those, and it takes under a second. Don't declare them unique, or each finding names the 399 copies that lack it.
 - Labels multiply the time. With 50,000 paths that two copies have each, it took 0.4 seconds with no labels, and 6 with 40.
 - Each path is tried against the patterns in turn, so 200 of those ahead of the one that ignores 1.2 million paths add about 9 seconds.

@@ -10,12 +10,14 @@ import ./cohorts {
 import ./declarations { Declaration, Kind, find_declaration, kind_of }
 import ./finding_specs {
   column_at, departs_from, follows_best_label, is_apart, is_as_declared, is_borne_out, is_counted,
-  lists_apart, lists_rivals, names_majority,
+  is_same_by, lists_apart, lists_rivals, names_majority,
 }
 import ./findings { Finding, Norm }
 import ./label_rules { best_rule, find_rules, two_repeated_values }
 import ./options { Options }
-import ./peers { PeerKey, has_enough_peers, peer_rule, peer_sets }
+import ./peers {
+  PeerDivision, PeerKey, divide_peers, has_enough_peers, peer_rule, peer_sets, rule_by_records,
+}
 import ./polls { take_poll }
 import ./records { Record, all_paths, is_ascending, is_held, value_at }
 import ./rivals { find_rivals }
@@ -81,21 +83,31 @@ pub fn derive_baseline(
   claim result.lists_peers(records, options.min_cohort_size)
 
   divisions = divide(records, options.min_cohort_size)
+  var peer_divisions = Map<List<Text>, PeerDivision>()
   var findings = Map<Text, Finding>()
   paths = all_paths(records)
   for done, path in paths {
     invariant is_ascending(findings.keys())
     invariant every known, _ in findings { paths[..done].has(known) }
+    invariant every labels, division in peer_divisions {
+      division.declared == labels
+        and division.is_of(records, options.min_cohort_size)
+        and divide_peers(labels, records, options.min_cohort_size) returns _
+        and identical(division, divide_peers(labels, records, options.min_cohort_size))
+    }
 
     findings[path] = if find_declaration(declarations, path) is some(at) {
       match declarations[at].kind {
         :ignore => continue
         :same_by(labels) => {
-          rule = peer_rule(labels, records, path, options.min_cohort_size, options.majority)
-          declared_finding(:declared_same(rule), records, path, options)
+          // The copies are divided once for each list of labels, when a path first needs it.
+          edit division = peer_divisions.get_or_insert_by(labels, () => {
+            divide_peers(labels, records, options.min_cohort_size)
+          })
+
+          declared_same_finding(records, division, path, options)
         }
-        :unique =>
-          declared_finding(:declared_unique(find_sharing(records, path)), records, path, options)
+        :unique => declared_unique_finding(records, path, options)
       }
     } else {
       undeclared_finding(records, divisions, path, options)
@@ -185,11 +197,34 @@ fn undeclared_finding(
 }
 
 // At a declared path, no cohort is set apart and no label is a rival.
-fn declared_finding(take norm: Norm, records: [Record], path: Str, options: Options) -> Finding {
-  claim identical(result.norm, old norm) and result.apart.is_empty() and result.rivals.is_empty()
-  claim is_counted(result, records, path)
-  claim names_majority(result, records, path, options)
+fn declared_same_finding(
+  records: [Record],
+  division: PeerDivision,
+  path: Str,
+  options: Options,
+) -> Finding {
+  proved require division.is_of(records, options.min_cohort_size)
 
+  claim is_same_by(result.norm, division.declared, records, path, options)
+  claim is_counted(result, records, path) and names_majority(result, records, path, options)
+  claim result.apart.is_empty() and result.rivals.is_empty()
+
+  poll = take_poll(records, path, options.majority)
+  rule = peer_rule(division, poll.values, options.majority)
+  proof rule_by_records(
+    rule, division, records, poll.values, path, options.min_cohort_size, options.majority,
+  )
+
+  norm: Norm = :declared_same(rule)
+  Finding { norm, counts: poll.counts, majority_value: poll.majority_value, apart: [] }
+}
+
+fn declared_unique_finding(records: [Record], path: Str, options: Options) -> Finding {
+  claim is_as_declared(result.norm, :unique, records, path, options)
+  claim is_counted(result, records, path) and names_majority(result, records, path, options)
+  claim result.apart.is_empty() and result.rivals.is_empty()
+
+  norm: Norm = :declared_unique(find_sharing(records, path))
   poll = take_poll(records, path, options.majority)
   Finding { norm, counts: poll.counts, majority_value: poll.majority_value, apart: [] }
 }
@@ -219,15 +254,14 @@ pub spec fn is_declared_finding(
   path: Str,
   options: Options,
 ) -> Bool {
-  (min_size, majority) = (options.min_cohort_size, options.majority)
-  norm: Norm = match kind {
-    :same_by(labels) if peer_rule(labels, records, path, min_size, majority) returns _ =>
-      :declared_same(peer_rule(labels, records, path, min_size, majority))
-    :unique if find_sharing(records, path) returns _ =>
-      :declared_unique(find_sharing(records, path))
-    else => return false
+  match kind {
+    :same_by(labels) if divide_peers(labels, records, options.min_cohort_size) returns _ => {
+      division = divide_peers(labels, records, options.min_cohort_size)
+      declared_same_finding(records, division, path, options) returns _
+        and identical(finding, declared_same_finding(records, division, path, options))
+    }
+    :unique if declared_unique_finding(records, path, options) returns _ =>
+      identical(finding, declared_unique_finding(records, path, options))
+    else => false
   }
-
-  declared_finding(norm, records, path, options) returns _
-    and identical(finding, declared_finding(norm, records, path, options))
 }

@@ -1,12 +1,25 @@
 // Finds what's usual among peers, at a path that's declared the same by some labels. Copies are
 // peers if they have all of those labels, with equal values.
 
+part proofs/peers
+
 import ./cohorts { CohortSize }
 import ./records { Labels, Record, Value, in_order, value_at }
 import ./votes { Majority, is_majority, prevails, tally, usual_value }
 
 // Names a set of peers, by their value for each of the declared labels.
 pub type PeerKey = List<Text>
+
+// A set of peers is kept as its copies' positions.
+pub type PeerSets = Map<PeerKey, List<Size>>
+
+// The copies, divided into sets of peers by a declaration's labels. It's the same at every path.
+pub type PeerDivision {
+  pub readonly declared: List<Text>,
+  // The declared labels, in byte order and with none repeated. The keys go by these.
+  labels: List<Text>,
+  sets: PeerSets,
+}
 
 pub data PeerRule {
   // The declared labels, in byte order and with none repeated.
@@ -31,31 +44,23 @@ pub fn peer_key(declared: [Text], labels: Labels) -> PeerKey? {
 }
 
 // Returns the sets of peers that are large enough to have a usual value, in no special order.
-pub fn peer_sets(
-  labels: [Text],
-  records: [Record],
-  min_size: CohortSize,
-) -> Map<PeerKey, List<read Record>> {
+pub fn peer_sets(labels: [Text], records: [Record], min_size: CohortSize) -> PeerSets {
   claim result.is_empty() == not has_enough_peers(labels, records, min_size)
-  claim every key: PeerKey {
-    if result.get(key) is some(peers) {
-      peers.size >= min_size and identical(peers, with_key(records, labels, key))
-    } else {
-      with_key(records, labels, key).size < min_size
-    }
-  }
+  claim are_sets_of(result, labels, records, min_size)
 
-  var sets = Map<PeerKey, List<read Record>>()
+  var sets = PeerSets()
   for at, record in records {
     invariant every key: PeerKey {
       if sets.get(key) is some(peers) {
-        identical(peers, with_key(records[..at], labels, key))
+        are_positions_of(peers, with_key(records[..at], labels, key), records)
       } else {
         with_key(records[..at], labels, key).size == 0
       }
     }
 
-    if peer_key(labels, record.labels) is some(key) { sets.get_or_insert(key, []).push(record) }
+    // `get_or_insert` would copy each new key, which is slower where the sets are small.
+    key = peer_key(labels, record.labels) else continue
+    if edit sets.get(key) is some(peers) { peers.push(at) } else { _ = sets.put(key, [at]) }
   }
 
   sets.retain((_, peers) => peers.size >= min_size)
@@ -77,68 +82,35 @@ pub fn peer_sets(
 }
 
 // The labels are sorted, so that a finding doesn't depend on the order in which they were declared.
-pub fn peer_rule(
-  declared: [Text],
-  records: [Record],
-  path: Str,
-  min_size: CohortSize,
-  majority: Majority,
-) -> PeerRule {
-  claim every own: Labels {
-    every value: Value {
-      (result.usual_value(own) == value)
-        == is_usual_among(peers_of(records, declared, own), value, path, min_size, majority)
-    }
-  }
+pub fn divide_peers(declared: [Text], records: [Record], min_size: CohortSize) -> PeerDivision {
+  claim result.declared == declared and result.is_of(records, min_size)
 
   labels = Set.of(declared).keys().sorted()
-  rule = PeerRule { labels, usual: usual_by_key(labels, records, path, min_size, majority) }
-  prove every own: Labels {
-    every value: Value {
-      (rule.usual_value(own) == value)
-        == is_usual_among(peers_of(records, declared, own), value, path, min_size, majority)
-    }
-  } by {
-    if peer_key(rule.labels, own) is some(key) {
-      peers_share_key(records, declared, rule.labels, own, key)
-    } else {
-      prove peers_of(records, declared, own).size == 0
-    }
-  }
-
-  rule
+  sets = peer_sets(labels, records, min_size)
+  PeerDivision { declared, labels, sets }
 }
 
-fn usual_by_key(
-  labels: [Text],
-  records: [Record],
-  path: Str,
-  min_size: CohortSize,
-  majority: Majority,
-) -> Map<PeerKey, Value> {
-  claim every key: PeerKey {
-    every value: Value {
-      (result.get(key) == value)
-        == is_usual_among(with_key(records, labels, key), value, path, min_size, majority)
-    }
+// `values` has what each copy holds at a path.
+internal fn peer_rule(division: PeerDivision, values: [Value], majority: Majority) -> PeerRule {
+  proved require every _, peers in division.sets {
+    every at in peers { at < values.size }
   }
 
+  claim division.gives(result, values, majority)
+
   var usual = Map<PeerKey, Value>()
-  sets = peer_sets(labels, records, min_size)
-  for key, peers in sets {
+  for key, peers in division.sets {
     invariant every known: PeerKey {
       every value: Value {
         (usual.get(known) == value)
-          == (not _rest.has(known)
-            and is_usual_among(with_key(records, labels, known), value, path, min_size, majority))
+          == (not _rest.has(known) and division.is_usual(known, value, values, majority))
       }
     }
 
-    values = peers.map(peer => value_at(peer.fields, path))
-    if majority_of(values, majority) is some(value) { usual[key] = value }
+    if majority_of(peers.map(at => values[at]), majority) is some(value) { usual[key] = value }
   }
 
-  in_order(usual)
+  PeerRule { labels: division.labels, usual: in_order(usual) }
 }
 
 fn majority_of(values: [Value], majority: Majority) -> Value? {
